@@ -1,6 +1,7 @@
 // Reduces a phrase to a few numbers, and combines those without looking at its moves again.
 import ./dancing
-import ./moves { Beats, Direction, Foot, Length, Move, Travel }
+import ./dancing_laws
+import ./moves { Beats, Direction, Distance, Foot, Length, Move, TooLarge, Travel }
 
 // How far a dancer gets from her starting spot, toward each side.
 pub data Ground { forward: Length = 0, right: Length = 0, back: Length = 0, left: Length = 0 }
@@ -68,17 +69,59 @@ pub fn Summary.of(move: Move) -> Summary {
   }
 }
 
-test "a step covers the ground that it crosses, and frees the other foot" {
-  travel = Travel { right: -30, forward: 50 }
-  expect Summary.of(Move { action: :step(:left, travel), beats: 100 }) == Summary {
-    beats: 100,
-    travel,
-    ground: Ground { forward: 50, left: 30 },
-    free: FreeFoot { at_start: :left, at_end: :right },
+// Returns the foot that `next` starts with, if that foot bears the weight after this phrase.
+pub fn Summary.wrong_foot(self, next: Summary) -> Foot? {
+  needed = (try next.free).at_start
+  if (try @free).at_end == needed { none } else { needed }
+}
+
+// Returns the summary of this phrase followed by `next`.
+pub fn Summary.then(self, next: Summary) -> Summary {
+  Summary {
+    beats: Beats.of(@beats + next.beats) else fail TooLarge {},
+    travel: Travel { right: @end_of(next, :right), forward: @end_of(next, :forward) },
+    turn: @turn.turned(next.turn),
+    ground: Ground {
+      forward: @reach_with(next, :forward),
+      right: @reach_with(next, :right),
+      back: @reach_with(next, :back),
+      left: @reach_with(next, :left),
+    },
+    free: free_across(@free, next.free),
+    joins_up: @joins_up and next.joins_up and @wrong_foot(next) is none,
   }
 }
 
-test "a touch leaves its foot free" {
-  expect Summary.of(Move { action: :touch(:left), beats: 50 })
-    == Summary { beats: 50, free: FreeFoot { at_start: :left, at_end: :left } }
+// Returns what the dancer calls this side, once she has made the phrase's turn.
+fn Summary.side_after(self, side: Direction) -> Direction { side.turned(@turn.mirrored()) }
+
+fn Summary.end_of(self, next: Summary, side: Direction) -> Distance {
+  Distance.of(@travel.toward(side) + next.travel.toward(@side_after(side))) else fail TooLarge {}
+}
+
+fn Summary.reach_with(self, next: Summary, side: Direction) -> Length {
+  reach_of_next = @travel.toward(side) + next.ground.toward(@side_after(side))
+  Length.of(max(@ground.toward(side), reach_of_next)) else fail TooLarge {}
+}
+
+fn free_across(first: FreeFoot?, next: FreeFoot?) -> FreeFoot? {
+  before = first else return next
+  after = next else return first
+  FreeFoot { at_start: before.at_start, at_end: after.at_end }
+}
+
+// Joining two summaries gives the summary of the joined moves, unless that's too large to count.
+pub proof fn joining_is_exact(a: Summary, b: Summary, first: [Move], next: [Move]) {
+  require describes(a, first), describes(b, next)
+
+  claim if a.then(b) returns joined { describes(joined, first + next) }
+  claim (a.then(b) succeeds) == dancing.is_countable(first + next)
+  claim (a.wrong_foot(b) is not none) == dancing.clashes(first, next)
+
+  dancing_laws.pose_of_join(first, next)
+  dancing_laws.feet_of_join(first, next)
+  dancing_laws.reach_of_join(first, next, :forward)
+  dancing_laws.reach_of_join(first, next, :right)
+  dancing_laws.reach_of_join(first, next, :back)
+  dancing_laws.reach_of_join(first, next, :left)
 }

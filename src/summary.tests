@@ -1,0 +1,46 @@
+fn step(foot: Foot, right: Distance = 0, forward: Distance = 0) -> Summary {
+  Summary.of(Move { action: :step(foot, Travel { right, forward }), beats: 100 })
+}
+
+fn turn(side: Direction) -> Summary { Summary.of(Move { action: :turn(side), beats: 0 }) }
+
+test "a step covers the ground that it crosses, and frees the other foot" {
+  travel = Travel { right: -30, forward: 50 }
+  expect Summary.of(Move { action: :step(:left, travel), beats: 100 }) == Summary {
+    beats: 100,
+    travel,
+    ground: Ground { forward: 50, left: 30 },
+    free: FreeFoot { at_start: :left, at_end: :right },
+  }
+}
+
+test "a touch leaves its foot free" {
+  expect Summary.of(Move { action: :touch(:left), beats: 50 })
+    == Summary { beats: 50, free: FreeFoot { at_start: :left, at_end: :left } }
+}
+
+test "going there and back covers ground, with no net movement" {
+  joined = step(:left, forward: 50).then(step(:right, forward: -50))
+  expect joined == Summary {
+    beats: 200,
+    ground: Ground { forward: 50 },
+    free: FreeFoot { at_start: :left, at_end: :left },
+  }
+}
+
+test "a step after a turn goes the new way" {
+  joined = turn(:left).then(step(:left, right: 20, forward: 50))
+  expect joined.travel == Travel { right: -50, forward: 20 }
+  expect joined.ground == Ground { forward: 20, left: 50 }
+}
+
+test "a join that steps with the foot bearing the weight is rejected, even across a turn" {
+  turned = step(:left).then(turn(:right))
+  expect turned.wrong_foot(step(:left)) == :left
+  expect not turned.then(step(:left)).then(step(:right)).joins_up
+  expect turned.then(step(:right)).joins_up
+}
+
+test "a join that's too large to count fails" {
+  expect step(:left, right: moves.max_count).then(step(:right, right: 1)) fails TooLarge {}
+}
