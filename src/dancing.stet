@@ -1,6 +1,6 @@
 // What it means to dance a list of moves, one at a time. The claims in other modules are stated in
 // these terms. None of this is built, and it calls none of the code that it judges.
-import ./moves { Direction, Foot, Move }
+import ./moves { Action, Direction, Foot, Move, Travel }
 
 // Where a dancer is and which way she faces, measured from how she stood at the start.
 pub spec data Pose { right: Int, forward: Int, facing: Direction }
@@ -112,3 +112,24 @@ pub spec fn is_countable(dance: [Move]) -> Bool {
     and reach(dance, :back) <= moves.max_count
     and reach(dance, :left) <= moves.max_count
 }
+
+pub spec fn reflected(side: Direction) -> Direction {
+  match side {
+    :left => :right
+    :right => :left
+    :forward | :back => side
+  }
+}
+
+pub spec fn mirrored_move(move: Move) -> Move {
+  action: Action = match move.action {
+    :step(foot, travel) => :step(opposite(foot), Travel { ..travel, right: -travel.right })
+    :touch(foot) => :touch(opposite(foot))
+    :turn(turn) => :turn(reflected(turn))
+    :hold => :hold
+  }
+
+  Move { ..move, action }
+}
+
+pub spec fn mirrored(dance: [Move]) -> [Move] { dance.map(move => mirrored_move(move)) }

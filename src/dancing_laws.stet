@@ -1,6 +1,6 @@
 // Facts about dancing a move at a time, which the proofs about summaries rest on.
 import ./dancing { Pose, clashes, first_foot_used, is_danceable, pose_after, reach, weight_after }
-import ./moves { Direction, Move }
+import ./moves { Direction, Foot, Move }
 
 // The pose after a dance that ends in `change`, if it's begun from `start`.
 pub spec fn followed_by(start: Pose, change: Pose) -> Pose {
@@ -41,4 +41,23 @@ pub proof fn feet_of_join(first: [Move], next: [Move]) {
     == (is_danceable(first) and is_danceable(next) and not clashes(first, next))
 
   if next.size > 0 { feet_of_join(first, next[..next.size - 1]) }
+}
+
+spec fn opposite_if_any(foot: Foot?) -> Foot? { dancing.opposite(try foot) }
+
+pub proof fn mirror_image(dance: [Move]) {
+  spec image = dancing.mirrored(dance)
+  spec end = pose_after(dance)
+  claim pose_after(image)
+    == Pose { right: -end.right, forward: end.forward, facing: dancing.reflected(end.facing) }
+  claim every side: Direction { reach(image, side) == reach(dance, dancing.reflected(side)) }
+  claim dancing.beats(image) == dancing.beats(dance)
+  claim first_foot_used(image) == opposite_if_any(first_foot_used(dance))
+  claim weight_after(image) == opposite_if_any(weight_after(dance))
+  claim is_danceable(image) == is_danceable(dance)
+
+  if dance.size > 0 {
+    mirror_image(dance[..dance.size - 1])
+    prove image[..image.size - 1] == dancing.mirrored(dance[..dance.size - 1])
+  }
 }

@@ -125,3 +125,33 @@ pub proof fn joining_is_exact(a: Summary, b: Summary, first: [Move], next: [Move
   dancing_laws.reach_of_join(first, next, :back)
   dancing_laws.reach_of_join(first, next, :left)
 }
+
+// Returns the summary of this phrase with left and right swapped, in feet, travel and turns.
+pub fn Summary.mirrored(self) -> Summary {
+  claim never panics
+
+  Summary {
+    ..self,
+    travel: Travel { ..@travel, right: -@travel.right },
+    turn: @turn.mirrored(),
+    ground: Ground { ..@ground, right: @ground.left, left: @ground.right },
+    free: @free.map(free => FreeFoot {
+      at_start: free.at_start.other(),
+      at_end: free.at_end.other(),
+    }),
+  }
+}
+
+// Mirroring a summary gives the summary of the mirrored moves.
+pub proof fn mirroring_is_exact(summary: Summary, dance: [Move]) {
+  require describes(summary, dance)
+
+  claim describes(summary.mirrored(), dancing.mirrored(dance))
+
+  dancing_laws.mirror_image(dance)
+}
+
+// Mirroring a phrase twice gives back exactly the same summary.
+pub proof fn mirroring_twice_changes_nothing(summary: Summary) {
+  claim summary.mirrored().mirrored() == summary
+}

@@ -44,3 +44,8 @@ test "a join that steps with the foot bearing the weight is rejected, even acros
 test "a join that's too large to count fails" {
   expect step(:left, right: moves.max_count).then(step(:right, right: 1)) fails TooLarge {}
 }
+
+test "a mirror swaps left and right, and keeps forward and back" {
+  phrase = step(:left, right: -30, forward: 50).then(turn(:left))
+  expect phrase.mirrored() == step(:right, right: 30, forward: 50).then(turn(:right))
+}
