@@ -133,3 +133,7 @@ pub spec fn mirrored_move(move: Move) -> Move {
 }
 
 pub spec fn mirrored(dance: [Move]) -> [Move] { dance.map(move => mirrored_move(move)) }
+
+pub spec fn repeated(dance: [Move], times: Int) -> [Move] {
+  if times <= 0 { [] } else { repeated(dance, times - 1) + dance }
+}

@@ -61,3 +61,20 @@ pub proof fn mirror_image(dance: [Move]) {
     prove image[..image.size - 1] == dancing.mirrored(dance[..dance.size - 1])
   }
 }
+
+pub proof fn repeats_add_up(dance: [Move], a: Int, b: Int) {
+  require a >= 0, b >= 0
+
+  claim dancing.repeated(dance, a) + dancing.repeated(dance, b) == dancing.repeated(dance, a + b)
+
+  if b > 0 { repeats_add_up(dance, a, b - 1) }
+}
+
+pub proof fn start_is_countable(first: [Move], next: [Move]) {
+  claim if dancing.is_countable(first + next) { dancing.is_countable(first) }
+
+  reach_of_join(first, next, :forward)
+  reach_of_join(first, next, :right)
+  reach_of_join(first, next, :back)
+  reach_of_join(first, next, :left)
+}

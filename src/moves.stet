@@ -8,6 +8,8 @@ pub type Length = Int where 0 <= it <= max_count             // in centimetres
 pub type Distance = Int where -max_count <= it <= max_count  // in centimetres
 pub type Beats = Int where 0 <= it <= max_count              // in hundredths of a beat
 
+pub type Count = Int where 1 <= it <= max_count
+
 // A length or a number of beats is above max_count.
 pub data TooLarge {}
 

@@ -1,7 +1,7 @@
 // Reduces a phrase to a few numbers, and combines those without looking at its moves again.
 import ./dancing
 import ./dancing_laws
-import ./moves { Beats, Direction, Distance, Foot, Length, Move, TooLarge, Travel }
+import ./moves { Beats, Count, Direction, Distance, Foot, Length, Move, TooLarge, Travel }
 
 // How far a dancer gets from her starting spot, toward each side.
 pub data Ground { forward: Length = 0, right: Length = 0, back: Length = 0, left: Length = 0 }
@@ -154,4 +154,33 @@ pub proof fn mirroring_is_exact(summary: Summary, dance: [Move]) {
 // Mirroring a phrase twice gives back exactly the same summary.
 pub proof fn mirroring_twice_changes_nothing(summary: Summary) {
   claim summary.mirrored().mirrored() == summary
+}
+
+// Returns the summary of this phrase danced so many times running. It works by doubling, so no
+// count takes more than a hundred joins. `dance` is there for the claims alone.
+pub fn Summary.repeated(self, times: Count, dance: ProofOnly<List<Move>>) -> Summary {
+  proved require describes(self, dance)
+  claim if succeeds { describes(result, dancing.repeated(dance, times)) }
+  claim succeeds == dancing.is_countable(dancing.repeated(dance, times))
+
+  if times == 1 {
+    proof summary_is_countable(self, dance)
+    return self
+  }
+
+  spec half_dance = dancing.repeated(dance, times / 2)
+  proof dancing_laws.repeats_add_up(dance, times / 2, times / 2)
+  proof dancing_laws.start_is_countable(half_dance, half_dance)
+  proof dancing_laws.start_is_countable(half_dance + half_dance, dance)
+  half = @repeated(times / 2, dance)
+  proof joining_is_exact(half, half, half_dance, half_dance)
+  doubled = half.then(half)
+  proof joining_is_exact(doubled, self, half_dance + half_dance, dance)
+  if times % 2 == 0 { doubled } else { doubled.then(self) }
+}
+
+proof fn summary_is_countable(summary: Summary, dance: [Move]) {
+  require describes(summary, dance)
+
+  claim dancing.is_countable(dance)
 }

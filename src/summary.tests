@@ -49,3 +49,24 @@ test "a mirror swaps left and right, and keeps forward and back" {
   phrase = step(:left, right: -30, forward: 50).then(turn(:left))
   expect phrase.mirrored() == step(:right, right: 30, forward: 50).then(turn(:right))
 }
+
+// Tests keep no proof-only values, so any list of moves will do for them.
+fn Summary.times(self, times: Count) -> Summary { @repeated(times, proof_only([])) }
+
+test "a repeat is the same as joining that many copies" {
+  phrase =
+    step(:left, right: 20, forward: 50).then(turn(each(Direction.all))).then(step(each(Foot.all)))
+  var joined = phrase
+  for times in 2..=20 {
+    joined = joined.then(phrase)
+    expect phrase.times(times) == joined
+  }
+}
+
+test "a trillion repeats aren't stepped through" {
+  side = step(:left, forward: 50).then(step(:right, forward: 50)).then(turn(:right))
+  laps = side.times(1_000_000_000_001)
+  expect laps.travel == Travel { forward: 100 }
+  expect laps.ground == Ground { forward: 100, right: 100 }
+  expect side.times(moves.max_count) fails TooLarge {}
+}
