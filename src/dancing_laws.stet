@@ -78,3 +78,14 @@ pub proof fn start_is_countable(first: [Move], next: [Move]) {
   reach_of_join(first, next, :back)
   reach_of_join(first, next, :left)
 }
+
+pub proof fn feet_of_repeat(dance: [Move], times: Int) {
+  require times >= 1
+
+  spec whole = dancing.repeated(dance, times)
+  claim weight_after(whole) == weight_after(dance)
+  claim is_danceable(whole) == (is_danceable(dance) and (times == 1 or not clashes(dance, dance)))
+
+  feet_of_join(dancing.repeated(dance, times - 1), dance)
+  if times > 1 { feet_of_repeat(dance, times - 1) }
+}

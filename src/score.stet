@@ -1,0 +1,118 @@
+// Phrases as they're written, and the check that summarizes them and finds their wrong joins.
+import ./dancing
+import ./dancing_laws
+import ./moves { Count, Foot, Move }
+import ./summary { Summary, describes }
+
+// Both count from 1, and a column is a character.
+pub data Place { line: Int, column: Int }
+
+pub data Part { place: Place, shape: Shape }
+
+pub type Shape =
+  | move(Move)
+  | named(Size)  // the position of an earlier phrase
+  | sequence(List<Part>)
+  | mirror(Part)
+  | repeat(Count, Part)
+
+// A summary, tied to the moves that it stands for. Those are never listed when the program runs.
+pub type Phrase { pub readonly summary: Summary, pub readonly dance: ProofOnly<List<Move>> }
+  claim describes(@summary, @dance)
+
+// `foot` is needed, and bears the weight. It's named as it's written there, before any mirror
+// around it. `beats` is how far into the phrase the join first comes.
+pub data WrongJoin { place: Place, beats: Int, foot: Foot, is_repeat: Bool }
+
+pub data TooLargeAt { place: Place }
+
+// Every move of a part, written out in full.
+pub spec fn written_out(part: Part, earlier: [Phrase]) -> [Move] {
+  match part.shape {
+    :move(move) => [move]
+    :named(position) => if earlier.get(position) is some(phrase) { phrase.dance } else { [] }
+    :sequence(parts) => parts.flat_map(each_part => written_out(each_part, earlier))
+    :mirror(inner) => dancing.mirrored(written_out(inner, earlier))
+    :repeat(times, inner) => dancing.repeated(written_out(inner, earlier), times)
+  }
+}
+
+// Summarizes a part that begins `start` beats into its phrase, and lists the wrong joins that are
+// written in it. Those inside a phrase that it names aren't listed again.
+pub fn summarize(part: Part, earlier: [Phrase], start: Int, edit wrong: List<WrongJoin>) -> Phrase {
+  claim if succeeds { result.dance == written_out(part, earlier) }
+
+  // Nothing is listed for a part that can be danced.
+  claim if succeeds and result.summary.joins_up { wrong.size == old wrong.size }
+
+  // A part that can't be danced is listed, unless the fault may be in an earlier phrase.
+  claim if succeeds and not result.summary.joins_up {
+    wrong.size > old wrong.size or any phrase in earlier { not phrase.summary.joins_up }
+  }
+
+  claim wrong.size >= old wrong.size
+
+  match part.shape {
+    :move(move) => Phrase { summary: Summary.of(move), dance: proof_only([move]) }
+    :named(position) => earlier[position]
+    :sequence(parts) => {
+      var done = Phrase { summary: Summary {}, dance: proof_only([]) }
+      for at, next_part in parts {
+        invariant done.dance == parts[..at].flat_map(each_part => written_out(each_part, earlier))
+        invariant wrong.size >= old wrong.size
+        invariant if done.summary.joins_up {
+          wrong.size == old wrong.size
+        } else {
+          wrong.size > old wrong.size or any phrase in earlier { not phrase.summary.joins_up }
+        }
+
+        beats = start + done.summary.beats
+        next = summarize(next_part, earlier, beats, edit wrong)
+        if done.summary.wrong_foot(next.summary) is some(foot) {
+          wrong.push(WrongJoin { place: next_part.place, beats, foot, is_repeat: false })
+        }
+
+        done = done.then(next) catch _ { fail TooLargeAt { place: next_part.place } }
+      }
+
+      done
+    }
+    :mirror(inner) => summarize(inner, earlier, start, edit wrong).mirrored()
+    :repeat(times, inner) => {
+      once = summarize(inner, earlier, start, edit wrong)
+      if times > 1 and once.summary.wrong_foot(once.summary) is some(foot) {
+        beats = start + once.summary.beats
+        wrong.push(WrongJoin { place: part.place, beats, foot, is_repeat: true })
+      }
+
+      once.repeated(times) catch _ { fail TooLargeAt { place: part.place } }
+    }
+  }
+}
+
+fn Phrase.then(self, next: Phrase) -> Phrase {
+  proof summary.joining_is_exact(@summary, next.summary, @dance, next.dance)
+  Phrase { summary: @summary.then(next.summary), dance: proof_only(@dance + next.dance) }
+}
+
+fn Phrase.mirrored(self) -> Phrase {
+  proof summary.mirroring_is_exact(@summary, @dance)
+  Phrase { summary: @summary.mirrored(), dance: proof_only(dancing.mirrored(@dance)) }
+}
+
+pub fn Phrase.repeated(self, times: Count) -> Phrase {
+  claim if succeeds { result.dance == dancing.repeated(@dance, times) }
+
+  // A repeat joins up just when the phrase does, and can follow itself.
+  claim if succeeds {
+    result.summary.joins_up
+      == (@summary.joins_up and (times == 1 or @summary.wrong_foot(@summary) is none))
+  }
+
+  proof summary.joining_is_exact(@summary, @summary, @dance, @dance)
+  proof dancing_laws.feet_of_repeat(@dance, times)
+  Phrase {
+    summary: @summary.repeated(times, @dance),
+    dance: proof_only(dancing.repeated(@dance, times)),
+  }
+}

@@ -1,0 +1,41 @@
+import ./moves { Travel }
+
+fn at(column: Int, shape: Shape) -> Part { Part { place: Place { line: 1, column }, shape } }
+
+fn step(column: Int, foot: Foot) -> Part {
+  at(column, :move(Move { action: :step(foot, Travel { forward: 50 }), beats: 100 }))
+}
+
+fn wrong_joins(part: Part, earlier: [Phrase] = []) -> List<WrongJoin> {
+  var wrong = List<WrongJoin>()
+  _ = summarize(part, earlier, 0, edit wrong)
+  wrong
+}
+
+fn wrong_at(column: Int, beats: Int, foot: Foot, is_repeat: Bool = false) -> WrongJoin {
+  WrongJoin { place: Place { line: 1, column }, beats, foot, is_repeat }
+}
+
+test "each wrong join is listed, with its place and its beat" {
+  group = at(3, :sequence([step(4, :right), step(5, :right)]))
+  expect wrong_joins(at(1, :sequence([step(1, :left), step(2, :left), group])))
+    == [wrong_at(2, 100, :left), wrong_at(5, 300, :right)]
+}
+
+test "a repeat that can't follow itself is listed once, and a single time is fine" {
+  expect wrong_joins(at(1, :repeat(9, step(2, :left)))) == [wrong_at(1, 100, :left, true)]
+  expect wrong_joins(at(1, :repeat(1, step(2, :left)))) == []
+}
+
+test "a phrase's wrong join isn't listed again where it's named" {
+  var wrong = List<WrongJoin>()
+  limp = summarize(at(1, :repeat(2, step(2, :left))), [], 0, edit wrong)
+  expect wrong_joins(at(1, :sequence([at(1, :named(0)), at(2, :mirror(at(3, :named(0))))])), [limp])
+    == []
+}
+
+test "a part that's too large to count is pointed out" {
+  expect wrong_joins(
+    at(1, :mirror(at(7, :repeat(moves.max_count, step(9, :left)))))
+  ) fails TooLargeAt { place: Place { line: 1, column: 7 } }
+}
