@@ -1,0 +1,86 @@
+// Splits a routine's text into words, numbers and punctuation.
+import unicode
+import ./score { Place }
+
+pub type Kind = word | number | comma | open | close | equals | end_of_line | end_of_file
+
+pub data Token { kind: Kind, text: Text, place: Place }
+
+// Something in the file that can't be understood.
+pub data Mistake { place: Place, message: Text }
+
+// The last token is always the end of the file.
+pub fn split(text: Str) -> List<Token> {
+  var tokens = List<Token>(), open_brackets = 0, end = Place { line: 1, column: 1 }
+  for index, line in text.trim_prefix("\u{feff}").lines() {
+    chars = line.char_list().map(c => plain_form(c))
+    var at = 0
+    while at < chars.size and chars[at] != '#' {
+      if chars[at].is_space() {
+        at += 1
+        continue
+      }
+
+      token = token_at(chars, at, Place { line: index + 1, column: at + 1 })
+      if token.kind == :open { open_brackets += 1 }
+      if token.kind == :close { open_brackets -= 1 }
+      at += token.text.char_count()
+      end = Place { line: index + 1, column: at + 1 }
+      tokens.push(token)
+    }
+
+    if open_brackets <= 0 and tokens.last() is some(last) and can_end_line(last.kind) {
+      tokens.push(Token { kind: :end_of_line, text: "", place: end })
+    }
+  }
+
+  tokens.push(Token { kind: :end_of_file, text: "", place: end })
+  tokens
+}
+
+// A line that ends in a comma or an equals sign goes on in the next one.
+fn can_end_line(kind: Kind) -> Bool { kind is not :comma | :equals | :end_of_line }
+
+// A Chinese keyboard types full-width punctuation, letters and digits, which mean the same.
+fn plain_form(c: Char) -> Char {
+  match c {
+    '\u{ff01}'..='\u{ff5e}' => Char(u8(Int(c) - 0xfee0))
+    '\u{3000}' | '\u{a0}' => ' '
+    '、' => ','
+    else => c
+  }
+}
+
+fn token_at(chars: [Char], at: Size, place: Place) -> Token {
+  kind: Kind = match chars[at] {
+    ',' => :comma
+    '(' => :open
+    ')' => :close
+    '=' => :equals
+    '0'..='9' => :number
+    c if unicode.is_letter(c) => :word
+    c => fail Mistake { place, message: "{describe(c)} can't be used here" }
+  }
+
+  var text = "{chars[at]}"
+  for c in chars[at + 1..] {
+    if not continues(kind, c) { break }
+    text.push_char(c)
+  }
+
+  Token { kind, text, place }
+}
+
+fn continues(kind: Kind, c: Char) -> Bool {
+  match kind {
+    :number => c is '0'..='9' | '.'
+    :word => unicode.is_letter(c) or c is '0'..='9' | '_' | '-' or is_accent(c)
+    else => false
+  }
+}
+
+fn is_accent(c: Char) -> Bool { unicode.category(c) is :nonspacing_mark | :spacing_mark }
+
+fn describe(c: Char) -> Text {
+  if unicode.is_printable(c) { "\"{c}\"" } else { "the character U+{Int(c).hex(4).upper_ascii()}" }
+}

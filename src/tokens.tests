@@ -1,0 +1,29 @@
+fn spelled(text: Str) -> Text {
+  split(text)
+    .map(token => if token.text.is_empty() { "<{token.kind.name}>" } else { token.text })
+    .join(" ")
+}
+
+expect spelled("") == "<end_of_file>"
+
+expect spelled("box-2=(1.5m,e\u{301}) # note\r\n\r\nb")
+  == "box-2 = ( 1.5 m , e\u{301} ) <end_of_line> b <end_of_line> <end_of_file>"
+
+test "a line goes on after a comma or an equals sign, and inside brackets" {
+  expect spelled("a =\nb,\n# note\n(c\n)\n") == "a = b , ( c ) <end_of_line> <end_of_file>"
+}
+
+test "Chinese names and punctuation are read, and a column is a character" {
+  expect spelled("\u{feff}十字步＝（甲，乙、丙）\u{3000}１２＃注")
+    == "十字步 = ( 甲 , 乙 , 丙 ) 12 <end_of_line> <end_of_file>"
+  expect split("\n十字步 = a")[1].place == Place { line: 2, column: 5 }
+}
+
+test "a stray character is named, and is never echoed if it's a control" {
+  expect split("a ; b") fails Mistake {
+    place: Place { line: 1, column: 3 },
+    message: "\";\" can't be used here",
+  }
+
+  expect split("a \u{1b}") fails Mistake { message: "the character U+001B can't be used here", .. }
+}
