@@ -1,0 +1,138 @@
+// Parses a routine file. README.md describes the notation.
+import unicode
+import ./moves { Action, Beats, Direction, Distance, Foot, Length, Move, Travel }
+import ./reader { Reader }
+import ./score { Part, Shape }
+import ./tokens { Mistake }
+
+pub data Definition { name: Text, body: Part, is_routine: Bool }
+
+pub data Sheet {
+  stride: Length = 50,  // the length of a step that doesn't give its own
+  // By the name's key, in the order of the file.
+  phrases: Map<Text, Definition> = Map(),
+}
+
+const keywords: List<Text> = ["step", "touch", "turn", "hold", "mirror", "repeat", "routine"]
+const one_beat = 100
+
+pub fn parse(text: Str) -> Sheet {
+  var input = Reader(text), sheet = Sheet {}
+  while input.peek().kind != :end_of_file { read_definition(edit input, edit sheet) }
+
+  sheet
+}
+
+fn read_definition(edit input: Reader, edit sheet: Sheet) {
+  is_routine = input.eat_keyword("routine")
+  name = input.peek()
+  if keywords.has(input.keyword()) or not input.eat(:word) {
+    fail input.expected("a name for a phrase")
+  }
+
+  key = unicode.name_key(name.text)
+  if sheet.phrases.has(key) {
+    fail Mistake { place: name.place, message: "there's already a phrase called \"{name.text}\"" }
+  }
+
+  if not input.eat(:equals) { fail input.expected("\"=\" after the name \"{name.text}\"") }
+
+  shape = read_sequence(edit input, sheet) catch TooDeep(_) {
+    fail Mistake { place: name.place, message: "\"{name.text}\" is nested too deeply" }
+  }
+
+  if not input.eat(:end_of_line) { fail input.expected("a comma or the end of the line") }
+
+  body = Part { place: name.place, shape }
+  sheet.phrases[key] = Definition { name: name.text, body, is_routine }
+}
+
+fn read_sequence(edit input: Reader, sheet: Sheet) -> Shape {
+  var parts: List<Part> = [read_part(edit input, sheet)]
+  while input.eat(:comma) { parts.push(read_part(edit input, sheet)) }
+  :sequence(parts)
+}
+
+fn read_part(edit input: Reader, sheet: Sheet) -> Part {
+  max_depth 1000  // This protects the stack.
+
+  place = input.peek().place
+  shape: Shape = if input.eat(:open) {
+    sequence = read_sequence(edit input, sheet)
+    if not input.eat(:close) { fail input.expected("a comma or \")\"") }
+    sequence
+  } else if input.eat_keyword("mirror") {
+    :mirror(read_part(edit input, sheet))
+  } else if input.eat_keyword("repeat") {
+    times = input.count()
+    :repeat(times, read_part(edit input, sheet))
+  } else if read_action(edit input, sheet.stride) is some(action) {
+    :move(Move {
+      action,
+      beats: if input.eat_keyword("for") { input.beats() } else { usual_beats(action) },
+    })
+  } else {
+    :named(read_name(edit input, sheet))
+  }
+
+  Part { place, shape }
+}
+
+// A phrase can only name those above it, so none can contain itself.
+fn read_name(edit input: Reader, sheet: Sheet) -> Size {
+  name = input.peek()
+  if not input.eat(:word) { fail input.expected("a move or the name of a phrase") }
+
+  sheet.phrases.position(unicode.name_key(name.text)) else fail Mistake {
+    place: name.place,
+    message: "\"{name.text}\" isn't a move, or a phrase that's written above this one",
+  }
+}
+
+// A turn is usually made along with a step, and shares its beat.
+fn usual_beats(action: Action) -> Beats {
+  if action is :turn(_) { 0 } else { one_beat }
+}
+
+fn read_action(edit input: Reader, stride: Length) -> Action? {
+  if input.eat_keyword("step") {
+    foot = read_foot(edit input)
+    return :step(foot, read_travel(edit input, stride))
+  }
+
+  if input.eat_keyword("touch") { return :touch(read_foot(edit input)) }
+  if input.eat_keyword("turn") { return :turn(read_turn(edit input)) }
+  if input.eat_keyword("hold") { return :hold }
+
+  none
+}
+
+fn read_foot(edit input: Reader) -> Foot {
+  if input.eat_keyword("l") { return :left }
+  if input.eat_keyword("r") { return :right }
+  fail input.expected("a foot, L or R")
+}
+
+fn read_turn(edit input: Reader) -> Direction {
+  if input.eat_keyword("left") { return :left }
+  if input.eat_keyword("right") { return :right }
+  if input.eat_keyword("around") { return :back }
+  fail input.expected("\"left\", \"right\" or \"around\"")
+}
+
+// Reads no direction for a step on the spot, one for a straight step, and two for a diagonal.
+fn read_travel(edit input: Reader, stride: Length) -> Travel {
+  var right: Distance? = none, forward: Distance? = none
+  while Direction.from_name(input.keyword()) is some(side) {
+    place = input.next().place
+    length = if input.peek().kind == :number { input.length() } else { stride }
+    edit distance = if side is :left | :right { right } else { forward }
+    if distance is not none {
+      fail Mistake { place, message: "a step goes left or right once, and forward or back once" }
+    }
+
+    distance = if side is :left | :back { -length } else { length }
+  }
+
+  Travel { right: right else 0, forward: forward else 0 }
+}
