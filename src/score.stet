@@ -37,9 +37,40 @@ pub spec fn written_out(part: Part, earlier: [Phrase]) -> [Move] {
   }
 }
 
+// Both lists have an item for each phrase.
+pub data Score { phrases: List<Phrase>, wrong_joins: List<List<WrongJoin>> }
+
+pub fn Score.of(bodies: [Part]) -> Score {
+  claim if succeeds {
+    result.phrases.size == bodies.size and result.wrong_joins.size == bodies.size
+  }
+
+  // Each summary is that of its own phrase, written out in full.
+  claim if succeeds {
+    every at, phrase in result.phrases {
+      phrase.dance == written_out(bodies[at], result.phrases[..at])
+    }
+  }
+
+  // A wrong join is listed if, and only if, some phrase can't be danced.
+  claim if succeeds {
+    result.wrong_joins.all(joins => joins.is_empty())
+      == every phrase in result.phrases { dancing.is_danceable(phrase.dance) }
+  }
+
+  var phrases = List<Phrase>(), wrong_joins = List<List<WrongJoin>>()
+  for body in bodies {
+    var wrong = List<WrongJoin>()
+    phrases.push(summarize(body, phrases, 0, edit wrong))
+    wrong_joins.push(wrong)
+  }
+
+  Score { phrases, wrong_joins }
+}
+
 // Summarizes a part that begins `start` beats into its phrase, and lists the wrong joins that are
 // written in it. Those inside a phrase that it names aren't listed again.
-pub fn summarize(part: Part, earlier: [Phrase], start: Int, edit wrong: List<WrongJoin>) -> Phrase {
+fn summarize(part: Part, earlier: [Phrase], start: Int, edit wrong: List<WrongJoin>) -> Phrase {
   claim if succeeds { result.dance == written_out(part, earlier) }
 
   // Nothing is listed for a part that can be danced.
