@@ -1,0 +1,146 @@
+// Works out how much ground the whole group needs. Everyone makes the same moves at once, and turns
+// on her own spot, so the rows keep their places on the floor's own grid.
+import ./dancing
+import ./dancing_laws
+import ./moves { Count, Length, Move, TooLarge }
+import ./score { Phrase }
+
+// Width runs along the rows, and depth from the front row to the back.
+pub data Rectangle { width: Length, depth: Length }
+
+// How many dancers each row has, from the front. Each row is centred on the longest.
+pub type Rows = List<Count> where it.size > 0
+
+pub data Formation {
+  rows: Rows = [1],
+  spacing: Rectangle = Rectangle { width: 150, depth: 150 },  // between neighbours, and rows
+  margin: Length = 50,  // kept clear on every side of a dancer, for her arms and her free foot
+}
+
+// An area, and where the group starts in it: the longest row's left end is so far from the left
+// edge, and the front row so far from the front edge.
+pub data Floor { area: Rectangle, from_left: Length, from_front: Length }
+
+pub spec fn longest_row(rows: Rows) -> Int { rows.max() else 0 }
+
+// After these moves, the dancer at this place in this row is on the floor, and so is her margin.
+// Distances across are doubled, since centring a row can take half a centimetre.
+pub spec fn is_on_floor(
+  floor: Floor,
+  formation: Formation,
+  row: Int,
+  place: Int,
+  so_far: [Move],
+) -> Bool {
+  pose = dancing.pose_after(so_far)
+  indent = longest_row(formation.rows) - (formation.rows.get(row) else 0)
+  across = 2 * (floor.from_left + pose.right) + (indent + 2 * place) * formation.spacing.width
+  behind = floor.from_front - pose.forward + row * formation.spacing.depth
+  2 * formation.margin <= across <= 2 * (floor.area.width - formation.margin)
+    and formation.margin <= behind <= floor.area.depth - formation.margin
+}
+
+// Every dancer is on the floor at the start, and after each move.
+pub spec fn holds_everyone(floor: Floor, formation: Formation, dance: [Move]) -> Bool {
+  every made in 0..=dance.size {
+    every row, dancers in formation.rows {
+      every place in 0..dancers { is_on_floor(floor, formation, row, place, dance[..made]) }
+    }
+  }
+}
+
+pub fn Rectangle.fits_in(self, other: Rectangle) -> Bool {
+  @width <= other.width and @depth <= other.depth
+}
+
+// Returns the smallest floor that holds everyone all through the routine.
+pub fn needed(routine: Phrase, formation: Formation) -> Floor {
+  claim if succeeds { holds_everyone(result, formation, routine.dance) }
+
+  // Any floor that holds everyone is at least as large, wherever they start in it.
+  claim if succeeds {
+    every other: Floor {
+      if holds_everyone(other, formation, routine.dance) { result.area.fits_in(other.area) }
+    }
+  }
+
+  // It's only too large to count if no floor that can be counted would do.
+  claim if fails {
+    every other: Floor { not holds_everyone(other, formation, routine.dance) }
+  }
+
+  proof edges_decide(formation, routine.dance)
+
+  ground = routine.summary.ground
+  longest = formation.rows.max() else panic("there's at least one row")
+  across = i128(longest - 1) * formation.spacing.width
+  deep = i128(formation.rows.size - 1) * formation.spacing.depth
+  from_left = length(formation.margin + ground.left)
+  from_front = length(formation.margin + ground.forward)
+  area = Rectangle {
+    width: length(from_left + across + ground.right + formation.margin),
+    depth: length(from_front + deep + ground.back + formation.margin),
+  }
+
+  Floor { area, from_left, from_front }
+}
+
+fn length(centimetres: i128) -> Length { Length.of(centimetres) else fail TooLarge {} }
+
+// The outermost dancers are on the floor when they're farthest out.
+spec fn holds_the_edges(floor: Floor, formation: Formation, dance: [Move]) -> Bool {
+  across = (longest_row(formation.rows) - 1) * formation.spacing.width
+  deep = (formation.rows.size - 1) * formation.spacing.depth
+  margin = formation.margin
+  floor.from_left - dancing.reach(dance, :left) >= margin
+    and floor.from_front - dancing.reach(dance, :forward) >= margin
+    and floor.from_left + across + dancing.reach(dance, :right) + margin <= floor.area.width
+    and floor.from_front + deep + dancing.reach(dance, :back) + margin <= floor.area.depth
+}
+
+proof fn edges_decide(formation: Formation, dance: [Move]) {
+  claim every floor: Floor {
+    holds_everyone(floor, formation, dance) == holds_the_edges(floor, formation, dance)
+  } by {
+    if holds_everyone(floor, formation, dance) { edges_are_needed(floor, formation, dance) }
+    if holds_the_edges(floor, formation, dance) { edges_are_enough(floor, formation, dance) }
+  }
+}
+
+proof fn edges_are_enough(floor: Floor, formation: Formation, dance: [Move]) {
+  require holds_the_edges(floor, formation, dance)
+
+  claim holds_everyone(floor, formation, dance)
+
+  prove every made in 0..=dance.size {
+    every row, dancers in formation.rows {
+      every place in 0..dancers { is_on_floor(floor, formation, row, place, dance[..made]) }
+    }
+  } by {
+    dancing_laws.stays_within_reach(dance, made, :forward)
+    dancing_laws.stays_within_reach(dance, made, :right)
+    dancing_laws.stays_within_reach(dance, made, :back)
+    dancing_laws.stays_within_reach(dance, made, :left)
+  }
+}
+
+proof fn edges_are_needed(floor: Floor, formation: Formation, dance: [Move]) {
+  require holds_everyone(floor, formation, dance)
+
+  claim holds_the_edges(floor, formation, dance)
+
+  longest = longest_row(formation.rows)
+  last_row = formation.rows.size - 1
+  prove is_on_floor(floor, formation, 0, 0, dance[..dancing_laws.farthest(dance, :forward)])
+  prove is_on_floor(floor, formation, last_row, 0, dance[..dancing_laws.farthest(dance, :back)])
+  if formation.rows.find_where(dancers => dancers == longest) is some(row) {
+    prove is_on_floor(floor, formation, row, 0, dance[..dancing_laws.farthest(dance, :left)])
+    prove is_on_floor(
+      floor,
+      formation,
+      row,
+      longest - 1,
+      dance[..dancing_laws.farthest(dance, :right)],
+    )
+  }
+}
