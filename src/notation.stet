@@ -1,6 +1,7 @@
 // Parses a routine file. README.md describes the notation.
 import unicode
-import ./moves { Action, Beats, Direction, Distance, Foot, Length, Move, Travel }
+import ./floor { Formation, Rectangle, Rows }
+import ./moves { Action, Beats, Count, Direction, Distance, Foot, Length, Move, Travel }
 import ./reader { Reader }
 import ./score { Part, Shape }
 import ./tokens { Mistake }
@@ -8,25 +9,68 @@ import ./tokens { Mistake }
 pub data Definition { name: Text, body: Part, is_routine: Bool }
 
 pub data Sheet {
+  plaza: Rectangle? = none,
+  formation: Formation = Formation {},
   stride: Length = 50,  // the length of a step that doesn't give its own
   // By the name's key, in the order of the file.
   phrases: Map<Text, Definition> = Map(),
 }
 
+type Setting = plaza | rows | spacing | margin | stride
+
 const keywords: List<Text> = ["step", "touch", "turn", "hold", "mirror", "repeat", "routine"]
 const one_beat = 100
 
 pub fn parse(text: Str) -> Sheet {
-  var input = Reader(text), sheet = Sheet {}
-  while input.peek().kind != :end_of_file { read_definition(edit input, edit sheet) }
+  var input = Reader(text), sheet = Sheet {}, given = Set<Setting>()
+  while input.peek().kind != :end_of_file {
+    if Setting.from_name(input.keyword()) is some(setting) {
+      place = input.next().place
+      if not given.add(setting) {
+        fail Mistake { place, message: "\"{setting.name}\" is given twice" }
+      }
+
+      if not sheet.phrases.is_empty() {
+        fail Mistake { place, message: "\"{setting.name}\" has to come before the first phrase" }
+      }
+
+      read_setting(edit input, setting, edit sheet)
+    } else {
+      read_definition(edit input, edit sheet)
+    }
+  }
 
   sheet
+}
+
+fn read_setting(edit input: Reader, setting: Setting, edit sheet: Sheet) {
+  match setting {
+    :plaza => sheet.plaza = read_rectangle(edit input)
+    :rows => sheet.formation.rows = read_rows(edit input)
+    :spacing => sheet.formation.spacing = read_rectangle(edit input)
+    :margin => sheet.formation.margin = input.length()
+    :stride => sheet.stride = input.length()
+  }
+
+  if not input.eat(:end_of_line) { fail input.expected("the end of the line") }
+}
+
+fn read_rectangle(edit input: Reader) -> Rectangle {
+  width = input.length()
+  if not input.eat_keyword("by") { fail input.expected("\"by\" and a depth") }
+  Rectangle { width, depth: input.length() }
+}
+
+fn read_rows(edit input: Reader) -> Rows {
+  var rows: List<Count> = [input.count()]
+  while input.eat(:comma) { rows.push(input.count()) }
+  rows
 }
 
 fn read_definition(edit input: Reader, edit sheet: Sheet) {
   is_routine = input.eat_keyword("routine")
   name = input.peek()
-  if keywords.has(input.keyword()) or not input.eat(:word) {
+  if is_reserved(input.keyword()) or not input.eat(:word) {
     fail input.expected("a name for a phrase")
   }
 
@@ -46,6 +90,8 @@ fn read_definition(edit input: Reader, edit sheet: Sheet) {
   body = Part { place: name.place, shape }
   sheet.phrases[key] = Definition { name: name.text, body, is_routine }
 }
+
+fn is_reserved(word: Str) -> Bool { keywords.has(word) or Setting.from_name(word) is not none }
 
 fn read_sequence(edit input: Reader, sheet: Sheet) -> Shape {
   var parts: List<Part> = [read_part(edit input, sheet)]

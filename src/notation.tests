@@ -47,3 +47,20 @@ test "a phrase can't contain itself, or be nested without end" {
     == "1:11: \"a\" isn't a move, or a phrase that's written above this one"
   expect mistake("a = " + "(".repeat(5000)) == "1:1: \"a\" is nested too deeply"
 }
+
+test "settings describe the plaza and the group" {
+  sheet = parse("plaza 20m by 12.5m\nrows 7, 8\nspacing 120cm by 2m\nmargin 0m")
+  expect sheet.plaza == Rectangle { width: 2000, depth: 1250 }
+  expect sheet.formation
+    == Formation { rows: [7, 8], spacing: Rectangle { width: 120, depth: 200 }, margin: 0 }
+  expect parts("stride 40cm\na = step L back") == [move(:step(:left, Travel { forward: -40 }), 100)]
+}
+
+test "a setting is given once, before the phrases that it would change" {
+  expect mistake("rows 3\nrows 4") == "2:1: \"rows\" is given twice"
+  expect mistake("a = step L back\nstride 1m")
+    == "2:1: \"stride\" has to come before the first phrase"
+  expect mistake("plaza 20m") == "1:10: expected \"by\" and a depth, but found the end of the line"
+  expect mistake("rows 3 4") == "1:8: expected the end of the line, but found \"4\""
+  expect mistake("routine rows = hold") == "1:9: expected a name for a phrase, but found \"rows\""
+}
