@@ -60,7 +60,9 @@ pub fn needed(routine: Phrase, formation: Formation) -> Floor {
   // Any floor that holds everyone is at least as large, wherever they start in it.
   claim if succeeds {
     every other: Floor {
-      if holds_everyone(other, formation, routine.dance) { result.area.fits_in(other.area) }
+      if holds_everyone(other, formation, routine.dance) {
+        result.area.width <= other.area.width and result.area.depth <= other.area.depth
+      }
     }
   }
 
@@ -83,6 +85,31 @@ pub fn needed(routine: Phrase, formation: Formation) -> Floor {
   }
 
   Floor { area, from_left, from_front }
+}
+
+// Returns where to start so that the routine is centred on the plaza, or none if it can't fit.
+pub fn on_plaza(routine: Phrase, formation: Formation, plaza: Rectangle) -> Floor? {
+  claim if result is some(floor) {
+    floor.area == plaza and holds_everyone(floor, formation, routine.dance)
+  }
+
+  claim if result is none {
+    every floor: Floor {
+      not (floor.area == plaza and holds_everyone(floor, formation, routine.dance))
+    }
+  }
+
+  proof edges_decide(formation, routine.dance)
+
+  // What's too large to count is larger than any plaza.
+  least = needed(routine, formation) catch TooLarge(_) { return none }
+  if not least.area.fits_in(plaza) { return none }
+
+  Floor {
+    area: plaza,
+    from_left: least.from_left + (plaza.width - least.area.width) / 2,
+    from_front: least.from_front + (plaza.depth - least.area.depth) / 2,
+  }
 }
 
 fn length(centimetres: i128) -> Length { Length.of(centimetres) else fail TooLarge {} }

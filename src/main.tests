@@ -13,7 +13,7 @@ test "each phrase gets a row" with scenarios {
   input = """
     葡萄藤 = step R right, step L right, step R right, touch L
     pause = hold for 1.5 beats
-    corner = mirror 葡萄藤, turn left, step R forward, pause
+    routine corner = mirror 葡萄藤, turn left, step R forward, pause
     """
   stdout = """
     phrase  beats  travel       turn  ground        free foot         joins
@@ -22,6 +22,11 @@ test "each phrase gets a row" with scenarios {
     corner    6.5  2 m left     left  2 m by 0 m    left, then left   ok
 
     Every join is on the free foot.
+
+    Routine corner, for a row of 1
+      Floor   3 m by 1 m (3 m²), with 0.5 m clear around each dancer
+      Start   front row 0.5 m from the floor's front edge
+              longest row's left end 2.5 m from its left edge
 
     """
   with_tool(() => {
@@ -32,20 +37,65 @@ test "each phrase gets a row" with scenarios {
 test "every wrong join is pointed out, and the exit code is 1" with scenarios {
   input = """
     sway = step R, step L, step R
-    song = sway, turn left, touch R, repeat 2 mirror sway
+    routine song = sway, turn left, touch R, repeat 2 mirror sway
     """
   with_tool(() => {
     found = run_command("-", input: input)
     expect found.exit_code == 1
     expect found.stdout.lines()[2].ends_with("WRONG")
-    expect found.stdout.lines()[4..] == [
-      "WRONG FOOT in song, after beat 3 (line 2, column 25).",
+    expect found.stdout.lines()[4..10] == [
+      "WRONG FOOT in song, after beat 3 (line 2, column 33).",
       "  What comes next needs the right foot, which bears the weight.",
-      "WRONG FOOT in song, after beat 4 (line 2, column 34).",
+      "WRONG FOOT in song, after beat 4 (line 2, column 42).",
       "  What comes next needs the left foot, which bears the weight.",
-      "WRONG FOOT in song, after beat 7 (line 2, column 34).",
+      "WRONG FOOT in song, after beat 7 (line 2, column 42).",
       "  Going round again needs the left foot, which bears the weight.",
     ]
+  })
+}
+
+fn on_plaza(size: Str) -> CommandResult {
+  run_command("-", input: """
+    plaza {size}
+    rows 3, 4
+    routine out = repeat 2 (step L forward, step R forward), repeat 2 (step L back, step R back)
+    """)
+}
+
+test "a routine that fits is centred on the plaza" with scenarios {
+  with_tool(() => {
+    found = on_plaza("7.5m by 5.5m")
+    expect found.exit_code == 0
+    expect found.stdout.lines()[5..10] == [
+      "Routine out, for rows of 3, 4",
+      "  Floor   5.5 m by 4.5 m (25 m²), with 0.5 m clear around each dancer",
+      "  Plaza   fits in 7.5 m by 5.5 m",
+      "  Start   front row 3 m from the plaza's front edge",
+      "          longest row's left end 1.5 m from its left edge",
+    ]
+    expect on_plaza("5.5m by 4.5m").exit_code == 0
+  })
+}
+
+test "a routine that's a centimetre too big exits with 1" with scenarios {
+  with_tool(() => {
+    narrow = on_plaza("5.49m by 5m")
+    expect narrow.exit_code == 1
+    expect narrow.stdout.contains("  Plaza   DOESN'T FIT in 5.49 m by 5 m: 0.01 m too wide\n")
+    expect on_plaza("5m by 4m").stdout.contains(": 0.5 m too wide and 0.5 m too deep\n")
+    sideways = on_plaza("4.5m by 5.5m")
+    expect sideways.exit_code == 1
+    expect sideways.stdout.contains(
+      "1 m too wide\n          It would fit if the rows ran the other way.\n"
+    )
+  })
+}
+
+test "a file with no routine doesn't pass" with scenarios {
+  with_tool(() => {
+    expect run_command("-", input: each("", "a = hold")) == refused(
+      "line 1, column 1: there's no routine to check, so write one as \"routine NAME = ...\""
+    )
   })
 }
 
@@ -56,8 +106,8 @@ test "a file that can't be read or understood exits with 2" with scenarios {
     expect run_command("gbk") == refused("the file has to be saved as UTF-8")
     expect run_command("-", input: "a = step")
       == refused("line 1, column 9: expected a foot, L or R, but found the end of the line")
-    expect run_command("-", input: "a = repeat 9999999999 repeat 9999999999 hold")
-      == refused("line 1, column 5: this makes the dance too long or too wide to count")
+    expect run_command("-", input: "routine a = repeat 9999999999 repeat 9999999999 hold")
+      == refused("line 1, column 13: this makes the dance too long or too wide to count")
   })
 }
 

@@ -1,7 +1,8 @@
 // Checks a routine file, and writes what was found.
 import unicode
 import ./notation { Definition }
-import ./score { Score, WrongJoin }
+import ./routine_report
+import ./score { Place, Score, WrongJoin }
 import ./summary { Summary }
 import ./tokens { Mistake }
 import ./wording
@@ -11,8 +12,15 @@ pub data Report { text: Text, has_passed: Bool }
 pub fn check(text: Str) -> Report {
   sheet = notation.parse(text)
   definitions = sheet.phrases.values()
+  if not definitions.any(definition => definition.is_routine) {
+    fail Mistake {
+      place: definitions.last()?.body.place else Place { line: 1, column: 1 },
+      message: "there's no routine to check, so write one as \"routine NAME = ...\"",
+    }
+  }
+
   checked = Score.of(definitions.map(definition => definition.body)) catch e {
-    fail Mistake { place: e.place, message: "this makes the dance too long or too wide to count" }
+    fail too_large(e.place)
   }
 
   var sections: List<Text> = [phrase_table(definitions, checked)]
@@ -21,7 +29,27 @@ pub fn check(text: Str) -> Report {
     if joins_up { "Every join is on the free foot.\n" } else { wrong_joins(definitions, checked) }
   )
 
-  Report { text: sections.join("\n"), has_passed: joins_up }
+  var all_fit = true
+  for at, definition in definitions {
+    if not definition.is_routine { continue }
+    section = routine_report.write(
+      definition.name,
+      checked.phrases[at],
+      sheet.formation,
+      sheet.plaza,
+    ) catch _ {
+      fail too_large(definition.body.place)
+    }
+
+    sections.push(section.text)
+    if section.is_too_big { all_fit = false }
+  }
+
+  Report { text: sections.join("\n"), has_passed: joins_up and all_fit }
+}
+
+fn too_large(place: Place) -> Mistake {
+  Mistake { place, message: "this makes the dance too long or too wide to count" }
 }
 
 fn phrase_table(definitions: [Definition], checked: Score) -> Text {
