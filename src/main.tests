@@ -27,6 +27,10 @@ test "each phrase gets a row" with scenarios {
       Floor   3 m by 1 m (3 m²), with 0.5 m clear around each dancer
       Start   front row 0.5 m from the floor's front edge
               longest row's left end 2.5 m from its left edge
+      Looped  joins up, and is back where it began every 4 times
+              any number of times needs 3 m by 3 m
+              front row 0.5 m from the floor's front edge
+              longest row's left end 2.5 m from its left edge
 
     """
   with_tool(() => {

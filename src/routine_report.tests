@@ -1,0 +1,42 @@
+import ./report
+
+// What the report says of looping this routine, for one dancer on a plaza of 4 m by 2 m.
+fn advice(routine: Str) -> List<Text> {
+  found = report.check("plaza 4m by 2m\nroutine a = {routine}")
+  expect found.has_passed
+  (found.text.cut_text("Looped").1 else "").lines().map(text => Text(text.trim()))
+}
+
+test "a routine that ends on the wrong foot passes, but can't be looped" {
+  expect advice("step L")
+    == ["doesn't join: it starts with the left foot, and ends with the weight on it"]
+}
+
+test "a routine that comes home can be looped for ever" {
+  expect advice("step L left, step R right")
+    == ["joins up, and ends where it began, so it needs no more floor"]
+  expect advice("step L left, step R left, turn around") == [
+    "joins up, and is back where it began every 2 times",
+    "any number of times needs 2 m by 1 m, which fits",
+    "front row 1 m from the plaza's front edge",
+    "longest row's left end 2.5 m from its left edge",
+  ]
+  expect advice("step L left 1m, step R left, turn left")[1]
+    == "any number of times needs 2.5 m by 2.5 m, which doesn't fit"
+}
+
+test "a routine that drifts runs out of plaza" {
+  expect advice("step L left, step R") == [
+    "joins up, but drifts 0.5 m left each time",
+    "the plaza has room for 6 times, starting from the far side",
+  ]
+}
+
+test "the times that fit are the most that a repeat would pass with" {
+  routine =
+    "(step L {each("left 30cm", "right 1m back 5cm", "")}, step R forward {each(1, 25, 40)}cm)"
+  words = advice(routine)[1].words().list()
+  times = words[5].to_int() else panic("the count is the sixth word")
+  expect report.check("plaza 4m by 2m\nroutine a = repeat {times} {routine}").has_passed
+  expect not report.check("plaza 4m by 2m\nroutine a = repeat {times + 1} {routine}").has_passed
+}
