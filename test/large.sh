@@ -1,0 +1,35 @@
+#!/bin/sh
+# Runs long songs, long files and deep nesting through the built program, $PROGRAM.
+set -eu
+
+# Ten trillion beats is the most that can be counted, and would take days to step through.
+echo 'routine song = repeat 5000000000000 (step L forward, step R forward, turn left)' > song
+"$PROGRAM" song > out
+grep -q '^song  *10000000000000  none  *none  1 m by 1 m ' out
+
+# A chain of 100,000 phrases, each of which names the one before.
+awk 'BEGIN {
+  print "p0 = hold"
+  for (i = 1; i <= 100000; i++) print "p" i " = p" i - 1 ", step L left 1m, step R"
+  print "routine chain = p100000"
+}' > chain
+"$PROGRAM" chain > out
+grep -q 'Floor   100001 m by 1 m' out
+
+# One line with 100,000 wrong joins.
+awk 'BEGIN { printf "routine limp = step L"; for (i = 0; i < 100000; i++) printf ", step L"; print "" }' > limp
+code=0
+"$PROGRAM" limp > out || code=$?
+[ "$code" = 1 ]
+[ "$(grep -c 'WRONG FOOT' out)" = 100000 ]
+
+# The deepest nesting that's allowed.
+awk 'BEGIN {
+  printf "routine deep = "
+  for (i = 0; i < 999; i++) printf "("
+  printf "hold"
+  for (i = 0; i < 999; i++) printf ")"
+  print ""
+}' > deep
+"$PROGRAM" deep > out
+grep -q '^deep  *1 ' out
