@@ -16,3 +16,21 @@ SPEC.md is a short brief, so these were decided without the owner.
 4. The floor that's reported includes every position of every dancer, all through the routine.
 5. I'm told that a routine fits the plaza when it does, and only then.
 6. A long song is checked as quickly as a short one, since repeats are never stepped through.
+
+## Other rules
+- A wrong join is listed once, in the phrase where it's written, and at the beat where it first
+  comes. Phrases that use that phrase are marked WRONG too.
+- Inside a `mirror`, a wrong join's foot is named as it's written, before the mirror.
+- A wrong join in any phrase gives exit code 1, even if no routine uses that phrase.
+- A routine with a wrong join still gets its floor, but no "Looped" line.
+- A file with no `routine` is refused, so that it can't seem to have passed.
+- Only the first mistake in the notation is reported.
+- Names and keywords ignore case. A name begins with a letter, may go on with digits, `-` and `_`,
+  and can't be a setting, a move, `mirror`, `repeat` or `routine`.
+- Lengths are whole centimetres, and beats are whole hundredths. Finer ones are refused, not rounded.
+- Square metres are rounded up.
+- A routine that fits exactly does fit. One that would only fit with the rows running the other way
+  doesn't, and the report mentions that way.
+- The starting place centres the routine's floor on the plaza.
+- Counting stops at ten trillion beats or metres, which a routine's looped lap has to be within too,
+  and parts nest at most 1,000 deep. Beyond those, the file is refused.

@@ -9,6 +9,17 @@ fn refused(message: Str) -> CommandResult {
   CommandResult { exit_code: 2, stderr: "plaza: {message}\n" }
 }
 
+const evening: [u8] = embed "../examples/evening.dance"
+
+test "the README's example passes" with scenarios {
+  with_tool(() => {
+    write_file("evening", evening)
+    found = run_command("evening")
+    expect found.exit_code == 0
+    expect found.stdout.contains("  Floor   14.5 m by 8 m (116 m²)")
+  })
+}
+
 test "each phrase gets a row" with scenarios {
   input = """
     葡萄藤 = step R right, step L right, step R right, touch L
