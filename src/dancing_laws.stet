@@ -89,23 +89,3 @@ pub proof fn feet_of_repeat(dance: [Move], times: Int) {
   feet_of_join(dancing.repeated(dance, times - 1), dance)
   if times > 1 { feet_of_repeat(dance, times - 1) }
 }
-
-pub proof fn stays_within_reach(dance: [Move], made: Int, side: Direction) {
-  require 0 <= made <= dance.size
-
-  claim dancing.toward(pose_after(dance[..made]), side) <= reach(dance, side)
-
-  if made < dance.size { stays_within_reach(dance[..dance.size - 1], made, side) }
-}
-
-// How many moves she has made when she's farthest toward this side.
-pub spec fn farthest(dance: [Move], side: Direction) -> Int {
-  claim 0 <= result <= dance.size
-  claim dancing.toward(pose_after(dance[..result]), side) == reach(dance, side)
-
-  if dance.size == 0 or dancing.toward(pose_after(dance), side) == reach(dance, side) {
-    return dance.size
-  }
-
-  farthest(dance[..dance.size - 1], side)
-}

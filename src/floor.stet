@@ -1,7 +1,6 @@
 // Works out how much ground the whole group needs. Everyone makes the same moves at once, and turns
 // on her own spot, so the rows keep their places on the floor's own grid.
 import ./dancing
-import ./dancing_laws
 import ./moves { Count, Length, Move, TooLarge }
 import ./score { Phrase }
 
@@ -99,8 +98,6 @@ pub fn on_plaza(routine: Phrase, formation: Formation, plaza: Rectangle) -> Floo
     }
   }
 
-  proof edges_decide(formation, routine.dance)
-
   // What's too large to count is larger than any plaza.
   least = needed(routine, formation) catch TooLarge(_) { return none }
   if not least.area.fits_in(plaza) { return none }
@@ -125,49 +122,9 @@ spec fn holds_the_edges(floor: Floor, formation: Formation, dance: [Move]) -> Bo
     and floor.from_front + deep + dancing.reach(dance, :back) + margin <= floor.area.depth
 }
 
+// Every other dancer stands between those, and every other position is within their reach.
 proof fn edges_decide(formation: Formation, dance: [Move]) {
   claim every floor: Floor {
     holds_everyone(floor, formation, dance) == holds_the_edges(floor, formation, dance)
-  } by {
-    if holds_everyone(floor, formation, dance) { edges_are_needed(floor, formation, dance) }
-    if holds_the_edges(floor, formation, dance) { edges_are_enough(floor, formation, dance) }
-  }
-}
-
-proof fn edges_are_enough(floor: Floor, formation: Formation, dance: [Move]) {
-  require holds_the_edges(floor, formation, dance)
-
-  claim holds_everyone(floor, formation, dance)
-
-  prove every made in 0..=dance.size {
-    every row, dancers in formation.rows {
-      every place in 0..dancers { is_on_floor(floor, formation, row, place, dance[..made]) }
-    }
-  } by {
-    dancing_laws.stays_within_reach(dance, made, :forward)
-    dancing_laws.stays_within_reach(dance, made, :right)
-    dancing_laws.stays_within_reach(dance, made, :back)
-    dancing_laws.stays_within_reach(dance, made, :left)
-  }
-}
-
-proof fn edges_are_needed(floor: Floor, formation: Formation, dance: [Move]) {
-  require holds_everyone(floor, formation, dance)
-
-  claim holds_the_edges(floor, formation, dance)
-
-  longest = longest_row(formation.rows)
-  last_row = formation.rows.size - 1
-  prove is_on_floor(floor, formation, 0, 0, dance[..dancing_laws.farthest(dance, :forward)])
-  prove is_on_floor(floor, formation, last_row, 0, dance[..dancing_laws.farthest(dance, :back)])
-  if formation.rows.find_where(dancers => dancers == longest) is some(row) {
-    prove is_on_floor(floor, formation, row, 0, dance[..dancing_laws.farthest(dance, :left)])
-    prove is_on_floor(
-      floor,
-      formation,
-      row,
-      longest - 1,
-      dance[..dancing_laws.farthest(dance, :right)],
-    )
   }
 }

@@ -72,7 +72,6 @@ proof fn comes_home(dance: [Move], times: Int) {
 
   claim is_home(repeated(dance, times))
 
-  dancing_laws.pose_of_join(repeated(dance, 0), dance)
   dancing_laws.pose_of_join(repeated(dance, 1), dance)
   dancing_laws.pose_of_join(repeated(dance, 2), dance)
   dancing_laws.pose_of_join(repeated(dance, 3), dance)

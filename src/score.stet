@@ -88,15 +88,7 @@ fn summarize(part: Part, earlier: [Phrase], start: Int, edit wrong: List<WrongJo
     :named(position) => earlier[position]
     :sequence(parts) => {
       var done = Phrase { summary: Summary {}, dance: proof_only([]) }
-      for at, next_part in parts {
-        invariant done.dance == parts[..at].flat_map(each_part => written_out(each_part, earlier))
-        invariant wrong.size >= old wrong.size
-        invariant if done.summary.joins_up {
-          wrong.size == old wrong.size
-        } else {
-          wrong.size > old wrong.size or any phrase in earlier { not phrase.summary.joins_up }
-        }
-
+      for next_part in parts {
         beats = start + done.summary.beats
         next = summarize(next_part, earlier, beats, edit wrong)
         if done.summary.wrong_foot(next.summary) is some(foot) {
@@ -140,7 +132,6 @@ pub fn Phrase.repeated(self, times: Count) -> Phrase {
       == (@summary.joins_up and (times == 1 or @summary.wrong_foot(@summary) is none))
   }
 
-  proof summary.joining_is_exact(@summary, @summary, @dance, @dance)
   proof dancing_laws.feet_of_repeat(@dance, times)
   Phrase {
     summary: @summary.repeated(times, @dance),

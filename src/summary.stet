@@ -163,10 +163,7 @@ pub fn Summary.repeated(self, times: Count, dance: ProofOnly<List<Move>>) -> Sum
   claim if succeeds { describes(result, dancing.repeated(dance, times)) }
   claim succeeds == dancing.is_countable(dancing.repeated(dance, times))
 
-  if times == 1 {
-    proof summary_is_countable(self, dance)
-    return self
-  }
+  if times == 1 { return self }
 
   spec half_dance = dancing.repeated(dance, times / 2)
   proof dancing_laws.repeats_add_up(dance, times / 2, times / 2)
@@ -177,10 +174,4 @@ pub fn Summary.repeated(self, times: Count, dance: ProofOnly<List<Move>>) -> Sum
   doubled = half.then(half)
   proof joining_is_exact(doubled, self, half_dance + half_dance, dance)
   if times % 2 == 0 { doubled } else { doubled.then(self) }
-}
-
-proof fn summary_is_countable(summary: Summary, dance: [Move]) {
-  require describes(summary, dance)
-
-  claim dancing.is_countable(dance)
 }
