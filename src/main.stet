@@ -18,9 +18,7 @@ fn main() -> u8 {
   options = cli.read<Options>("plaza") catch e { return cli.report(e) }
   bytes = io.reader_or_stdin(options.file.path()).read_all() catch e { return stop(2, "{e}") }
   text = bytes.utf8() else return stop(2, "the file has to be saved as UTF-8")
-  found = report.check(text) catch e {
-    return stop(2, "line {e.place.line}, column {e.place.column}: {e.message}")
-  }
+  found = report.check(text) catch e { return stop(2, "{e.place.text()}: {e.message}") }
 
   io.with_stdout(add => add(found.text)) catch e { return stop(3, "the report was lost: {e}") }
 

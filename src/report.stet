@@ -94,7 +94,7 @@ fn wrong_joins(definitions: [Definition], checked: Score) -> Text {
 fn wrong_join(name: Str, join: WrongJoin) -> Text {
   what = if join.is_repeat { "Going round again" } else { "What comes next" }
   """
-    WRONG FOOT in {name}, after beat {wording.beats(join.beats)} (line {join.place.line}, column {join.place.column}).
+    WRONG FOOT in {name}, after beat {wording.beats(join.beats)} ({join.place.text()}).
       {what} needs the {join.foot.name} foot, which bears the weight.
 
     """

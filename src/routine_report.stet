@@ -17,12 +17,7 @@ pub fn write(name: Str, routine: Phrase, formation: Formation, plaza: Rectangle?
 
   least = floor.needed(routine, formation)
   var text = "Routine {name}, for {rows(formation)}\n", is_too_big = false
-  text.add(
-    line(
-      "Floor",
-      "{size(least.area)} ({wording.square_metres(least.area.width, least.area.depth)}), with {metres(formation.margin)} clear around each dancer",
-    )
-  )
+  text.add(floor_line(least.area, formation.margin))
   if plaza is some(ground) {
     if floor.on_plaza(routine, formation, ground) is some(centred) {
       text.add(line("Plaza", "fits in {size(ground)}") + start_lines("Start", centred, "plaza"))
@@ -84,6 +79,11 @@ fn size(area: Rectangle) -> Text { wording.rectangle(area.width, area.depth) }
 fn rows(formation: Formation) -> Text {
   sizes = formation.rows.map(dancers => "{dancers}").join(", ")
   if formation.rows.size == 1 { "a row of {sizes}" } else { "rows of {sizes}" }
+}
+
+fn floor_line(area: Rectangle, margin: Int) -> Text {
+  covered = wording.square_metres(area.width, area.depth)
+  line("Floor", "{size(area)} ({covered}), with {metres(margin)} clear around each dancer")
 }
 
 fn start_lines(label: Str, start: Floor, noun: Str) -> Text {

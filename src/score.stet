@@ -7,6 +7,8 @@ import ./summary { Summary, describes }
 // Both count from 1, and a column is a character.
 pub data Place { line: Int, column: Int }
 
+pub fn Place.text(self) -> Text { "line {@line}, column {@column}" }
+
 pub data Part { place: Place, shape: Shape }
 
 pub type Shape =
