@@ -3,6 +3,7 @@ import ./dancing
 import ./dancing_laws
 import ./moves { Count, Foot, Move }
 import ./summary { Summary, describes }
+import ./written
 
 // Both count from 1, and a column is a character.
 pub data Place { line: Int, column: Int }
@@ -28,16 +29,7 @@ pub data WrongJoin { place: Place, beats: Int, foot: Foot, is_repeat: Bool }
 
 pub data TooLargeAt { place: Place }
 
-// Every move of a part, written out in full.
-pub spec fn written_out(part: Part, earlier: [Phrase]) -> [Move] {
-  match part.shape {
-    :move(move) => [move]
-    :named(position) => if earlier.get(position) is some(phrase) { phrase.dance } else { [] }
-    :sequence(parts) => parts.flat_map(each_part => written_out(each_part, earlier))
-    :mirror(inner) => dancing.mirrored(written_out(inner, earlier))
-    :repeat(times, inner) => dancing.repeated(written_out(inner, earlier), times)
-  }
-}
+pub spec fn dances_of(phrases: [Phrase]) -> [[Move]] { phrases.map(phrase => phrase.dance) }
 
 // Both lists have an item for each phrase.
 pub data Score { phrases: List<Phrase>, wrong_joins: List<List<WrongJoin>> }
@@ -48,11 +40,7 @@ pub fn Score.of(bodies: [Part]) -> Score {
   }
 
   // Each summary is that of its own phrase, written out in full.
-  claim if succeeds {
-    every at, phrase in result.phrases {
-      phrase.dance == written_out(bodies[at], result.phrases[..at])
-    }
-  }
+  claim if succeeds { dances_of(result.phrases) == written.dances(bodies) }
 
   // A wrong join is listed if, and only if, some phrase can't be danced.
   claim if succeeds {
@@ -61,7 +49,9 @@ pub fn Score.of(bodies: [Part]) -> Score {
   }
 
   var phrases = List<Phrase>(), wrong_joins = List<List<WrongJoin>>()
-  for body in bodies {
+  for at, body in bodies {
+    invariant dances_of(phrases) == written.dances(bodies[..at])
+
     var wrong = List<WrongJoin>()
     phrases.push(summarize(body, phrases, 0, edit wrong))
     wrong_joins.push(wrong)
@@ -73,7 +63,7 @@ pub fn Score.of(bodies: [Part]) -> Score {
 // Summarizes a part that begins `start` beats into its phrase, and lists the wrong joins that are
 // written in it. Those inside a phrase that it names aren't listed again.
 fn summarize(part: Part, earlier: [Phrase], start: Int, edit wrong: List<WrongJoin>) -> Phrase {
-  claim if succeeds { result.dance == written_out(part, earlier) }
+  claim if succeeds { result.dance == written.moves_of(part, dances_of(earlier)) }
 
   // Nothing is listed for a part that can be danced.
   claim if succeeds and result.summary.joins_up { wrong.size == old wrong.size }
