@@ -3,7 +3,7 @@ import ./dancing
 import ./dancing_laws
 import ./moves { Count, Foot, Move }
 import ./summary { Summary, describes }
-import ./written
+import ./written { Clash }
 
 // Both count from 1, and a column is a character.
 pub data Place { line: Int, column: Int }
@@ -31,6 +31,15 @@ pub data TooLargeAt { place: Place }
 
 pub spec fn dances_of(phrases: [Phrase]) -> [[Move]] { phrases.map(phrase => phrase.dance) }
 
+pub spec fn as_clashes(joins: [WrongJoin]) -> [Clash] {
+  joins.map(join => Clash {
+    place: join.place,
+    beats: join.beats,
+    foot: join.foot,
+    is_repeat: join.is_repeat,
+  })
+}
+
 // Both lists have an item for each phrase.
 pub data Score { phrases: List<Phrase>, wrong_joins: List<List<WrongJoin>> }
 
@@ -41,6 +50,14 @@ pub fn Score.of(bodies: [Part]) -> Score {
 
   // Each summary is that of its own phrase, written out in full.
   claim if succeeds { dances_of(result.phrases) == written.dances(bodies) }
+
+  // Each phrase lists just the wrong joins that are written in it, with their places, beats and
+  // feet.
+  claim if succeeds {
+    every at, joins in result.wrong_joins {
+      as_clashes(joins) == written.clashes_in(bodies[at], written.dances(bodies[..at]), 0)
+    }
+  }
 
   // A wrong join is listed if, and only if, some phrase can't be danced.
   claim if succeeds {
@@ -65,6 +82,10 @@ pub fn Score.of(bodies: [Part]) -> Score {
 fn summarize(part: Part, earlier: [Phrase], start: Int, edit wrong: List<WrongJoin>) -> Phrase {
   claim if succeeds { result.dance == written.moves_of(part, dances_of(earlier)) }
 
+  claim if succeeds {
+    as_clashes(wrong) == as_clashes(old wrong) + written.clashes_in(part, dances_of(earlier), start)
+  }
+
   // Nothing is listed for a part that can be danced.
   claim if succeeds and result.summary.joins_up { wrong.size == old wrong.size }
 
@@ -80,7 +101,12 @@ fn summarize(part: Part, earlier: [Phrase], start: Int, edit wrong: List<WrongJo
     :named(position) => earlier[position]
     :sequence(parts) => {
       var done = Phrase { summary: Summary {}, dance: proof_only([]) }
-      for next_part in parts {
+      for at, next_part in parts {
+        invariant done.dance
+          == parts[..at].flat_map(each_part => written.moves_of(each_part, dances_of(earlier)))
+        invariant as_clashes(wrong)
+          == as_clashes(old wrong) + written.clashes_among(parts[..at], dances_of(earlier), start)
+
         beats = start + done.summary.beats
         next = summarize(next_part, earlier, beats, edit wrong)
         if done.summary.wrong_foot(next.summary) is some(foot) {

@@ -27,6 +27,13 @@ test "a repeat that can't follow itself is listed once, and a single time is fin
   expect wrong_joins(at(1, :repeat(1, step(2, :left)))) == []
 }
 
+test "a wrong join in a mirror or a repeat counts the beats before it, and keeps its foot" {
+  limp = at(3, :sequence([step(4, :right), step(5, :right), step(6, :left)]))
+  shape = each(Shape.mirror(limp), :repeat(3, limp))
+  pause = at(1, :move(Move { action: :hold, beats: 250 }))
+  expect wrong_joins(at(1, :sequence([pause, at(2, shape)]))) == [wrong_at(5, 350, :right)]
+}
+
 test "a phrase's wrong join isn't listed again where it's named" {
   var wrong = List<WrongJoin>()
   limp = summarize(at(1, :repeat(2, step(2, :left))), [], 0, edit wrong)

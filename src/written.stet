@@ -1,8 +1,8 @@
 // What a written phrase means: the moves that it stands for, and the joins in it that are wrong.
 // Like dancing.stet, none of this is built, and it calls none of the code that it judges.
 import ./dancing
-import ./moves { Move }
-import ./score { Part }
+import ./moves { Foot, Move }
+import ./score { Part, Place }
 
 // Every move of a part, written out in full. `earlier` has the moves of each phrase above it.
 pub spec fn moves_of(part: Part, earlier: [[Move]]) -> [Move] {
@@ -22,4 +22,46 @@ pub spec fn dances(bodies: [Part]) -> [[Move]] {
   last = bodies.last() else return []
   earlier = dances(bodies[..bodies.size - 1])
   earlier + [moves_of(last, earlier)]
+}
+
+// A score.WrongJoin, with no limit on its beats.
+pub spec data Clash { place: Place, beats: Int, foot: Foot, is_repeat: Bool }
+
+// The wrong joins that are written in a part, which begins `start` beats into its phrase. A named
+// phrase keeps its own, and a repeat has only those of its first time round and of going round
+// again.
+pub spec fn clashes_in(part: Part, earlier: [[Move]], start: Int) -> [Clash] {
+  match part.shape {
+    :move(_) | :named(_) => []
+    :sequence(parts) => clashes_among(parts, earlier, start)
+    :mirror(inner) => clashes_in(inner, earlier, start)
+    :repeat(times, inner) => {
+      once = moves_of(inner, earlier)
+      clashes_in(inner, earlier, start)
+        + if times > 1 { clash_at(part.place, once, once, start, true) } else { [] }
+    }
+  }
+}
+
+pub spec fn clashes_among(parts: [Part], earlier: [[Move]], start: Int) -> [Clash] {
+  if parts.size == 0 { return [] }
+  last = parts[parts.size - 1]
+  others = parts[..parts.size - 1]
+  before = others.flat_map(part => moves_of(part, earlier))
+  clashes_among(others, earlier, start)
+    + clashes_in(last, earlier, start + dancing.beats(before))
+    + clash_at(last.place, before, moves_of(last, earlier), start, false)
+}
+
+// The join of `first` to `next`, if it's wrong.
+spec fn clash_at(
+  place: Place,
+  first: [Move],
+  next: [Move],
+  start: Int,
+  is_repeat: Bool,
+) -> [Clash] {
+  foot = dancing.first_foot_used(next) else return []
+  if dancing.weight_after(first) != foot { return [] }
+  [Clash { place, beats: start + dancing.beats(first), foot, is_repeat }]
 }
