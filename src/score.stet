@@ -4,6 +4,7 @@ import ./dancing_laws
 import ./moves { Count, Foot, Move }
 import ./summary { Summary, describes }
 import ./written { Clash }
+import ./written_laws
 
 // Both count from 1, and a column is a character.
 pub data Place { line: Int, column: Int }
@@ -59,6 +60,24 @@ pub fn Score.of(bodies: [Part]) -> Score {
     }
   }
 
+  // Nobody is sent to a beat where nothing is wrong.
+  claim if succeeds {
+    every at, joins in result.wrong_joins {
+      every clash in as_clashes(joins) {
+        written_laws.stumbles_after(result.phrases[at].dance, clash.beats)
+      }
+    }
+  }
+
+  // A phrase that can't be danced always leads to a wrong join, in it or in a phrase that it names.
+  claim if succeeds {
+    every at, joins in result.wrong_joins {
+      dancing.is_danceable(result.phrases[at].dance)
+        or joins.size > 0
+        or written_laws.borrows_a_stumble(bodies[at], written.dances(bodies[..at]))
+    }
+  }
+
   // A wrong join is listed if, and only if, some phrase can't be danced.
   claim if succeeds {
     result.wrong_joins.all(joins => joins.is_empty())
@@ -69,6 +88,8 @@ pub fn Score.of(bodies: [Part]) -> Score {
   for at, body in bodies {
     invariant dances_of(phrases) == written.dances(bodies[..at])
 
+    proof written_laws.every_clash_is_real(body, dances_of(phrases), 0)
+    proof written_laws.no_stumble_is_missed(body, dances_of(phrases), 0)
     var wrong = List<WrongJoin>()
     phrases.push(summarize(body, phrases, 0, edit wrong))
     wrong_joins.push(wrong)

@@ -1,0 +1,162 @@
+// Checks written.clashes_in against the dance itself, so that a slip in that definition can't send
+// the leader to a beat where nothing is wrong, or leave her with nothing to look for.
+import ./dancing { beats, clashes, is_danceable }
+import ./dancing_laws
+import ./moves { Move }
+import ./score { Part }
+import ./written { clashes_among, clashes_in, moves_of }
+
+// After so many beats of this dance, the next foot that's used bears the weight.
+pub spec fn stumbles_after(dance: [Move], count: Int) -> Bool {
+  any made in 0..=dance.size { stumbles_at(dance, made, count) }
+}
+
+spec fn stumbles_at(dance: [Move], made: Int, count: Int) -> Bool {
+  0 <= made <= dance.size
+    and beats(dance[..made]) == count
+    and clashes(dance[..made], dance[made..])
+}
+
+// Whoever dances the part up to a wrong join's beat does find herself on the wrong foot.
+pub proof fn every_clash_is_real(part: Part, earlier: [[Move]], start: Int) {
+  claim every clash in clashes_in(part, earlier, start) {
+    stumbles_after(moves_of(part, earlier), clash.beats - start)
+  }
+
+  match part.shape {
+    :move(_) | :named(_) => {}
+    :sequence(parts) => real_in_sequence(parts, earlier, start)
+    :mirror(inner) => {
+      every_clash_is_real(inner, earlier, start)
+      prove every clash in clashes_in(inner, earlier, start) {
+        stumbles_after(moves_of(part, earlier), clash.beats - start)
+      } by {
+        stumble_in_mirror(moves_of(inner, earlier), clash.beats - start)
+      }
+    }
+    :repeat(times, inner) => {
+      once = moves_of(inner, earlier)
+      rest = dancing.repeated(once, times - 1)
+      every_clash_is_real(inner, earlier, start)
+      dancing_laws.repeats_add_up(once, 1, times - 1)
+      prove moves_of(part, earlier) == once + rest
+      stumbles_of_join(once, rest)
+      if times > 1 {
+        dancing_laws.repeats_add_up(once, 1, times - 2)
+        dancing_laws.feet_of_join(once, dancing.repeated(once, times - 2))
+      }
+    }
+  }
+}
+
+proof fn real_in_sequence(parts: [Part], earlier: [[Move]], start: Int) {
+  claim every clash in clashes_among(parts, earlier, start) {
+    stumbles_after(parts.flat_map(part => moves_of(part, earlier)), clash.beats - start)
+  }
+
+  if parts.size > 0 {
+    last = parts[parts.size - 1]
+    before = parts[..parts.size - 1].flat_map(part => moves_of(part, earlier))
+    real_in_sequence(parts[..parts.size - 1], earlier, start)
+    every_clash_is_real(last, earlier, start + beats(before))
+    prove parts.flat_map(part => moves_of(part, earlier)) == before + moves_of(last, earlier)
+    stumbles_of_join(before, moves_of(last, earlier))
+  }
+}
+
+proof fn stumbles_of_join(first: [Move], next: [Move]) {
+  spec whole = first + next
+  claim every made in 0..=first.size {
+    if clashes(first[..made], first[made..]) { stumbles_after(whole, beats(first[..made])) }
+  }
+
+  claim every made in 0..=next.size {
+    if clashes(next[..made], next[made..]) {
+      stumbles_after(whole, beats(first) + beats(next[..made]))
+    }
+  }
+
+  claim if clashes(first, next) { stumbles_after(whole, beats(first)) }
+
+  prove every made in 0..=first.size {
+    if clashes(first[..made], first[made..]) { stumbles_at(whole, made, beats(first[..made])) }
+  } by {
+    prove whole[..made] == first[..made]
+    prove whole[made..] == first[made..] + next
+    dancing_laws.feet_of_join(first[made..], next)
+  }
+
+  prove every made in 0..=next.size {
+    if clashes(next[..made], next[made..]) {
+      stumbles_at(whole, first.size + made, beats(first) + beats(next[..made]))
+    }
+  } by {
+    prove whole[..first.size + made] == first + next[..made]
+    prove whole[first.size + made..] == next[made..]
+    dancing_laws.feet_of_join(first, next[..made])
+  }
+
+  prove if clashes(first, next) { stumbles_at(whole, first.size, beats(first)) }
+}
+
+proof fn stumble_in_mirror(dance: [Move], count: Int) {
+  require stumbles_after(dance, count)
+
+  spec image = dancing.mirrored(dance)
+  claim stumbles_after(image, count)
+
+  prove every made in 0..=dance.size {
+    if stumbles_at(dance, made, count) { stumbles_at(image, made, count) }
+  } by {
+    prove image[..made] == dancing.mirrored(dance[..made])
+    prove image[made..] == dancing.mirrored(dance[made..])
+    dancing_laws.mirror_image(dance[..made])
+    dancing_laws.mirror_image(dance[made..])
+  }
+}
+
+// The part names a phrase that can't be danced.
+pub spec fn borrows_a_stumble(part: Part, earlier: [[Move]]) -> Bool {
+  match part.shape {
+    :move(_) => false
+    :named(_) => not is_danceable(moves_of(part, earlier))
+    :sequence(parts) => parts.any(each_part => borrows_a_stumble(each_part, earlier))
+    :mirror(inner) | :repeat(_, inner) => borrows_a_stumble(inner, earlier)
+  }
+}
+
+// If a part can't be danced, it has a wrong join of its own, or names a phrase that can't be
+// danced.
+pub proof fn no_stumble_is_missed(part: Part, earlier: [[Move]], start: Int) {
+  claim if clashes_in(part, earlier, start).size == 0 and not borrows_a_stumble(part, earlier) {
+    is_danceable(moves_of(part, earlier))
+  }
+
+  match part.shape {
+    :move(_) | :named(_) => {}
+    :sequence(parts) => none_missed_in_sequence(parts, earlier, start)
+    :mirror(inner) => {
+      no_stumble_is_missed(inner, earlier, start)
+      dancing_laws.mirror_image(moves_of(inner, earlier))
+    }
+    :repeat(times, inner) => {
+      no_stumble_is_missed(inner, earlier, start)
+      dancing_laws.feet_of_repeat(moves_of(inner, earlier), times)
+    }
+  }
+}
+
+proof fn none_missed_in_sequence(parts: [Part], earlier: [[Move]], start: Int) {
+  claim if clashes_among(parts, earlier, start).size == 0
+      and not parts.any(part => borrows_a_stumble(part, earlier)) {
+    is_danceable(parts.flat_map(part => moves_of(part, earlier)))
+  }
+
+  if parts.size > 0 {
+    last = parts[parts.size - 1]
+    before = parts[..parts.size - 1].flat_map(part => moves_of(part, earlier))
+    none_missed_in_sequence(parts[..parts.size - 1], earlier, start)
+    no_stumble_is_missed(last, earlier, start + beats(before))
+    dancing_laws.feet_of_join(before, moves_of(last, earlier))
+  }
+}
