@@ -45,6 +45,9 @@ pub spec fn as_clashes(joins: [WrongJoin]) -> [Clash] {
 pub data Score { phrases: List<Phrase>, wrong_joins: List<List<WrongJoin>> }
 
 pub fn Score.of(bodies: [Part]) -> Score {
+  // A file is only refused here if it's too large to count.
+  claim succeeds == written.are_countable(bodies)
+
   claim if succeeds {
     result.phrases.size == bodies.size and result.wrong_joins.size == bodies.size
   }
@@ -101,6 +104,7 @@ pub fn Score.of(bodies: [Part]) -> Score {
 // Summarizes a part that begins `start` beats into its phrase, and lists the wrong joins that are
 // written in it. Those inside a phrase that it names aren't listed again.
 fn summarize(part: Part, earlier: [Phrase], start: Int, edit wrong: List<WrongJoin>) -> Phrase {
+  claim succeeds == written.is_countable(part, dances_of(earlier))
   claim if succeeds { result.dance == written.moves_of(part, dances_of(earlier)) }
 
   claim if succeeds {
@@ -134,6 +138,10 @@ fn summarize(part: Part, earlier: [Phrase], start: Int, edit wrong: List<WrongJo
           wrong.push(WrongJoin { place: next_part.place, beats, foot, is_repeat: false })
         }
 
+        spec rest =
+          parts[at + 1..].flat_map(each_part => written.moves_of(each_part, dances_of(earlier)))
+        prove written.moves_of(part, dances_of(earlier)) == done.dance + next.dance + rest
+        proof dancing_laws.start_is_countable(done.dance + next.dance, rest)
         done = done.then(next) catch _ { fail TooLargeAt { place: next_part.place } }
       }
 
@@ -153,6 +161,8 @@ fn summarize(part: Part, earlier: [Phrase], start: Int, edit wrong: List<WrongJo
 }
 
 fn Phrase.then(self, next: Phrase) -> Phrase {
+  claim succeeds == dancing.is_countable(@dance + next.dance)
+
   proof summary.joining_is_exact(@summary, next.summary, @dance, next.dance)
   Phrase { summary: @summary.then(next.summary), dance: proof_only(@dance + next.dance) }
 }
@@ -163,6 +173,7 @@ fn Phrase.mirrored(self) -> Phrase {
 }
 
 pub fn Phrase.repeated(self, times: Count) -> Phrase {
+  claim succeeds == dancing.is_countable(dancing.repeated(@dance, times))
   claim if succeeds { result.dance == dancing.repeated(@dance, times) }
 
   // A repeat joins up just when the phrase does, and can follow itself.

@@ -46,3 +46,13 @@ test "a part that's too large to count is pointed out" {
     at(1, :mirror(at(7, :repeat(moves.max_count, step(9, :left)))))
   ) fails TooLargeAt { place: Place { line: 1, column: 7 } }
 }
+
+test "a sequence that outgrows the count is pointed out where it does" {
+  longest = at(2, :move(Move { action: :hold, beats: moves.max_count }))
+  expect wrong_joins(at(1, :sequence([longest]))) == []
+  expect wrong_joins(at(1, :sequence([
+    longest,
+    step(3, :left),
+    step(4, :right),
+  ]))) fails TooLargeAt { place: Place { line: 1, column: 3 } }
+}

@@ -24,6 +24,21 @@ pub spec fn dances(bodies: [Part]) -> [[Move]] {
   earlier + [moves_of(last, earlier)]
 }
 
+// The program can count this part, and each part that's written inside it.
+pub spec fn is_countable(part: Part, earlier: [[Move]]) -> Bool {
+  is_whole_countable = dancing.is_countable(moves_of(part, earlier))
+  match part.shape {
+    :move(_) | :named(_) => true
+    :sequence(parts) => is_whole_countable and parts.all(inner => is_countable(inner, earlier))
+    :mirror(inner) => is_countable(inner, earlier)
+    :repeat(_, inner) => is_whole_countable and is_countable(inner, earlier)
+  }
+}
+
+pub spec fn are_countable(bodies: [Part]) -> Bool {
+  every at, body in bodies { is_countable(body, dances(bodies[..at])) }
+}
+
 // A score.WrongJoin, with no limit on its beats.
 pub spec data Clash { place: Place, beats: Int, foot: Foot, is_repeat: Bool }
 
