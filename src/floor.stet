@@ -20,6 +20,11 @@ pub data Formation {
 // edge, and the front row so far from the front edge.
 pub data Floor { area: Rectangle, from_left: Length, from_front: Length }
 
+pub type OnPlaza = no_plaza | fits(start: Floor) | too_big(plaza: Rectangle)
+
+// The floor that a dance needs, and how that compares with the plaza.
+pub data Fit { least: Floor, on_plaza: OnPlaza }
+
 pub spec fn longest_row(rows: Rows) -> Int { rows.max() else 0 }
 
 // After these moves, the dancer at this place in this row is on the floor, and so is her margin.
@@ -48,27 +53,75 @@ pub spec fn holds_everyone(floor: Floor, formation: Formation, dance: [Move]) ->
   }
 }
 
+// There's somewhere in this area that the group can start, and stay inside it.
+pub spec fn can_fit(area: Rectangle, formation: Formation, dance: [Move]) -> Bool {
+  any floor: Floor {
+    floor.area == area and holds_everyone(floor, formation, dance)
+  }
+}
+
+// Some floor that the program can count is large enough.
+pub spec fn has_a_floor(formation: Formation, dance: [Move]) -> Bool {
+  any floor: Floor { holds_everyone(floor, formation, dance) }
+}
+
+// The floor holds everyone, and any other that does is at least as large, wherever they start in
+// it.
+pub spec fn is_least(floor: Floor, formation: Formation, dance: [Move]) -> Bool {
+  holds_everyone(floor, formation, dance) and every other: Floor {
+    if holds_everyone(other, formation, dance) {
+      floor.area.width <= other.area.width and floor.area.depth <= other.area.depth
+    }
+  }
+}
+
+// Opposite sides have the same ground to spare, to within a centimetre.
+spec fn is_centred(start: Floor, least: Floor) -> Bool {
+  left = start.from_left - least.from_left
+  front = start.from_front - least.from_front
+  right = start.area.width - least.area.width - left
+  back = start.area.depth - least.area.depth - front
+  -1 <= right - left <= 1 and -1 <= back - front <= 1
+}
+
+// All that `fit` says is true of this group, dancing these moves.
+pub spec fn measures(fit: Fit, formation: Formation, plaza: Rectangle?, dance: [Move]) -> Bool {
+  is_least(fit.least, formation, dance) and match fit.on_plaza {
+    :no_plaza => plaza is none
+    :fits(start) => plaza == start.area
+      and holds_everyone(start, formation, dance)
+      and is_centred(start, fit.least)
+    :too_big(area) => plaza == area and not can_fit(area, formation, dance)
+  }
+}
+
 pub fn Rectangle.fits_in(self, other: Rectangle) -> Bool {
   @width <= other.width and @depth <= other.depth
 }
 
+pub fn Fit.of(routine: Phrase, formation: Formation, plaza: Rectangle?) -> Fit {
+  claim succeeds == has_a_floor(formation, routine.dance)
+  claim if succeeds { measures(result, formation, plaza, routine.dance) }
+
+  proof edges_decide(formation, routine.dance)
+
+  least = needed(routine, formation)
+  area = plaza else return Fit { least, on_plaza: :no_plaza }
+  if not least.area.fits_in(area) { return Fit { least, on_plaza: :too_big(area) } }
+
+  start = Floor {
+    area,
+    from_left: least.from_left + (area.width - least.area.width) / 2,
+    from_front: least.from_front + (area.depth - least.area.depth) / 2,
+  }
+
+  Fit { least, on_plaza: :fits(start) }
+}
+
 // Returns the smallest floor that holds everyone all through the routine.
-pub fn needed(routine: Phrase, formation: Formation) -> Floor {
-  claim if succeeds { holds_everyone(result, formation, routine.dance) }
-
-  // Any floor that holds everyone is at least as large, wherever they start in it.
-  claim if succeeds {
-    every other: Floor {
-      if holds_everyone(other, formation, routine.dance) {
-        result.area.width <= other.area.width and result.area.depth <= other.area.depth
-      }
-    }
-  }
-
-  // It's only too large to count if no floor that can be counted would do.
-  claim if fails {
-    every other: Floor { not holds_everyone(other, formation, routine.dance) }
-  }
+fn needed(routine: Phrase, formation: Formation) -> Floor {
+  claim succeeds == has_a_floor(formation, routine.dance)
+  claim if succeeds { is_least(result, formation, routine.dance) }
 
   proof edges_decide(formation, routine.dance)
 
@@ -84,29 +137,6 @@ pub fn needed(routine: Phrase, formation: Formation) -> Floor {
   }
 
   Floor { area, from_left, from_front }
-}
-
-// Returns where to start so that the routine is centred on the plaza, or none if it can't fit.
-pub fn on_plaza(routine: Phrase, formation: Formation, plaza: Rectangle) -> Floor? {
-  claim if result is some(floor) {
-    floor.area == plaza and holds_everyone(floor, formation, routine.dance)
-  }
-
-  claim if result is none {
-    every floor: Floor {
-      not (floor.area == plaza and holds_everyone(floor, formation, routine.dance))
-    }
-  }
-
-  // What's too large to count is larger than any plaza.
-  least = needed(routine, formation) catch TooLarge(_) { return none }
-  if not least.area.fits_in(plaza) { return none }
-
-  Floor {
-    area: plaza,
-    from_left: least.from_left + (plaza.width - least.area.width) / 2,
-    from_front: least.from_front + (plaza.depth - least.area.depth) / 2,
-  }
 }
 
 fn length(centimetres: i128) -> Length { Length.of(centimetres) else fail TooLarge {} }

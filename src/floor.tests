@@ -25,3 +25,9 @@ test "the floor includes the longest row, and ground that's only passed through"
 test "a floor that's too large to count fails" {
   expect needed(phrase("hold"), Formation { rows: [moves.max_count] }) fails TooLarge {}
 }
+
+test "an odd centimetre of spare plaza goes to the right and to the back" {
+  plaza = Rectangle { width: 105, depth: 101 }
+  expect Fit.of(phrase("hold"), Formation {}, plaza).on_plaza
+    == :fits(Floor { area: plaza, from_left: 52, from_front: 50 })
+}

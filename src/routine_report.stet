@@ -1,5 +1,5 @@
 // Writes the part of the report that says how much ground one routine needs.
-import ./floor { Floor, Formation, Rectangle }
+import ./floor { Fit, Floor, Formation, Rectangle }
 import ./looping
 import ./moves { Travel }
 import ./score { Phrase }
@@ -10,27 +10,24 @@ pub data Section { text: Text, is_too_big: Bool }
 pub fn write(name: Str, routine: Phrase, formation: Formation, plaza: Rectangle?) -> Section {
   // A routine is only called too big if there's nowhere on the plaza that it could start.
   claim if succeeds and plaza is some(ground) {
-    result.is_too_big == not any start: Floor {
-      start.area == ground and floor.holds_everyone(start, formation, routine.dance)
-    }
+    result.is_too_big == not floor.can_fit(ground, formation, routine.dance)
   }
 
-  least = floor.needed(routine, formation)
-  var text = "Routine {name}, for {rows(formation)}\n", is_too_big = false
-  text.add(floor_line(least.area, formation.margin))
-  if plaza is some(ground) {
-    if floor.on_plaza(routine, formation, ground) is some(centred) {
-      text.add(line("Plaza", "fits in {size(ground)}") + start_lines("Start", centred, "plaza"))
-    } else {
-      text.add(shortfall(least.area, ground))
-      is_too_big = true
-    }
-  } else {
-    text.add(start_lines("Start", least, "floor"))
-  }
+  fit = Fit.of(routine, formation, plaza)
+  text = "Routine {name}, for {rows(formation)}\n"
+    + floor_line(fit.least.area, formation.margin)
+    + plaza_lines(fit)
+    + looped(routine, formation, fit.least.area, plaza)
+  Section { text, is_too_big: fit.on_plaza is :too_big(_) }
+}
 
-  text.add(looped(routine, formation, least.area, plaza))
-  Section { text, is_too_big }
+fn plaza_lines(fit: Fit) -> Text {
+  match fit.on_plaza {
+    :no_plaza => start_lines("Start", fit.least, "floor")
+    :fits(start) =>
+      line("Plaza", "fits in {size(start.area)}") + start_lines("Start", start, "plaza")
+    :too_big(plaza) => shortfall(fit.least.area, plaza)
+  }
 }
 
 // This is advice, and doesn't decide whether the routine passes, since it may be danced just once.
@@ -48,13 +45,17 @@ fn looped(routine: Phrase, formation: Formation, once: Rectangle, plaza: Rectang
     return line("Looped", "joins up, and ends where it began, so it needs no more floor")
   }
 
-  least = floor.needed(lap.phrase, formation)
-  text = line("Looped", "joins up, and is back where it began every {lap.times} times")
-  needs = "any number of times needs {size(least.area)}"
-  ground = plaza else return text + line("", needs) + start_lines("", least, "floor")
-  centred = floor.on_plaza(lap.phrase, formation, ground)
-    else return text + line("", "{needs}, which doesn't fit")
-  text + line("", "{needs}, which fits") + start_lines("", centred, "plaza")
+  line("Looped", "joins up, and is back where it began every {lap.times} times")
+    + lap_lines(Fit.of(lap.phrase, formation, plaza))
+}
+
+fn lap_lines(lap: Fit) -> Text {
+  needs = "any number of times needs {size(lap.least.area)}"
+  match lap.on_plaza {
+    :no_plaza => line("", needs) + start_lines("", lap.least, "floor")
+    :fits(start) => line("", "{needs}, which fits") + start_lines("", start, "plaza")
+    :too_big(_) => line("", "{needs}, which doesn't fit")
+  }
 }
 
 fn drifting(drift: Travel, once: Rectangle, plaza: Rectangle?) -> Text {
