@@ -1,7 +1,7 @@
 // Works out how much ground the whole group needs. Everyone makes the same moves at once, and turns
 // on her own spot, so the rows keep their places on the floor's own grid.
 import ./dancing
-import ./moves { Count, Length, Move, TooLarge }
+import ./moves { Count, Direction, Length, Move, TooLarge }
 import ./score { Phrase }
 
 // Width runs along the rows, and depth from the front row to the back.
@@ -157,4 +157,55 @@ proof fn edges_decide(formation: Formation, dance: [Move]) {
   claim every floor: Floor {
     holds_everyone(floor, formation, dance) == holds_the_edges(floor, formation, dance)
   }
+}
+
+// Whether a dance can fit depends only on how far it spreads each way.
+pub proof fn spread_decides(area: Rectangle, formation: Formation, dance: [Move]) {
+  spec from_left = formation.margin + dancing.reach(dance, :left)
+  spec from_front = formation.margin + dancing.reach(dance, :forward)
+  claim can_fit(area, formation, dance)
+    == (width_needed(formation, dance) <= area.width
+      and depth_needed(formation, dance) <= area.depth)
+
+  edges_decide(formation, dance)
+  if width_needed(formation, dance) <= area.width and depth_needed(formation, dance) <= area.depth {
+    prove holds_everyone(Floor { area, from_left, from_front }, formation, dance)
+  }
+}
+
+pub spec fn width_needed(formation: Formation, dance: [Move]) -> Int {
+  (longest_row(formation.rows) - 1) * formation.spacing.width
+    + 2 * formation.margin
+    + dancing.reach(dance, :left)
+    + dancing.reach(dance, :right)
+}
+
+pub spec fn depth_needed(formation: Formation, dance: [Move]) -> Int {
+  (formation.rows.size - 1) * formation.spacing.depth
+    + 2 * formation.margin
+    + dancing.reach(dance, :forward)
+    + dancing.reach(dance, :back)
+}
+
+pub proof fn least_is_the_spread(least: Floor, formation: Formation, dance: [Move]) {
+  require is_least(least, formation, dance)
+
+  claim least.area.width == width_needed(formation, dance)
+  claim least.area.depth == depth_needed(formation, dance)
+
+  spread_decides(least.area, formation, dance)
+  area = Rectangle { width: width_needed(formation, dance), depth: depth_needed(formation, dance) }
+  spread_decides(area, formation, dance)
+}
+
+// A floor that holds one dance holds any other that goes no farther.
+pub proof fn holds_a_smaller_dance(formation: Formation, dance: [Move], smaller: [Move]) {
+  require every side: Direction { dancing.reach(smaller, side) <= dancing.reach(dance, side) }
+
+  claim every floor: Floor {
+    if holds_everyone(floor, formation, dance) { holds_everyone(floor, formation, smaller) }
+  }
+
+  edges_decide(formation, dance)
+  edges_decide(formation, smaller)
 }

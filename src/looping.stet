@@ -1,21 +1,150 @@
 // What happens when a routine is danced over and over, for as long as the music lasts.
 import ./dancing { reach, repeated }
 import ./dancing_laws
-import ./floor { Rectangle }
-import ./moves { Count, Direction, Move, Travel }
+import ./floor { Fit, Floor, Formation, Rectangle }
+import ./moves { Count, Direction, Foot, Move, Travel }
 import ./score { Phrase }
 
+pub type Outcome =
+  | stumbles(Foot)  // going round again needs this foot, which bears the weight
+  | ends_where_it_began
+  | laps(times: Count, fit: Fit)  // it's back where it began after so many times
+  | drifts(Travel, room: Int?)    // so many times fit the plaza, if there's one that it fits
+
+// All that `outcome` says is true of this group, dancing these moves over and over.
+pub spec fn foretells(
+  outcome: Outcome,
+  formation: Formation,
+  plaza: Rectangle?,
+  dance: [Move],
+) -> Bool {
+  end = dancing.pose_after(dance)
+  (outcome is :stumbles(_)) == dancing.clashes(dance, dance) and match outcome {
+    :stumbles(foot) => dancing.weight_after(dance) == foot
+    :ends_where_it_began => is_home(dance)
+    :laps(times, fit) => is_home(repeated(dance, times))
+      and (every fewer in 1..times { not is_home(repeated(dance, fewer)) })
+      and floor.measures(fit, formation, plaza, repeated(dance, times))
+    :drifts(travel, room) => not is_home(dance)
+      and end == dancing.Pose { right: travel.right, forward: travel.forward, facing: :forward }
+      and match plaza {
+        some(area) => every times: Count {
+          floor.can_fit(area, formation, repeated(dance, times)) == (times <= (room else 0))
+        }
+        none => room is none
+      }
+  }
+}
+
+// The routine turns, and the lap that brings it round to the front is too large to count.
+pub spec fn has_too_large_a_lap(formation: Formation, dance: [Move]) -> Bool {
+  facing = dancing.pose_after(dance).facing
+  whole = repeated(dance, if facing == :back { 2 } else { 4 })
+  facing != :forward and not (dancing.is_countable(whole) and floor.has_a_floor(formation, whole))
+}
+
+// A group that follows the advice never stumbles or leaves its floor, however long the music lasts.
+pub proof fn advice_is_safe(
+  outcome: Outcome,
+  formation: Formation,
+  plaza: Rectangle?,
+  dance: [Move],
+  encores: Count,
+) {
+  require foretells(outcome, formation, plaza, dance), dancing.is_danceable(dance)
+
+  spec song = repeated(dance, encores)
+  claim dancing.is_danceable(song) == (encores == 1 or outcome is not :stumbles(_))
+  claim if outcome is :ends_where_it_began {
+    every start: Floor {
+      if floor.holds_everyone(start, formation, dance) {
+        floor.holds_everyone(start, formation, song)
+      }
+    }
+  }
+
+  claim if outcome is :laps(_, fit) {
+    floor.holds_everyone(fit.least, formation, song)
+      and if fit.on_plaza is :fits(start) { floor.holds_everyone(start, formation, song) }
+  }
+
+  dancing_laws.feet_of_repeat(dance, encores)
+  if outcome is :ends_where_it_began | :laps(_, _) {
+    times = if outcome is :laps(lap_times, _) { lap_times } else { 1 }
+    prove every side: Direction { reach(song, side) <= reach(repeated(dance, times), side) } by {
+      stays_within_lap(dance, times, encores, side)
+    }
+
+    floor.holds_a_smaller_dance(formation, repeated(dance, times), song)
+  }
+}
+
+// `once` is the fit of the routine itself.
+pub fn outcome(routine: Phrase, once: Fit, formation: Formation, plaza: Rectangle?) -> Outcome {
+  proved require floor.measures(once, formation, plaza, routine.dance)
+  claim if succeeds { foretells(result, formation, plaza, routine.dance) }
+  claim fails
+    == (not dancing.clashes(routine.dance, routine.dance)
+      and has_too_large_a_lap(formation, routine.dance))
+
+  if routine.summary.wrong_foot(routine.summary) is some(foot) { return :stumbles(foot) }
+
+  found = lap(routine)
+    else return :drifts(routine.summary.travel, room_to_drift(routine, once, formation, plaza))
+  if found.times == 1 { return :ends_where_it_began }
+
+  :laps(found.times, Fit.of(found.phrase, formation, plaza))
+}
+
+fn room_to_drift(routine: Phrase, once: Fit, formation: Formation, plaza: Rectangle?) -> Int? {
+  proved require floor.measures(once, formation, plaza, routine.dance)
+  require routine.summary.turn == :forward, routine.summary.travel != Travel {}
+  claim if plaza is none { result is none }
+  claim if plaza is some(area) {
+    every times: Count {
+      floor.can_fit(area, formation, repeated(routine.dance, times)) == (times <= (result else 0))
+    }
+  }
+
+  area = try plaza
+  proof floor.spread_decides(area, formation, routine.dance)
+  prove every times: Count {
+    floor.can_fit(area, formation, repeated(routine.dance, times))
+      == has_room(times, routine.summary.travel, once.least.area, area)
+  } by {
+    floor.least_is_the_spread(once.least, formation, routine.dance)
+    drift_adds_up(routine.dance, times)
+    floor.spread_decides(area, formation, repeated(routine.dance, times))
+  }
+
+  if not once.least.area.fits_in(area) { return none }
+  times_that_fit(routine.summary.travel, once.least.area, area)
+}
+
 // A lap is the routine danced `times` times, which brings each dancer back to her spot and facing.
-pub data Lap { times: Count, phrase: Phrase }
+data Lap { times: Count, phrase: Phrase }
 
 // Returns none if the routine drifts, as it does when it travels and ends facing the same way.
-pub fn lap(routine: Phrase) -> Lap? {
+fn lap(routine: Phrase) -> Lap? {
   claim if succeeds {
     (result is none) == (routine.summary.turn == :forward and routine.summary.travel != Travel {})
   }
 
   claim if succeeds and result is some(found) {
     found.phrase.dance == repeated(routine.dance, found.times)
+  }
+
+  claim fails
+    == (routine.summary.turn != :forward
+      and not dancing.is_countable(
+        repeated(routine.dance, times_to_face_front(routine.summary.turn))
+      ))
+
+  // It comes home then, and no sooner.
+  claim if succeeds and result is some(found) {
+    found.times == times_to_face_front(routine.summary.turn)
+      and is_home(found.phrase.dance)
+      and every fewer in 1..found.times { not is_home(repeated(routine.dance, fewer)) }
   }
 
   // However often the routine is danced, nobody goes beyond the ground of one lap.
@@ -48,9 +177,16 @@ table times_to_face_front(turn: Direction) -> Count {
   :left or :right => 4
 }
 
+spec fn has_room(times: Int, drift: Travel, once: Rectangle, plaza: Rectangle) -> Bool {
+  once.width + (times - 1) * drift.right.abs() <= plaza.width
+    and once.depth + (times - 1) * drift.forward.abs() <= plaza.depth
+}
+
 // How many times running a drifting routine fits, if one time needs `once`.
-pub fn times_that_fit(drift: Travel, once: Rectangle, plaza: Rectangle) -> Int {
+fn times_that_fit(drift: Travel, once: Rectangle, plaza: Rectangle) -> Int {
   require drift != Travel {}, once.fits_in(plaza)
+  claim result >= 1
+  claim every times: Count { (times <= result) == has_room(times, drift, once, plaza) }
 
   var encores = List<Int>()
   if drift.right != 0 { encores.push((plaza.width - once.width) / drift.right.abs()) }
@@ -71,6 +207,7 @@ proof fn comes_home(dance: [Move], times: Int) {
   require times == times_to_face_front(end.facing), end.facing != :forward or is_home(dance)
 
   claim is_home(repeated(dance, times))
+  claim every fewer in 1..times { not is_home(repeated(dance, fewer)) }
 
   dancing_laws.pose_of_join(repeated(dance, 1), dance)
   dancing_laws.pose_of_join(repeated(dance, 2), dance)
@@ -88,4 +225,28 @@ proof fn stays_within_lap(dance: [Move], lap_times: Int, times: Int, side: Direc
   dancing_laws.repeats_add_up(dance, shorter, rest)
   dancing_laws.reach_of_join(repeated(dance, shorter), repeated(dance, rest), side)
   if times > lap_times { stays_within_lap(dance, lap_times, rest, side) }
+}
+
+// Each time round, a routine that ends facing the front goes farther by just its travel.
+proof fn drift_adds_up(dance: [Move], times: Int) {
+  spec end = dancing.pose_after(dance)
+
+  require times >= 1, end.facing == :forward
+
+  claim dancing.pose_after(repeated(dance, times))
+    == dancing.Pose { right: times * end.right, forward: times * end.forward, facing: :forward }
+  claim every side: Direction {
+    reach(repeated(dance, times), side)
+      == reach(dance, side) + (times - 1) * max(dancing.toward(end, side), 0)
+  }
+
+  if times > 1 {
+    before = repeated(dance, times - 1)
+    drift_adds_up(dance, times - 1)
+    dancing_laws.pose_of_join(before, dance)
+    dancing_laws.reach_of_join(before, dance, :forward)
+    dancing_laws.reach_of_join(before, dance, :right)
+    dancing_laws.reach_of_join(before, dance, :back)
+    dancing_laws.reach_of_join(before, dance, :left)
+  }
 }

@@ -1,7 +1,6 @@
 // Writes the part of the report that says how much ground one routine needs.
 import ./floor { Fit, Floor, Formation, Rectangle }
-import ./looping
-import ./moves { Travel }
+import ./looping { Outcome }
 import ./score { Phrase }
 import ./wording { metres }
 
@@ -17,7 +16,12 @@ pub fn write(name: Str, routine: Phrase, formation: Formation, plaza: Rectangle?
   text = "Routine {name}, for {rows(formation)}\n"
     + floor_line(fit.least.area, formation.margin)
     + plaza_lines(fit)
-    + looped(routine, formation, fit.least.area, plaza)
+    + if routine.summary.joins_up {
+      looped(looping.outcome(routine, fit, formation, plaza))
+    } else {
+      ""
+    }
+
   Section { text, is_too_big: fit.on_plaza is :too_big(_) }
 }
 
@@ -31,22 +35,19 @@ fn plaza_lines(fit: Fit) -> Text {
 }
 
 // This is advice, and doesn't decide whether the routine passes, since it may be danced just once.
-fn looped(routine: Phrase, formation: Formation, once: Rectangle, plaza: Rectangle?) -> Text {
-  if not routine.summary.joins_up { return "" }
-  if routine.summary.wrong_foot(routine.summary) is some(foot) {
-    return line(
+fn looped(outcome: Outcome) -> Text {
+  match outcome {
+    :stumbles(foot) => line(
       "Looped",
       "doesn't join: it starts with the {foot.name} foot, and ends with the weight on it",
     )
+    :ends_where_it_began =>
+      line("Looped", "joins up, and ends where it began, so it needs no more floor")
+    :laps(times, fit) =>
+      line("Looped", "joins up, and is back where it began every {times} times") + lap_lines(fit)
+    :drifts(travel, room) =>
+      line("Looped", "joins up, but drifts {wording.travel(travel)} each time") + room_line(room)
   }
-
-  lap = looping.lap(routine) else return drifting(routine.summary.travel, once, plaza)
-  if lap.times == 1 {
-    return line("Looped", "joins up, and ends where it began, so it needs no more floor")
-  }
-
-  line("Looped", "joins up, and is back where it began every {lap.times} times")
-    + lap_lines(Fit.of(lap.phrase, formation, plaza))
 }
 
 fn lap_lines(lap: Fit) -> Text {
@@ -58,19 +59,9 @@ fn lap_lines(lap: Fit) -> Text {
   }
 }
 
-fn drifting(drift: Travel, once: Rectangle, plaza: Rectangle?) -> Text {
-  var text = line("Looped", "joins up, but drifts {wording.travel(drift)} each time")
-  if plaza is some(ground) and once.fits_in(ground) {
-    times = looping.times_that_fit(drift, once, ground)
-    text.add(
-      line(
-        "",
-        "the plaza has room for {times.with_noun("time", "times")}, starting from the far side",
-      )
-    )
-  }
-
-  text
+fn room_line(room: Int?) -> Text {
+  times = room else return ""
+  line("", "the plaza has room for {times.with_noun("time", "times")}, starting from the far side")
 }
 
 fn line(label: Str, text: Str) -> Text { "  {label.pad_end(8)}{text}\n" }

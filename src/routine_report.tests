@@ -1,8 +1,8 @@
 import ./report
 
-// What the report says of looping this routine, for one dancer on a plaza of 4 m by 2 m.
-fn advice(routine: Str) -> List<Text> {
-  found = report.check("plaza 4m by 2m\nroutine a = {routine}")
+// What the report says of looping this routine, which by default is for one dancer.
+fn advice(routine: Str, settings: Str = "plaza 4m by 2m") -> List<Text> {
+  found = report.check("{settings}\nroutine a = {routine}")
   expect found.has_passed
   (found.text.cut_text("Looped").1 else "").lines().map(text => Text(text.trim()))
 }
@@ -23,6 +23,18 @@ test "a routine that comes home can be looped for ever" {
   ]
   expect advice("step L left 1m, step R left, turn left")[1]
     == "any number of times needs 2.5 m by 2.5 m, which doesn't fit"
+}
+
+test "a lap is measured, and fitted to the plaza, for all the rows" {
+  square = "step L left 1m, step R, turn left"
+  expect advice(square, "rows 3, 2\nplaza 6m by 4m") == [
+    "joins up, and is back where it began every 4 times",
+    "any number of times needs 5 m by 3.5 m, which fits",
+    "front row 0.75 m from the plaza's front edge",
+    "longest row's left end 2 m from its left edge",
+  ]
+  expect advice(square, "rows 3, 2\nplaza 6m by 3m")[1..]
+    == ["any number of times needs 5 m by 3.5 m, which doesn't fit"]
 }
 
 test "a routine that drifts runs out of plaza" {
