@@ -106,6 +106,40 @@ test "a routine that's a centimetre too big exits with 1" with scenarios {
   })
 }
 
+test "one fault fails the file, whether it comes first, in the middle or last" with scenarios {
+  with_tool(() => {
+    var lines: List<Text> = ["routine a = hold", "routine b = hold"]
+    fault = each(
+      "routine far = step L left 9m",
+      "routine limp = step L, step L",
+      "unused = step L, step L",
+    )
+    lines.insert(each(0, 1, 2), fault)
+    expect run_command("-", input: "plaza 2m by 2m\n{lines.join("\n")}").exit_code == 1
+  })
+}
+
+test "only a routine has to fit the plaza" with scenarios {
+  with_tool(() => {
+    expect run_command(
+      "-",
+      input: "plaza 2m by 2m\nfar = step L left 9m\nroutine a = hold",
+    ).exit_code == 0
+  })
+}
+
+test "a floor or a lap that's too large to count is refused, at its routine" with scenarios {
+  with_tool(() => {
+    input = each(
+      "rows 1000000000000000\nroutine a = hold",
+      "rows 1\nroutine a = turn left for 2500000000000.01 beats",
+      "margin 5000000000000m\nroutine a = step L left, step R right",
+    )
+    expect run_command("-", input: input)
+      == refused("line 2, column 9: this makes the dance too long or too wide to count")
+  })
+}
+
 test "a file with no routine doesn't pass" with scenarios {
   with_tool(() => {
     expect run_command("-", input: each("", "a = hold")) == refused(

@@ -1,8 +1,9 @@
 // Checks a routine file, and writes what was found.
 import unicode
-import ./notation { Definition }
+import ./findings { Findings, NoRoutine }
+import ./notation { Sheet }
 import ./routine_report
-import ./score { Place, Score, WrongJoin }
+import ./score { Place, Score, TooLargeAt, WrongJoin }
 import ./summary { Summary }
 import ./tokens { Mistake }
 import ./wording
@@ -10,55 +11,50 @@ import ./wording
 pub data Report { text: Text, has_passed: Bool }
 
 pub fn check(text: Str) -> Report {
+  // However the text is read, it gets a report if it can be checked, and passes just when it
+  // should.
+  claim if notation.parse(text) returns sheet {
+    succeeds == findings.can_be_checked(sheet)
+      and if succeeds { result.has_passed == findings.passes(sheet) }
+  }
+
   sheet = notation.parse(text)
-  definitions = sheet.phrases.values()
-  if not definitions.any(definition => definition.is_routine) {
-    fail Mistake {
-      place: definitions.last()?.body.place else Place { line: 1, column: 1 },
-      message: "there's no routine to check, so write one as \"routine NAME = ...\"",
+  found = Findings.of(sheet) catch e {
+    fail match e {
+      NoRoutine(_) => no_routine(sheet)
+      TooLargeAt(at) => too_large(at.place)
     }
   }
 
-  checked = Score.of(definitions.map(definition => definition.body)) catch e {
-    fail too_large(e.place)
+  Report { text: write(sheet, found), has_passed: found.has_passed }
+}
+
+fn no_routine(sheet: Sheet) -> Mistake {
+  Mistake {
+    place: sheet.phrases.values().last()?.body.place else Place { line: 1, column: 1 },
+    message: "there's no routine to check, so write one as \"routine NAME = ...\"",
   }
-
-  var sections: List<Text> = [phrase_table(definitions, checked)]
-  joins_up = checked.wrong_joins.all(joins => joins.is_empty())
-  sections.push(
-    if joins_up { "Every join is on the free foot.\n" } else { wrong_joins(definitions, checked) }
-  )
-
-  var all_fit = true
-  for at, definition in definitions {
-    if not definition.is_routine { continue }
-    section = routine_report.write(
-      definition.name,
-      checked.phrases[at],
-      sheet.formation,
-      sheet.plaza,
-    ) catch _ {
-      fail too_large(definition.body.place)
-    }
-
-    sections.push(section.text)
-    if section.is_too_big { all_fit = false }
-  }
-
-  Report { text: sections.join("\n"), has_passed: joins_up and all_fit }
 }
 
 fn too_large(place: Place) -> Mistake {
   Mistake { place, message: "this makes the dance too long or too wide to count" }
 }
 
-fn phrase_table(definitions: [Definition], checked: Score) -> Text {
+fn write(sheet: Sheet, found: Findings) -> Text {
+  names = sheet.phrases.map((_, definition) => definition.name)
+  var sections: List<Text> = [phrase_table(names, found.score), wrong_joins(names, found.score)]
+  for routine in found.routines {
+    sections.push(routine_report.write(names[routine.position], routine, sheet.formation))
+  }
+
+  sections.join("\n")
+}
+
+fn phrase_table(names: [Text], checked: Score) -> Text {
   var rows: List<List<Text>> = [
     ["phrase", "beats", "travel", "turn", "ground", "free foot", "joins"],
   ]
-  for at, definition in definitions {
-    rows.push(phrase_row(definition.name, checked.phrases[at].summary))
-  }
+  for at, name in names { rows.push(phrase_row(name, checked.phrases[at].summary)) }
 
   unicode.format_table(rows, [:left, :right])
 }
@@ -80,15 +76,15 @@ fn phrase_row(name: Str, phrase: Summary) -> List<Text> {
   ]
 }
 
-fn wrong_joins(definitions: [Definition], checked: Score) -> Text {
+fn wrong_joins(names: [Text], checked: Score) -> Text {
   var text = ""
   for at, joins in checked.wrong_joins {
     for join in joins.sorted_by(each_join => each_join.beats) {
-      text.add(wrong_join(definitions[at].name, join))
+      text.add(wrong_join(names[at], join))
     }
   }
 
-  text
+  if text.is_empty() { "Every join is on the free foot.\n" } else { text }
 }
 
 fn wrong_join(name: Str, join: WrongJoin) -> Text {

@@ -1,28 +1,14 @@
 // Writes the part of the report that says how much ground one routine needs.
+import ./findings { Routine }
 import ./floor { Fit, Floor, Formation, Rectangle }
 import ./looping { Outcome }
-import ./score { Phrase }
 import ./wording { metres }
 
-pub data Section { text: Text, is_too_big: Bool }
-
-pub fn write(name: Str, routine: Phrase, formation: Formation, plaza: Rectangle?) -> Section {
-  // A routine is only called too big if there's nowhere on the plaza that it could start.
-  claim if succeeds and plaza is some(ground) {
-    result.is_too_big == not floor.can_fit(ground, formation, routine.dance)
-  }
-
-  fit = Fit.of(routine, formation, plaza)
-  text = "Routine {name}, for {rows(formation)}\n"
-    + floor_line(fit.least.area, formation.margin)
-    + plaza_lines(fit)
-    + if routine.summary.joins_up {
-      looped(looping.outcome(routine, fit, formation, plaza))
-    } else {
-      ""
-    }
-
-  Section { text, is_too_big: fit.on_plaza is :too_big(_) }
+pub fn write(name: Str, routine: Routine, formation: Formation) -> Text {
+  "Routine {name}, for {rows(formation)}\n"
+    + floor_line(routine.fit.least.area, formation.margin)
+    + plaza_lines(routine.fit)
+    + if routine.looped is some(outcome) { looped(outcome) } else { "" }
 }
 
 fn plaza_lines(fit: Fit) -> Text {
