@@ -16,7 +16,20 @@ Options is cli.Cli { file as "FILE" }
 
 fn main() -> u8 {
   options = cli.read<Options>("plaza") catch e { return cli.report(e) }
-  bytes = io.reader_or_stdin(options.file.path()).read_all() catch e { return stop(2, "{e}") }
+  run(options.file)
+}
+
+fn run(file: cli.FileOrDash) -> u8 {
+  // The exit code is the report's verdict, unless there's no report or it was lost.
+  claim (result == 2) == not (report.check returned _)
+  claim every report.check(_) returned found {
+    result == 3 or result == if found.has_passed { 0 } else { 1 }
+  }
+
+  // A verdict is only given once the whole report has been printed.
+  claim every report.check(_) returned found { result == 3 or io.printed() == found.text.bytes }
+
+  bytes = io.reader_or_stdin(file.path()).read_all() catch e { return stop(2, "{e}") }
   text = bytes.utf8() else return stop(2, "the file has to be saved as UTF-8")
   found = report.check(text) catch e { return stop(2, "{e.place.text()}: {e.message}") }
 

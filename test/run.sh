@@ -29,5 +29,14 @@ expect_text out 'WRONG FOOT in limp, after beat 1'
 expect_exit 2 "$PROGRAM" missing
 expect_text err 'no such file or folder'
 
+# A report that's lost gives no verdict, whether it would have passed or not.
+if [ -w /dev/full ]; then
+  for file in walk limp; do
+    expect_exit 3 sh -c '"$PROGRAM" "$1" > /dev/full' sh "$file"
+    expect_text err 'the report was lost'
+  done
+fi
+
+expect_exit 2 "$PROGRAM"
 expect_exit 0 "$PROGRAM" --help
 expect_text out usage
