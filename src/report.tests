@@ -129,3 +129,15 @@ test "a damaged file gets a report or a mistake" (position: u16, new_char: Char?
     () => check(text).has_passed catch Mistake(_) { false },
   )
 }
+
+test "a long song is checked quickly, whether names, mirrors or repeats make it long" {
+  twice = each("NAME, NAME", "mirror (NAME, NAME)", "repeat 2 NAME")
+  var text = "p0 = step L forward, step R back\n"
+  for at in 0..40 { text.add("p{at + 1} = {twice.replace("NAME", "p{at}")}\n") }
+  found = tasks.isolated(
+    limits: tasks.Limits { cpu: :total(1s) },
+    () => check(text + "routine song = p40, turn left"),
+  )
+
+  expect found.text.lines()[42].words().list()[..2] == ["song", "2199023255552"]
+}
