@@ -1,0 +1,280 @@
+// Compares every word of a report with one that's written by walking each dancer through the song.
+// That covers what the proofs don't: reading the text, and wording the findings.
+import random
+import ./report
+import ./samples {
+  Author, Piece, Plain, beats, bearing_foot, clashes, decimal, first_foot, repeated,
+}
+
+data Area { width: Int, depth: Int }
+data Group { rows: List<Int> = [1], across: Int = 150, behind: Int = 150, margin: Int = 50 }
+
+// Where a walk ends, and the farthest that it goes each way. `facing` counts quarters to the right.
+data Walk { x: Int, y: Int, facing: Int = 0, left: Int, right: Int, back: Int, front: Int }
+
+data Needs { area: Area, from_left: Int, from_front: Int }
+
+fn walk(moves: [Plain], x: Int = 0, y: Int = 0) -> Walk {
+  var at = Walk { x, y, left: x, right: x, back: y, front: y }
+  for move in moves {
+    at.facing = (at.facing + move.turn) % 4
+    (sine, cosine) = [(0, 1), (1, 0), (0, -1), (-1, 0)][at.facing]
+    at.x += move.right * cosine + move.ahead * sine
+    at.y += move.ahead * cosine - move.right * sine
+    at.left = min(at.left, at.x)
+    at.right = max(at.right, at.x)
+    at.back = min(at.back, at.y)
+    at.front = max(at.front, at.y)
+  }
+
+  at
+}
+
+// The longest row's left end starts at x = 0, and the front row at y = 0.
+fn needs(moves: [Plain], group: Group) -> Needs {
+  longest = group.rows.max() else panic("there's a row")
+  var left = 0, right = 0, back = 0, front = 0
+  for row, dancers in group.rows {
+    for place in 0..dancers {
+      path = walk(moves, (longest - dancers + 2 * place) * group.across / 2, -row * group.behind)
+      left = min(left, path.left - group.margin)
+      right = max(right, path.right + group.margin)
+      back = min(back, path.back - group.margin)
+      front = max(front, path.front + group.margin)
+    }
+  }
+
+  Needs {
+    area: Area { width: right - left, depth: front - back },
+    from_left: -left,
+    from_front: front,
+  }
+}
+
+fn Area.fits(self, plaza: Area) -> Bool { @width <= plaza.width and @depth <= plaza.depth }
+
+fn Area.text(self) -> Text { "{decimal(@width)} m by {decimal(@depth)} m" }
+
+fn stumbles(moves: [Plain]) -> Bool {
+  for at in 0..moves.size {
+    if clashes(moves[..at], moves[at..]) { return true }
+  }
+
+  false
+}
+
+fn side(foot: Int) -> Str {
+  if foot < 0 { "left" } else { "right" }
+}
+
+fn travel(end: Walk) -> Text {
+  var ways = List<Text>()
+  for (length, way) in [(end.y, "forward"), (end.x, "right"), (-end.y, "back"), (-end.x, "left")] {
+    if length > 0 { ways.push("{decimal(length)} m {way}") }
+  }
+
+  if ways.is_empty() { "none" } else { ways.join(", ") }
+}
+
+fn table_row(name: Str, moves: [Plain]) -> Text {
+  end = walk(moves)
+  turn = ["none", "right", "around", "left"][end.facing]
+  ground = Area { width: end.right - end.left, depth: end.front - end.back }
+  free: Text = if first_foot(moves) == 0 {
+    "either"
+  } else {
+    "{side(first_foot(moves))}, then {side(-bearing_foot(moves))}"
+  }
+
+  joins = if stumbles(moves) { "WRONG" } else { "ok" }
+  "{name} {decimal(beats(moves))} {travel(end)} {turn} {ground.text()} {free} {joins}\n"
+}
+
+fn faults(name: Str, phrase: Piece, line: Int, column: Int) -> Text {
+  var text = ""
+  for fault in phrase.faults.sorted_by(each_fault => each_fault.beats) {
+    what = if fault.is_repeat { "Going round again" } else { "What comes next" }
+    text.add("WRONG FOOT in {name}, after beat {decimal(fault.beats)} ")
+    text.add("(line {line}, column {column + fault.offset}).\n")
+    text.add("{what} needs the {side(fault.foot)} foot, which bears the weight.\n")
+  }
+
+  text
+}
+
+fn start(least: Needs, plaza: Area?) -> Text {
+  ground = plaza else least.area
+  front = least.from_front + (ground.depth - least.area.depth) / 2
+  left = least.from_left + (ground.width - least.area.width) / 2
+  "front row {decimal(front)} m from the {if plaza is none { "floor" } else { "plaza" }}'s front edge\n"
+    + "longest row's left end {decimal(left)} m from its left edge\n"
+}
+
+fn on_plaza(least: Needs, plaza: Area?) -> Text {
+  ground = plaza else return "Start {start(least, none)}"
+  area = least.area
+  if area.fits(ground) {
+    return "Plaza fits in {ground.text()}\nStart {start(least, ground)}"
+  }
+
+  var excess = List<Text>()
+  if area.width > ground.width {
+    excess.push("{decimal(area.width - ground.width)} m too wide")
+  }
+
+  if area.depth > ground.depth {
+    excess.push("{decimal(area.depth - ground.depth)} m too deep")
+  }
+
+  sideways = Area { width: area.depth, depth: area.width }
+  "Plaza DOESN'T FIT in {ground.text()}: {excess.join(" and ")}\n"
+    + if sideways.fits(ground) { "It would fit if the rows ran the other way.\n" } else { "" }
+}
+
+fn looped(moves: [Plain], group: Group, plaza: Area?) -> Text {
+  if stumbles(moves) { return "" }
+  if stumbles(repeated(moves, 2)) {
+    return "Looped doesn't join: it starts with the {side(first_foot(moves))} foot, and ends with the weight on it\n"
+  }
+
+  times = [1, 2, 3, 4].first_where(
+    count => walk(repeated(moves, count)) is Walk { x: 0, y: 0, facing: 0, .. }
+  ) else return drifting(moves, group, plaza)
+  if times == 1 {
+    return "Looped joins up, and ends where it began, so it needs no more floor\n"
+  }
+
+  least = needs(repeated(moves, 9), group)
+  text = "Looped joins up, and is back where it began every {times} times\nany number of times needs {least.area.text()}"
+  ground = plaza else return "{text}\n{start(least, none)}"
+  if least.area.fits(ground) {
+    "{text}, which fits\n{start(least, ground)}"
+  } else {
+    "{text}, which doesn't fit\n"
+  }
+}
+
+fn drifting(moves: [Plain], group: Group, plaza: Area?) -> Text {
+  text = "Looped joins up, but drifts {travel(walk(moves))} each time\n"
+  ground = plaza else return text
+  var times = 0
+  while needs(repeated(moves, times + 1), group).area.fits(ground) { times += 1 }
+  if times == 0 { return text }
+
+  "{text}the plaza has room for {times} time{if times > 1 { "s" } else { "" }}, starting from the far side\n"
+}
+
+fn section(name: Str, moves: [Plain], group: Group, plaza: Area?) -> Text {
+  least = needs(moves, group)
+  rows = group.rows.map(dancers => "{dancers}").join(", ")
+  covered = (least.area.width * least.area.depth).ceil_div(10_000)
+  "\nRoutine {name}, for {if group.rows.size == 1 { "a row" } else { "rows" }} of {rows}\n"
+    + "Floor {least.area.text()} ({covered} m²), with {decimal(group.margin)} m clear around each dancer\n"
+    + on_plaza(least, plaza)
+    + looped(moves, group, plaza)
+}
+
+// Each setting is left out now and then.
+fn some_group(edit author: Author, edit file: Text) -> Group {
+  var group = Group {}
+  if author.rng.below(4) > 0 {
+    group.rows = List.filled_by(author.pick([1, 2, 3]), _ => author.pick([1, 2, 3]))
+    file.add("rows {group.rows.map(dancers => "{dancers}").join(", ")}\n")
+  }
+
+  if author.rng.below(2) > 0 {
+    group.across = author.pick([0, 102, 200])
+    group.behind = author.pick([0, 75, 200])
+    file.add("spacing {author.length(group.across)} by {author.length(group.behind)}\n")
+  }
+
+  if author.rng.below(2) > 0 {
+    group.margin = author.pick([0, 33])
+    file.add("margin {author.length(group.margin)}\n")
+  }
+
+  if author.stride != 50 { file.add("stride {author.length(author.stride)}\n") }
+  group
+}
+
+// The plaza is close to what one of the phrases needs, so that a centimetre can decide.
+fn some_plaza(edit author: Author, group: Group, edit file: Text) -> Area? {
+  if author.rng.below(5) == 0 { return none }
+
+  at = author.rng.below(author.phrases.size)
+  area = needs(author.phrases[at].moves, group).area
+  width = max(area.width + author.pick([-1, 0, 1, 151, 300]), 0)
+  depth = max(area.depth + author.pick([-1, 0, 1, 151, 300]), 0)
+  plaza = if author.rng.below(4) == 0 {
+    Area { width: depth, depth: width }
+  } else {
+    Area { width, depth }
+  }
+
+  file.add("plaza {author.length(plaza.width)} by {author.length(plaza.depth)}\n")
+  plaza
+}
+
+data Case { file: Text, report: Text, passes: Bool }
+
+fn some_case(seed: u64) -> Case {
+  var author = Author { rng: random.new(seed), stride: 50, is_careful: true }, file = ""
+  author.stride = author.pick([50, 75])
+  for _ in 0..author.pick([1, 2, 4]) {
+    author.is_careful = author.rng.below(4) > 0
+    phrase = author.sequence(2)
+    author.phrases.push(phrase)
+  }
+
+  group = some_group(edit author, edit file)
+  plaza = some_plaza(edit author, group, edit file)
+  surely_a_routine = author.rng.below(author.phrases.size)
+  var rows = "phrase beats travel turn ground free foot joins\n"
+  var joins = ""
+  var sections = ""
+  var passes = true
+  for at, phrase in copy author.phrases {
+    name = "p{at}"
+    is_routine = at == surely_a_routine or author.rng.below(2) == 0
+    head = "{if is_routine { "routine " } else { "" }}{name} = "
+    file.add("{head}{phrase.text}\n")
+    rows.add(table_row(name, phrase.moves))
+    joins.add(faults(name, phrase, file.lines().size, head.size + 1))
+    if stumbles(phrase.moves) { passes = false }
+    if not is_routine { continue }
+
+    sections.add(section(name, phrase.moves, group, plaza))
+    if plaza is some(ground) and not needs(phrase.moves, group).area.fits(ground) { passes = false }
+  }
+
+  if joins.is_empty() { joins = "Every join is on the free foot.\n" }
+  Case { file, report: "{rows}\n{joins}{sections}", passes }
+}
+
+// Padding is left to the examples in main.tests.
+fn compare(sample: Case) {
+  found = report.check(sample.file)
+  unpadded = found.text.lines().map(line => line.words().list().join(" ") + "\n").join("")
+  expect (sample.file, unpadded, found.has_passed) == (sample.file, sample.report, sample.passes)
+}
+
+test "every word of a report agrees with walking each dancer" (seed: u64) {
+  compare(some_case(seed))
+}
+
+test "the first 300 samples agree, and have every kind of finding among them" {
+  var reports = ""
+  for seed in 0..300 {
+    sample = some_case(u64(seed))
+    compare(sample)
+    reports.add(sample.report)
+  }
+
+  kinds = [
+    "Every join is", "What comes next", "Going round again", "either", " around ", "Plaza fits",
+    "0.01 m too wide", "0.01 m too deep", "too wide and", "the other way", "floor's front edge",
+    "doesn't join", "no more floor", "every 2 times", "every 4 times", "which fits",
+    "which doesn't fit", "room for 1 time,", "room for 2 times",
+  ]
+  expect kinds.filter(kind => not reports.contains(kind)) == []
+}

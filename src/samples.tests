@@ -1,0 +1,185 @@
+// Makes up routine files for report_model.tests. Each part comes with its moves written out, and
+// with its wrong joins, which are found by looking at those moves. None of the program's code is
+// used.
+import random { Rng }
+
+// `foot` is -1 for the left, 1 for the right and 0 for neither. `turn` counts quarters to the
+// right. Lengths are in centimetres, and beats in hundredths.
+pub data Plain {
+  foot: Int = 0,
+  takes_weight: Bool = false,
+  right: Int = 0,
+  ahead: Int = 0,
+  turn: Int = 0,
+  beats: Int = 100,
+}
+
+// `offset` and `beats` are from the start of the part that has this fault.
+pub data Fault { offset: Int, beats: Int, foot: Int, is_repeat: Bool }
+
+pub data Piece { text: Text, moves: List<Plain>, faults: List<Fault> = [] }
+
+// A careful author mends each wrong join as she writes.
+pub data Author { rng: Rng, stride: Int, is_careful: Bool, phrases: List<Piece> = [] }
+
+pub fn decimal(hundredths: Int) -> Text {
+  if hundredths % 100 == 0 { return "{hundredths / 100}" }
+  "{hundredths / 100}.{(hundredths % 100).zero_pad(2).trim_suffix("0")}"
+}
+
+pub fn repeated(moves: [Plain], times: Int) -> List<Plain> {
+  var all = List<Plain>()
+  for _ in 0..times { all.extend(moves) }
+  all
+}
+
+pub fn first_foot(moves: [Plain]) -> Int { moves.first_where(move => move.foot != 0)?.foot else 0 }
+
+pub fn bearing_foot(moves: [Plain]) -> Int {
+  last = moves.last_where(move => move.foot != 0) else return 0
+  if last.takes_weight { last.foot } else { -last.foot }
+}
+
+pub fn clashes(first: [Plain], next: [Plain]) -> Bool {
+  first_foot(next) != 0 and first_foot(next) == bearing_foot(first)
+}
+
+pub fn beats(moves: [Plain]) -> Int { moves.sum(move => move.beats) }
+
+pub fn Author.pick(edit self, choices: [Int]) -> Int { choices[@rng.below(choices.size)] }
+
+// Lengths are written in both units.
+pub fn Author.length(edit self, centimetres: Int) -> Text {
+  if @rng.below(2) == 0 { "{centimetres}cm" } else { "{decimal(centimetres)}m" }
+}
+
+pub fn Author.sequence(edit self, depth: Int) -> Piece {
+  var whole = @part(depth)
+  for _ in 0..@rng.below(4) {
+    var next = @part(depth)
+    if @is_careful and clashes(whole.moves, next.moves) { next = mirrored(next) }
+
+    whole.text.add(", ")
+    join = Fault {
+      offset: whole.text.size,
+      beats: beats(whole.moves),
+      foot: first_foot(next.moves),
+      is_repeat: false,
+    }
+
+    if clashes(whole.moves, next.moves) { whole.faults.push(join) }
+    whole.faults.append(shifted(next.faults, join.offset, join.beats))
+    whole.text.add(next.text)
+    whole.moves.extend(next.moves)
+  }
+
+  whole
+}
+
+fn Author.part(edit self, depth: Int) -> Piece {
+  match @rng.below(if depth > 0 { 10 } else { 6 }) {
+    0 | 1 | 2 => @timed(@step())
+    3 => @timed(@touch_or_hold())
+    4 => @turn()
+    5 => @name()
+    6 => mirrored(@part(depth - 1))
+    7 => @repeat(@part(depth - 1))
+    else => wrapped("(", @sequence(depth - 1), ")")
+  }
+}
+
+fn Author.step(edit self) -> Piece {
+  foot = @pick([-1, 1])
+  var text = "step {letter(foot)}"
+  right = @distance(edit text, "left", "right")
+  ahead = @distance(edit text, "back", "forward")
+  Piece { text, moves: [Plain { foot, takes_weight: true, right, ahead }] }
+}
+
+fn Author.distance(edit self, edit text: Text, negative: Str, positive: Str) -> Int {
+  sign = @pick([-1, 0, 0, 1])
+  if sign == 0 { return 0 }
+
+  text.add(" {if sign < 0 { negative } else { positive }}")
+  length = @pick([@stride, 25, 100])
+  if length != @stride { text.add(" {@length(length)}") }
+  sign * length
+}
+
+fn Author.touch_or_hold(edit self) -> Piece {
+  foot = @pick([-1, 0, 1])
+  Piece { text: if foot == 0 { "hold" } else { "touch {letter(foot)}" }, moves: [Plain { foot }] }
+}
+
+fn Author.turn(edit self) -> Piece {
+  turn = @pick([1, 2, 3])
+  @timed(Piece {
+    text: "turn {["right", "around", "left"][turn - 1]}",
+    moves: [Plain { turn, beats: 0 }],
+  })
+}
+
+fn Author.timed(edit self, move: Piece) -> Piece {
+  if @rng.below(4) > 0 { return move }
+
+  count = @pick([5, 50, 200])
+  Piece {
+    text: "{move.text} for {decimal(count)} beats",
+    moves: [Plain { ..move.moves[0], beats: count }],
+  }
+}
+
+// Only short phrases are named, so that the song stays short enough to walk through.
+fn Author.name(edit self) -> Piece {
+  at = @rng.below(@phrases.size + 1)
+  if @phrases.get(at) is some(phrase) and phrase.moves.size <= 12 {
+    return Piece { text: "p{at}", moves: phrase.moves }
+  }
+
+  @turn()
+}
+
+fn Author.repeat(edit self, once: Piece) -> Piece {
+  limps = clashes(once.moves, once.moves)
+  times = if @is_careful and limps { 1 } else { @pick([1, 2, 3]) }
+  var whole = wrapped("repeat {times} ", once, "")
+  whole.moves = repeated(once.moves, times)
+  if limps and times > 1 {
+    whole.faults.push(Fault {
+      offset: 0,
+      beats: beats(once.moves),
+      foot: first_foot(once.moves),
+      is_repeat: true,
+    })
+  }
+
+  whole
+}
+
+fn mirrored(inner: Piece) -> Piece {
+  Piece {
+    ..wrapped("mirror ", inner, ""),
+    moves: inner.moves.map(move => Plain {
+      ..move,
+      foot: -move.foot,
+      right: -move.right,
+      turn: (4 - move.turn) % 4,
+    }),
+  }
+}
+
+fn wrapped(before: Str, inner: Piece, after: Str) -> Piece {
+  Piece {
+    text: "{before}{inner.text}{after}",
+    moves: inner.moves,
+    faults: shifted(inner.faults, before.size, 0),
+  }
+}
+
+fn shifted(faults: [Fault], offset: Int, count: Int) -> List<Fault> {
+  faults.map(fault => Fault { ..fault, offset: fault.offset + offset, beats: fault.beats + count })
+}
+
+fn letter(foot: Int) -> Str {
+  if foot < 0 { "L" } else { "R" }
+}
