@@ -64,3 +64,21 @@ test "a setting is given once, before the phrases that it would change" {
   expect mistake("rows 3 4") == "1:8: expected the end of the line, but found \"4\""
   expect mistake("routine rows = hold") == "1:9: expected a name for a phrase, but found \"rows\""
 }
+
+test "a stray character is named, and is never echoed if it's a control" {
+  expect mistake("a ; b") == "1:3: \";\" can't be used here"
+  expect mistake("a \u{1b}") == "1:3: the character U+001B can't be used here"
+}
+
+test "a stray character is refused between any two tokens" {
+  words = "rows 3 , 4 \n plaza 2 m by 9 cm \n routine a = repeat 2 ( mirror step L left 1 m for 2 beats , turn left ) \n b = a".split(
+    ' '
+  ).list()
+  at = each(0..=words.size)
+  expect mistake("{words[..at].join(" ")} ; {words[at..].join(" ")}")
+    .ends_with("\";\" can't be used here")
+}
+
+test "the first mistake is reported, even if a stray character comes later" {
+  expect mistake("a = step left\nb = hold;") == "1:10: expected a foot, L or R, but found \"left\""
+}

@@ -31,6 +31,7 @@ pub fn Reader.eat_keyword(edit self, keyword: Str) -> Bool { @keyword() == keywo
 pub fn Reader.expected(self, wanted: Str) -> Mistake {
   token = @peek()
   found: Text = match token.kind {
+    :stray => return tokens.stray_mistake(token)
     :end_of_line => "the end of the line"
     :end_of_file => "the end of the file"
     else => "\"{token.text}\""

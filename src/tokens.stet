@@ -2,7 +2,8 @@
 import unicode
 import ./score { Place }
 
-pub type Kind = word | number | comma | open | close | equals | end_of_line | end_of_file
+// A stray character is a token too, so that a mistake before it is the one that's reported.
+pub type Kind = word | number | comma | open | close | equals | stray | end_of_line | end_of_file
 
 pub data Token { kind: Kind, text: Text, place: Place }
 
@@ -59,7 +60,7 @@ fn token_at(chars: [Char], at: Size, place: Place) -> Token {
     '=' => :equals
     '0'..='9' => :number
     c if unicode.is_letter(c) => :word
-    c => fail Mistake { place, message: "{describe(c)} can't be used here" }
+    else => :stray
   }
 
   var text = "{chars[at]}"
@@ -80,6 +81,13 @@ fn continues(kind: Kind, c: Char) -> Bool {
 }
 
 fn is_accent(c: Char) -> Bool { unicode.category(c) is :nonspacing_mark | :spacing_mark }
+
+pub fn stray_mistake(stray: Token) -> Mistake {
+  Mistake {
+    place: stray.place,
+    message: "{describe(stray.text.char_list()[0])} can't be used here",
+  }
+}
 
 fn describe(c: Char) -> Text {
   if unicode.is_printable(c) { "\"{c}\"" } else { "the character U+{Int(c).hex(4).upper_ascii()}" }

@@ -18,12 +18,3 @@ test "Chinese names and punctuation are read, and a column is a character" {
     == "十字步 = ( 甲 , 乙 , 丙 ) 12 <end_of_line> <end_of_file>"
   expect split("\n十字步 = a")[1].place == Place { line: 2, column: 5 }
 }
-
-test "a stray character is named, and is never echoed if it's a control" {
-  expect split("a ; b") fails Mistake {
-    place: Place { line: 1, column: 3 },
-    message: "\";\" can't be used here",
-  }
-
-  expect split("a \u{1b}") fails Mistake { message: "the character U+001B can't be used here", .. }
-}
