@@ -119,6 +119,15 @@ test "one fault fails the file, whether it comes first, in the middle or last" w
   })
 }
 
+test "a comment hides just its own line, however lines end" with scenarios {
+  with_tool(() => {
+    lines = ["routine a = hold  # rest", "", "routine b = step L, step L", ""]
+    found = run_command("-", input: lines.join(each("\n", "\r\n", "\r")))
+    expect found.exit_code == 1
+    expect found.stdout.contains("WRONG FOOT in b, after beat 1 (line 3, column 21).")
+  })
+}
+
 test "only a routine has to fit the plaza" with scenarios {
   with_tool(() => {
     expect run_command(

@@ -13,7 +13,7 @@ pub data Mistake { place: Place, message: Text }
 // The last token is always the end of the file.
 pub fn split(text: Str) -> List<Token> {
   var tokens = List<Token>(), open_brackets = 0, end = Place { line: 1, column: 1 }
-  for index, line in text.trim_prefix("\u{feff}").lines() {
+  for index, line in lines(text.trim_prefix("\u{feff}")) {
     chars = line.char_list().map(c => plain_form(c))
     var at = 0
     while at < chars.size and chars[at] != '#' {
@@ -38,6 +38,9 @@ pub fn split(text: Str) -> List<Token> {
   tokens.push(Token { kind: :end_of_file, text: "", place: end })
   tokens
 }
+
+// A lone carriage return ends a line too, or a comment would hide the lines that follow it.
+fn lines(text: Str) -> List<Str> { text.lines().flat_map(line => line.split('\r').list()) }
 
 // A line that ends in a comma or an equals sign goes on in the next one.
 fn can_end_line(kind: Kind) -> Bool { kind is not :comma | :equals | :end_of_line }
