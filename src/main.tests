@@ -154,6 +154,7 @@ test "a file with no routine doesn't pass" with scenarios {
     expect run_command("-", input: each("", "a = hold")) == refused(
       "line 1, column 1: there's no routine to check, so write one as \"routine NAME = ...\""
     )
+    expect run_command("-", input: "a = hold\nb = a").stderr.starts_with("plaza: line 2, column 1:")
   })
 }
 

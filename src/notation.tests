@@ -82,3 +82,22 @@ test "a stray character is refused between any two tokens" {
 test "the first mistake is reported, even if a stray character comes later" {
   expect mistake("a = step left\nb = hold;") == "1:10: expected a foot, L or R, but found \"left\""
 }
+
+test "no keyword or setting can be a name, in either case" {
+  word = each(
+    "step touch turn hold mirror repeat routine plaza rows spacing margin stride STEP Rows".words()
+      .list()
+  )
+  expect mistake("routine {word} = hold")
+    == "1:9: expected a name for a phrase, but found \"{word}\""
+}
+
+test "a name ignores case, both where it's defined and where it's used" {
+  expect parts("a = hold\n{each("Été", "été")} = hold\nb = {each("ÉTÉ", "e\u{301}te\u{301}")}")
+    == [:named(1)]
+}
+
+test "parts nest just 1,000 deep" {
+  expect mistake("a = {"mirror ".repeat(999)}hold") == "no mistake"
+  expect mistake("a = {"mirror ".repeat(1000)}hold") == "1:1: \"a\" is nested too deeply"
+}

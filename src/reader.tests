@@ -28,11 +28,14 @@ test "a count is a whole number from 1 up" {
   expect count("10") == "10"
   expect count("00") == "expected a whole number from 1 up, but found \"00\""
   expect count("1.5") == "expected a whole number from 1 up, but found \"1.5\""
+  expect count("1000000000000000") == "1000000000000000"
+  expect count("1000000000000001") == "1000000000000001 is too large to count"
   expect count("99999999999999999999") == "99999999999999999999 is too large to count"
 }
 
 test "beats may be split" {
   expect beats("0.5 beat") == "50"
   expect beats("2 beats") == "200"
+  expect beats("10000000000000.01 beats") == "10000000000000.01 is too large to count"
   expect beats("0.333 beats") == "0.333 is finer than a hundredth of a beat, so round it"
 }

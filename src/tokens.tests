@@ -18,3 +18,12 @@ test "Chinese names and punctuation are read, and a column is a character" {
     == "十字步 = ( 甲 , 乙 , 丙 ) 12 <end_of_line> <end_of_file>"
   expect split("\n十字步 = a")[1].place == Place { line: 2, column: 5 }
 }
+
+test "a name goes on with digits, dashes, underscores and accents, but begins with a letter" {
+  expect spelled("a_1-b का") == "a_1-b का <end_of_line> <end_of_file>"
+  expect split(each("_a", "-a"))[0].kind == :stray
+}
+
+test "full-width letters and a no-break space are read as plain ones" {
+  expect spelled("ｓｔｅｐ\u{a0}Ｌ") == "step L <end_of_line> <end_of_file>"
+}

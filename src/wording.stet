@@ -33,3 +33,4 @@ expect travel(Travel { right: -105, forward: 1000 }) == "10 m forward, 1.05 m le
 expect travel(Travel {}) == "none"
 expect beats(50) == "0.5"
 expect square_metres(101, 200) == "3 m²"
+expect square_metres(73, 137) == "2 m²"  // That's one square centimetre over.
