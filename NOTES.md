@@ -16,10 +16,12 @@ SPEC.md is a short brief, so these were decided without the owner.
 4. The floor that's reported includes every position of every dancer, all through the routine.
 5. I'm told that a routine fits the plaza when it does, and only then.
 6. A long song is checked as quickly as a short one, since repeats are never stepped through.
+7. A file passes only if every phrase joins up and every routine fits, and it always does then.
 
 ## Other rules
 - A wrong join is listed once, in the phrase where it's written, and at the beat where it first
   comes. Phrases that use that phrase are marked WRONG too.
+- Wrong joins are listed phrase by phrase, and within a phrase in the order of their beats.
 - Inside a `mirror`, a wrong join's foot is named as it's written, before the mirror.
 - A wrong join in any phrase gives exit code 1, even if no routine uses that phrase.
 - A routine with a wrong join still gets its floor, but no "Looped" line.
@@ -32,6 +34,7 @@ SPEC.md is a short brief, so these were decided without the owner.
 - Square metres are rounded up.
 - A routine that fits exactly does fit. One that would only fit with the rows running the other way
   doesn't, and the report mentions that way.
-- The starting place centres the routine's floor on the plaza.
+- The starting place centres the routine's floor on the plaza. An odd centimetre to spare goes to the
+  right, or to the back.
 - Counting stops at ten trillion beats or metres, which a routine's looped lap has to be within too,
   and parts nest at most 1,000 deep. Beyond those, the file is refused.

@@ -83,19 +83,42 @@ or inside brackets, and `#` begins a comment. Names may be in Chinese, and full-
 works too. Save the file as UTF-8.
 
 ## What's proved
-These hold for every phrase that gets a summary, however long. src/dancing.stet defines dancing a
-move at a time, which they're measured against.
-- A phrase's summary says just what you'd find by writing it out and dancing each move.
-- Mirroring a summary twice gives back exactly the same summary.
-- A wrong join is listed if, and only if, some phrase steps or touches with the foot that bears the
-  weight. That each one is listed, at the right line and beat, is only tested.
-- The floor holds every dancer and her margin, at the start and after every move, and no narrower or
-  shallower floor would. Between those positions she's taken to move in a straight line.
-- A routine is said to fit the plaza if there's somewhere that it can start, and only then. Everyone
-  stays on the plaza from the starting place that's given.
-- A looped routine that comes back to where it began never goes beyond the ground of that one lap.
+The proofs start from the phrases and settings as they were read, and end at the findings that the
+report puts into words (src/findings.stet). They hold however long the song is. src/dancing.stet
+defines dancing a move at a time, and src/written.stet what a written phrase means.
+- **Summaries.** A phrase's summary says just what you'd find by writing it out and dancing each
+  move. Mirroring a summary twice gives back exactly the same summary.
+- **Wrong joins.** Each phrase's list has just the wrong joins that are written in it, each with its
+  part, beat and foot. If you dance up to a listed beat, the next foot that's used does bear the
+  weight. A phrase that can't be danced has one listed, or names a phrase that can't be danced.
+- **The floor.** Every routine gets one, for the file's own rows. It holds every dancer and her
+  margin, at the start and after every move, and no narrower or shallower floor would. Between those
+  positions she's taken to move in a straight line.
+- **The plaza.** A routine is found to fit if there's somewhere that it can start, and only then.
+  The starting place is centred to within a centimetre, and everyone stays on the plaza from it.
+- **Looped.** A routine is found to join up when looped just if it does. If it comes home, that's
+  after the number of times that's given and no sooner, and the lap's floor and starting place hold
+  all the rows for any number of times. If it drifts, the number of times that fit is exact.
+- **The verdict.** A file passes just when no phrase uses the foot that bears the weight, and every
+  routine fits the plaza, if there is one. A file that's understood is refused only if it has no
+  routine, or is too large to count.
+- **The exit code.** A check ends with 0 for a pass and 1 for a failure, and gives those only after
+  it has printed the whole report. It ends with 2 just when there's no report.
+- **Repeats.** Repeating a summary takes at most a hundred steps, by Stet's count of steps, whatever
+  the number of times.
 
 ## What's only tested
-Reading the file, wording the report and choosing the exit code are only tested, in part against a
-slow model that walks every dancer through the song. So are speed, and the rest of "Looped", such
-as how many times a drifting routine fits. That a dance isn't too large to count is checked as it runs.
+- **Reading the file:** the moves and settings that the text stands for, the line and column of each
+  part, and which mistake is reported. So is where a dance is said to be too large to count.
+- **Wording the findings,** along with the little arithmetic that's done there: the "ground" column,
+  square metres, how much too wide or deep a routine is, whether it would fit the other way, and
+  the order of the wrong joins.
+- **The speed of a whole check,** on long songs and long files.
+
+For the first two, src/report_model.tests compares every word of generated files' reports with those
+of a slow model, which walks every dancer through the song. Mistakes are tested by examples.
+
+## What's checked as it runs
+Numbers that are too large to count, and parts that nest too deeply, are refused with a message. It
+isn't proved that the program never crashes. Indexes and sums are checked as it runs, and it's
+tested on damaged files.
