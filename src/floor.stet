@@ -103,8 +103,6 @@ pub fn Fit.of(routine: Phrase, formation: Formation, plaza: Rectangle?) -> Fit {
   claim succeeds == has_a_floor(formation, routine.dance)
   claim if succeeds { measures(result, formation, plaza, routine.dance) }
 
-  proof edges_decide(formation, routine.dance)
-
   least = needed(routine, formation)
   area = plaza else return Fit { least, on_plaza: :no_plaza }
   if not least.area.fits_in(area) { return Fit { least, on_plaza: :too_big(area) } }

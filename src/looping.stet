@@ -107,7 +107,6 @@ fn room_to_drift(routine: Phrase, once: Fit, formation: Formation, plaza: Rectan
   }
 
   area = try plaza
-  proof floor.spread_decides(area, formation, routine.dance)
   prove every times: Count {
     floor.can_fit(area, formation, repeated(routine.dance, times))
       == has_room(times, routine.summary.travel, once.least.area, area)

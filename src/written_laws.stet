@@ -42,7 +42,6 @@ pub proof fn every_clash_is_real(part: Part, earlier: [[Move]], start: Int) {
       prove moves_of(part, earlier) == once + rest
       stumbles_of_join(once, rest)
       if times > 1 {
-        dancing_laws.repeats_add_up(once, 1, times - 2)
         dancing_laws.feet_of_join(once, dancing.repeated(once, times - 2))
       }
     }
@@ -59,7 +58,6 @@ proof fn real_in_sequence(parts: [Part], earlier: [[Move]], start: Int) {
     before = parts[..parts.size - 1].flat_map(part => moves_of(part, earlier))
     real_in_sequence(parts[..parts.size - 1], earlier, start)
     every_clash_is_real(last, earlier, start + beats(before))
-    prove parts.flat_map(part => moves_of(part, earlier)) == before + moves_of(last, earlier)
     stumbles_of_join(before, moves_of(last, earlier))
   }
 }
@@ -81,8 +79,6 @@ proof fn stumbles_of_join(first: [Move], next: [Move]) {
   prove every made in 0..=first.size {
     if clashes(first[..made], first[made..]) { stumbles_at(whole, made, beats(first[..made])) }
   } by {
-    prove whole[..made] == first[..made]
-    prove whole[made..] == first[made..] + next
     dancing_laws.feet_of_join(first[made..], next)
   }
 
@@ -91,8 +87,6 @@ proof fn stumbles_of_join(first: [Move], next: [Move]) {
       stumbles_at(whole, first.size + made, beats(first) + beats(next[..made]))
     }
   } by {
-    prove whole[..first.size + made] == first + next[..made]
-    prove whole[first.size + made..] == next[made..]
     dancing_laws.feet_of_join(first, next[..made])
   }
 
@@ -108,8 +102,6 @@ proof fn stumble_in_mirror(dance: [Move], count: Int) {
   prove every made in 0..=dance.size {
     if stumbles_at(dance, made, count) { stumbles_at(image, made, count) }
   } by {
-    prove image[..made] == dancing.mirrored(dance[..made])
-    prove image[made..] == dancing.mirrored(dance[made..])
     dancing_laws.mirror_image(dance[..made])
     dancing_laws.mirror_image(dance[made..])
   }
