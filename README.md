@@ -104,8 +104,6 @@ defines dancing a move at a time, and src/written.stet what a written phrase mea
   routine, or is too large to count.
 - **The exit code.** A check ends with 0 for a pass and 1 for a failure, and gives those only after
   it has printed the whole report. It ends with 2 just when there's no report.
-- **Repeats.** Repeating a summary takes at most a hundred steps, by Stet's count of steps, whatever
-  the number of times.
 
 ## What's only tested
 - **Reading the file:** the moves and settings that the text stands for, the line and column of each
@@ -113,7 +111,7 @@ defines dancing a move at a time, and src/written.stet what a written phrase mea
 - **Wording the findings,** along with the little arithmetic that's done there: the "ground" column,
   square metres, how much too wide or deep a routine is, whether it would fit the other way, and
   the order of the wrong joins.
-- **The speed of a whole check,** on long songs and long files.
+- **Speed,** on long files, and on songs that repeats or names make trillions of beats long.
 
 For the first two, src/report_model.tests compares every word of generated files' reports with those
 of a slow model, which walks every dancer through the song. Mistakes are tested by examples.

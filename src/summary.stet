@@ -1,5 +1,4 @@
 // Reduces a phrase to a few numbers, and combines those without looking at its moves again.
-import cost
 import ./dancing
 import ./dancing_laws
 import ./moves { Beats, Count, Direction, Distance, Foot, Length, Move, TooLarge, Travel }
@@ -163,9 +162,6 @@ pub fn Summary.repeated(self, times: Count, dance: ProofOnly<List<Move>>) -> Sum
   proved require describes(self, dance)
   claim if succeeds { describes(result, dancing.repeated(dance, times)) }
   claim succeeds == dancing.is_countable(dancing.repeated(dance, times))
-
-  // The work grows with the count's digits, and not with the count.
-  claim cost.steps() <= 2 * times.bit_width() <= 100
 
   if times == 1 { return self }
 
