@@ -103,7 +103,8 @@ defines dancing a move at a time, and src/written.stet what a written phrase mea
   routine fits the plaza, if there is one. A file that's understood is refused only if it has no
   routine, or is too large to count.
 - **The exit code.** A check ends with 0 for a pass and 1 for a failure, and gives those only after
-  it has printed the whole report. It ends with 2 just when there's no report.
+  it has printed the whole report. It ends with 2 just when there's no report, and with 3 just when
+  printing failed. Any file that can be read as UTF-8 does get checked.
 
 ## What's only tested
 - **Reading the file:** the moves and settings that the text stands for, the line and column of each

@@ -20,8 +20,16 @@ fn main() -> u8 {
 }
 
 fn run(file: cli.FileOrDash) -> u8 {
+  // It tries to read the file, and checks all that it read if that's UTF-8.
+  claim io.reader_or_stdin called
+  claim after io.reader_or_stdin returned _ { io.Reader.read_all called }
+  claim after io.Reader.read_all returned contents {
+    if contents.utf8() is some(text) { report.check(text) called }
+  }
+
   // The exit code is the report's verdict, unless there's no report or it was lost.
   claim (result == 2) == not (report.check returned _)
+  claim (result == 3) == (io.with_stdout failed _)
   claim every report.check(_) returned found {
     result == 3 or result == if found.has_passed { 0 } else { 1 }
   }
