@@ -128,6 +128,16 @@ test "a comment hides just its own line, however lines end" with scenarios {
   })
 }
 
+test "a comment that ends in a soft line break doesn't hide the plaza" with scenarios {
+  with_tool(() => {
+    soft_break = each("\u{2028}", "\u{b}")
+    input = "# our ground{soft_break}plaza 2m by 2m\nroutine a = step L left 9m\n"
+    found = run_command("-", input: input)
+    expect found.exit_code == 1
+    expect found.stdout.contains("DOESN'T FIT in 2 m by 2 m")
+  })
+}
+
 test "only a routine has to fit the plaza" with scenarios {
   with_tool(() => {
     expect run_command(
