@@ -1,3 +1,5 @@
+import ./unicode_samples { chars_with }
+
 fn spelled(text: Str) -> Text {
   split(text)
     .map(token => if token.text.is_empty() { "<{token.kind.name}>" } else { token.text })
@@ -11,6 +13,18 @@ expect spelled("box-2=(1.5m,e\u{301}) # note\r\n\r\nb")
 
 test "a line goes on after a comma or an equals sign, and inside brackets" {
   expect spelled("a =\nb,\n# note\n(c\n)\n") == "a = b , ( c ) <end_of_line> <end_of_file>"
+}
+
+// Any of Unicode's white space that isn't a space or a tab takes the text down to a new line.
+test "white space ends a line, and its comment, unless it's a space or a tab" {
+  gap = each(chars_with("White_Space"))
+  if gap == '\t' or unicode.category(gap) == :space_separator {
+    expect spelled("a{gap}b # note{gap}c") == "a b <end_of_line> <end_of_file>"
+  } else {
+    text = "a{gap}b # note{gap}c"
+    expect spelled(text) == "a <end_of_line> b <end_of_line> c <end_of_line> <end_of_file>"
+    expect split(text)[4].place == Place { line: 3, column: 1 }
+  }
 }
 
 test "Chinese names and punctuation are read, and a column is a character" {
