@@ -27,7 +27,8 @@ SPEC.md is a short brief, so these were decided without the owner.
 - A routine with a wrong join still gets its floor, but no "Looped" line.
 - A file with no `routine` is refused, so that it can't seem to have passed.
 - Only the first mistake in the notation is reported.
-- A line ends at a line feed, a carriage return, or the two together.
+- A line ends at a line feed, a carriage return, or the two together, and at a soft line break or a
+  page break (U+000B, U+000C, U+0085, U+2028 and U+2029).
 - Names and keywords ignore case. A name begins with a letter, may go on with digits, `-` and `_`,
   and can't be a setting, a move, `mirror`, `repeat` or `routine`.
 - Lengths are whole centimetres, and beats are whole hundredths. Finer ones are refused, not rounded.

@@ -39,8 +39,12 @@ pub fn split(text: Str) -> List<Token> {
   tokens
 }
 
-// A lone carriage return ends a line too, or a comment would hide the lines that follow it.
-fn lines(text: Str) -> List<Str> { text.lines().flat_map(line => line.split('\r').list()) }
+// Whatever an editor may show as a new line has to end one here, or a comment would hide it.
+fn lines(text: Str) -> List<Str> {
+  text.lines().flat_map(line => unicode.split_where(line, c => is_line_break(c)))
+}
+
+fn is_line_break(c: Char) -> Bool { c is '\n'..='\r' | '\u{85}' | '\u{2028}' | '\u{2029}' }
 
 // A line that ends in a comma or an equals sign goes on in the next one.
 fn can_end_line(kind: Kind) -> Bool { kind is not :comma | :equals | :end_of_line }
