@@ -44,6 +44,15 @@ test "a routine that drifts runs out of plaza" {
   ]
 }
 
+test "a drifting routine that first steps the other way starts with room behind it" {
+  expect advice("step L back 1m, step R forward 1.5m", "plaza 4m by 6m") == [
+    "joins up, but drifts 0.5 m forward each time",
+    "the plaza has room for 8 times, from this start:",
+    "front row 4.5 m from the plaza's front edge",
+    "longest row's left end 2 m from its left edge",
+  ]
+}
+
 test "the times that fit are the most that a repeat would pass with" {
   routine =
     "(step L {each("left 30cm", "right 1m back 5cm", "")}, step R forward {each(1, 25, 40)}cm)"
