@@ -278,3 +278,44 @@ test "the first 300 samples agree, and have every kind of finding among them" {
   ]
   expect kinds.filter(kind => not reports.contains(kind)) == []
 }
+
+// How many times running this line of a report says that the plaza has room for, if it does.
+fn times_promised(line: Str) -> Int? {
+  if line.contains("fits in") { return 1 }
+  if line.ends_with("which fits") { return 9 }
+  (try line.cut_text("has room for ").1).cut(' ').0.replace(",", "").to_int()
+}
+
+type Metres = Decimal(2)
+
+fn centimetres_after(label: Str, line: Str) -> Int? {
+  (try Metres.read((try line.cut_text(label).1).cut(' ').0)).units
+}
+
+// This follows the report as the leader would, and doesn't ask how a start ought to be chosen.
+test "wherever there's said to be room, the start that's given keeps everyone on the plaza" (
+  seed: u64,
+) {
+  var author = Author { rng: random.new(seed), stride: 50, is_careful: true }, file = ""
+  routine = author.sequence(2)
+  group = some_group(edit author, edit file)
+  once = needs(routine.moves, group).area
+  plaza = Area {
+    width: once.width + author.pick([0, 151, 700]),
+    depth: once.depth + author.pick([0, 151, 700]),
+  }
+
+  file.add("plaza {author.length(plaza.width)} by {author.length(plaza.depth)}\n")
+  found = report.check("{file}routine a = {routine.text}")
+  lines = found.text.lines()
+  expect lines.any(line => times_promised(line) is not none)
+  for at, line in lines {
+    times = times_promised(line) else continue
+    start = lines[at + 1..].first_items(2).join("\n")
+    from_front = centimetres_after("front row ", start) else panic("no start follows: {line}")
+    from_left = centimetres_after("left end ", start) else panic("no start follows: {line}")
+    song = needs(repeated(routine.moves, times), group)
+    expect 0 <= from_front - song.from_front <= plaza.depth - song.area.depth
+    expect 0 <= from_left - song.from_left <= plaza.width - song.area.width
+  }
+}
