@@ -37,5 +37,6 @@ SPEC.md is a short brief, so these were decided without the owner.
   doesn't, and the report mentions that way.
 - The starting place centres the routine's floor on the plaza. An odd centimetre to spare goes to the
   right, or to the back.
+- A looped routine that drifts gets a start of its own, which centres all the times that fit.
 - Counting stops at ten trillion beats or metres, which a routine's looped lap has to be within too,
   and parts nest at most 1,000 deep. Beyond those, the file is refused.

@@ -98,7 +98,8 @@ defines dancing a move at a time, and src/written.stet what a written phrase mea
   The starting place is centred to within a centimetre, and everyone stays on the plaza from it.
 - **Looped.** A routine is found to join up when looped just if it does. If it comes home, that's
   after the number of times that's given and no sooner, and the lap's floor and starting place hold
-  all the rows for any number of times. If it drifts, the number of times that fit is exact.
+  all the rows for any number of times. If it drifts, the number of times that fit is exact, and
+  everyone stays on the plaza through them all from the start that's given with it.
 - **The verdict.** A file passes just when no phrase uses the foot that bears the weight, and every
   routine fits the plaza, if there is one. A file that's understood is refused only if it has no
   routine, or is too large to count.

@@ -107,13 +107,17 @@ pub fn Fit.of(routine: Phrase, formation: Formation, plaza: Rectangle?) -> Fit {
   area = plaza else return Fit { least, on_plaza: :no_plaza }
   if not least.area.fits_in(area) { return Fit { least, on_plaza: :too_big(area) } }
 
-  start = Floor {
-    area,
-    from_left: least.from_left + (area.width - least.area.width) / 2,
-    from_front: least.from_front + (area.depth - least.area.depth) / 2,
-  }
+  Fit { least, on_plaza: :fits(least.centred_on(area)) }
+}
 
-  Fit { least, on_plaza: :fits(start) }
+pub fn Floor.centred_on(self, plaza: Rectangle) -> Floor {
+  require @area.fits_in(plaza)
+
+  Floor {
+    area: plaza,
+    from_left: @from_left + (plaza.width - @area.width) / 2,
+    from_front: @from_front + (plaza.depth - @area.depth) / 2,
+  }
 }
 
 // Returns the smallest floor that holds everyone all through the routine.
@@ -140,7 +144,7 @@ fn needed(routine: Phrase, formation: Formation) -> Floor {
 fn length(centimetres: i128) -> Length { Length.of(centimetres) else fail TooLarge {} }
 
 // The outermost dancers are on the floor when they're farthest out.
-spec fn holds_the_edges(floor: Floor, formation: Formation, dance: [Move]) -> Bool {
+pub spec fn holds_the_edges(floor: Floor, formation: Formation, dance: [Move]) -> Bool {
   across = (longest_row(formation.rows) - 1) * formation.spacing.width
   deep = (formation.rows.size - 1) * formation.spacing.depth
   margin = formation.margin
@@ -151,7 +155,7 @@ spec fn holds_the_edges(floor: Floor, formation: Formation, dance: [Move]) -> Bo
 }
 
 // Every other dancer stands between those, and every other position is within their reach.
-proof fn edges_decide(formation: Formation, dance: [Move]) {
+pub proof fn edges_decide(formation: Formation, dance: [Move]) {
   claim every floor: Floor {
     holds_everyone(floor, formation, dance) == holds_the_edges(floor, formation, dance)
   }

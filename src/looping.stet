@@ -9,7 +9,10 @@ pub type Outcome =
   | stumbles(Foot)  // going round again needs this foot, which bears the weight
   | ends_where_it_began
   | laps(times: Count, fit: Fit)  // it's back where it began after so many times
-  | drifts(Travel, room: Int?)    // so many times fit the plaza, if there's one that it fits
+  | drifts(Travel, room: Room?)   // there's no room unless there's a plaza that it fits
+
+// A drifting routine fits the plaza at most so many times running, and does from this start.
+pub data Room { times: Count, start: Floor }
 
 // All that `outcome` says is true of this group, dancing these moves over and over.
 pub spec fn foretells(
@@ -27,13 +30,25 @@ pub spec fn foretells(
       and floor.measures(fit, formation, plaza, repeated(dance, times))
     :drifts(travel, room) => not is_home(dance)
       and end == dancing.Pose { right: travel.right, forward: travel.forward, facing: :forward }
-      and match plaza {
-        some(area) => every times: Count {
-          floor.can_fit(area, formation, repeated(dance, times)) == (times <= (room else 0))
-        }
-        none => room is none
-      }
+      and is_all_the_room(room, formation, plaza, dance)
   }
+}
+
+// Just so many times fit the plaza, and the start that's given holds everyone through them all.
+spec fn is_all_the_room(
+  room: Room?,
+  formation: Formation,
+  plaza: Rectangle?,
+  dance: [Move],
+) -> Bool {
+  area = plaza else return room is none
+  (every times: Count {
+    floor.can_fit(area, formation, repeated(dance, times)) == (times <= (room?.times else 0))
+  })
+    and if room is some(found) {
+      found.start.area == area
+        and floor.holds_everyone(found.start, formation, repeated(dance, found.times))
+    }
 }
 
 // The routine turns, and the lap that brings it round to the front is too large to count.
@@ -96,15 +111,10 @@ pub fn outcome(routine: Phrase, once: Fit, formation: Formation, plaza: Rectangl
   :laps(found.times, Fit.of(found.phrase, formation, plaza))
 }
 
-fn room_to_drift(routine: Phrase, once: Fit, formation: Formation, plaza: Rectangle?) -> Int? {
+fn room_to_drift(routine: Phrase, once: Fit, formation: Formation, plaza: Rectangle?) -> Room? {
   proved require floor.measures(once, formation, plaza, routine.dance)
   require routine.summary.turn == :forward, routine.summary.travel != Travel {}
-  claim if plaza is none { result is none }
-  claim if plaza is some(area) {
-    every times: Count {
-      floor.can_fit(area, formation, repeated(routine.dance, times)) == (times <= (result else 0))
-    }
-  }
+  claim is_all_the_room(result, formation, plaza, routine.dance)
 
   area = try plaza
   prove every times: Count {
@@ -117,7 +127,26 @@ fn room_to_drift(routine: Phrase, once: Fit, formation: Formation, plaza: Rectan
   }
 
   if not once.least.area.fits_in(area) { return none }
-  times_that_fit(routine.summary.travel, once.least.area, area)
+
+  drift = routine.summary.travel
+  most = times_that_fit(drift, once.least.area, area)
+  proof drift_adds_up(routine.dance, most)
+  proof floor.edges_decide(formation, routine.dance)
+  proof floor.edges_decide(formation, repeated(routine.dance, most))
+  Room { times: most, start: stretched(once.least, drift, most - 1).centred_on(area) }
+}
+
+// The floor of a drifting routine grows by its drift with each encore, on the side that it drifts
+// to.
+fn stretched(once: Floor, drift: Travel, encores: Int) -> Floor {
+  Floor {
+    area: Rectangle {
+      width: once.area.width + encores * drift.right.abs(),
+      depth: once.area.depth + encores * drift.forward.abs(),
+    },
+    from_left: once.from_left + encores * max(drift.toward(:left), 0),
+    from_front: once.from_front + encores * max(drift.toward(:forward), 0),
+  }
 }
 
 // A lap is the routine danced `times` times, which brings each dancer back to her spot and facing.

@@ -161,7 +161,8 @@ fn drifting(moves: [Plain], group: Group, plaza: Area?) -> Text {
   while needs(repeated(moves, times + 1), group).area.fits(ground) { times += 1 }
   if times == 0 { return text }
 
-  "{text}the plaza has room for {times} time{if times > 1 { "s" } else { "" }}, starting from the far side\n"
+  "{text}the plaza has room for {times} time{if times > 1 { "s" } else { "" }}, from this start:\n"
+    + start(needs(repeated(moves, times), group), ground)
 }
 
 fn section(name: Str, moves: [Plain], group: Group, plaza: Area?) -> Text {

@@ -1,7 +1,7 @@
 // Writes the part of the report that says how much ground one routine needs.
 import ./findings { Routine }
 import ./floor { Fit, Floor, Formation, Rectangle }
-import ./looping { Outcome }
+import ./looping { Outcome, Room }
 import ./wording { metres }
 
 pub fn write(name: Str, routine: Routine, formation: Formation) -> Text {
@@ -32,7 +32,7 @@ fn looped(outcome: Outcome) -> Text {
     :laps(times, fit) =>
       line("Looped", "joins up, and is back where it began every {times} times") + lap_lines(fit)
     :drifts(travel, room) =>
-      line("Looped", "joins up, but drifts {wording.travel(travel)} each time") + room_line(room)
+      line("Looped", "joins up, but drifts {wording.travel(travel)} each time") + room_lines(room)
   }
 }
 
@@ -45,9 +45,10 @@ fn lap_lines(lap: Fit) -> Text {
   }
 }
 
-fn room_line(room: Int?) -> Text {
-  times = room else return ""
-  line("", "the plaza has room for {times.with_noun("time", "times")}, starting from the far side")
+fn room_lines(room: Room?) -> Text {
+  Room { times, start } = room else return ""
+  line("", "the plaza has room for {times.with_noun("time", "times")}, from this start:")
+    + start_lines("", start, "plaza")
 }
 
 fn line(label: Str, text: Str) -> Text { "  {label.pad_end(8)}{text}\n" }

@@ -40,7 +40,18 @@ test "a lap is measured, and fitted to the plaza, for all the rows" {
 test "a routine that drifts runs out of plaza" {
   expect advice("step L left, step R") == [
     "joins up, but drifts 0.5 m left each time",
-    "the plaza has room for 6 times, starting from the far side",
+    "the plaza has room for 6 times, from this start:",
+    "front row 1 m from the plaza's front edge",
+    "longest row's left end 3.5 m from its left edge",
+  ]
+}
+
+test "a drift gets its start even if that many times would be too long a song to count" {
+  largest = "plaza 10000000000000m by 10000000000000m\nmargin 0m"
+  expect advice("step L left 1cm, step R", largest)[1..] == [
+    "the plaza has room for 1,000,000,000,000,000 times, from this start:",
+    "front row 5000000000000 m from the plaza's front edge",
+    "longest row's left end 10000000000000 m from its left edge",
   ]
 }
 
