@@ -83,6 +83,12 @@ test "the first mistake is reported, even if a stray character comes later" {
   expect mistake("a = step left\nb = hold;") == "1:10: expected a foot, L or R, but found \"left\""
 }
 
+test "the first mistake is reported, even if the same move has another" {
+  expect mistake("a = step L left right 2")
+    == "1:17: a step goes left or right once, and forward or back once"
+  expect mistake("a = hold for 1.2.3 beets") == "1:14: 1.2.3 isn't a number"
+}
+
 test "no keyword or setting can be a name, in either case" {
   word = each(
     "step touch turn hold mirror repeat routine plaza rows spacing margin stride STEP Rows".words()
