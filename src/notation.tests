@@ -70,10 +70,12 @@ test "a stray character is named, and is never echoed if it's a control" {
   expect mistake("a \u{1b}") == "1:3: the character U+001B can't be used here"
 }
 
+// A file with a space between each two tokens.
+const spaced_sample = "rows 3 , 4 \n plaza 2 m by 9 cm \n routine a = "
+  + "repeat 2 ( mirror step L left 1 m back 2 cm for 2 beats , turn left ) \n b = a"
+
 test "a stray character is refused between any two tokens" {
-  words = "rows 3 , 4 \n plaza 2 m by 9 cm \n routine a = repeat 2 ( mirror step L left 1 m for 2 beats , turn left ) \n b = a".split(
-    ' '
-  ).list()
+  words = spaced_sample.split(' ').list()
   at = each(0..=words.size)
   expect mistake("{words[..at].join(" ")} ; {words[at..].join(" ")}")
     .ends_with("\";\" can't be used here")
@@ -87,6 +89,25 @@ test "the first mistake is reported, even if the same move has another" {
   expect mistake("a = step L left right 2")
     == "1:17: a step goes left or right once, and forward or back once"
   expect mistake("a = hold for 1.2.3 beets") == "1:14: 1.2.3 isn't a number"
+}
+
+// The line and column of whatever comes after these words, when they're joined by spaces.
+fn place_after(words: [Str]) -> Text {
+  lines = (words.map(word => "{word} ").join("") + "x").lines()
+  "{lines.size}:{lines[lines.size - 1].size}:"
+}
+
+test "once a word is a mistake, nothing that follows it changes what's reported" {
+  var words = spaced_sample.split(' ').list()
+  at = each(0..words.size)
+  words[at] = each("1.2.3", "0.333", "99999999999999999999", "right", "rows", "a", "nobody", ";")
+  first = mistake(words.join(" "))
+  if not first.starts_with(place_after(words[..at])) { return }
+
+  for later in at + 1..words.size {
+    expect mistake(words[..later].join(" ")) == first
+    expect mistake("{words[..later].join(" ")} ; {words[later..].join(" ")}") == first
+  }
 }
 
 test "no keyword or setting can be a name, in either case" {
