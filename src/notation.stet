@@ -171,12 +171,12 @@ fn read_travel(edit input: Reader, stride: Length) -> Travel {
   var right: Distance? = none, forward: Distance? = none
   while Direction.from_name(input.keyword()) is some(side) {
     place = input.next().place
-    length = if input.peek().kind == :number { input.length() } else { stride }
     edit distance = if side is :left | :right { right } else { forward }
     if distance is not none {
       fail Mistake { place, message: "a step goes left or right once, and forward or back once" }
     }
 
+    length = if input.peek().kind == :number { input.length() } else { stride }
     distance = if side is :left | :back { -length } else { length }
   }
 

@@ -53,9 +53,10 @@ pub fn Reader.count(edit self) -> Count {
 pub fn Reader.beats(edit self) -> Beats {
   number = @peek()
   if not @eat(:number) { fail @expected("a number of beats") }
-  if not (@eat_keyword("beats") or @eat_keyword("beat")) { fail @expected("\"beats\"") }
 
-  Beats.of(hundredths(number, "a hundredth of a beat")) else fail too_large(number)
+  amount = Beats.of(hundredths(number, "a hundredth of a beat")) else fail too_large(number)
+  if not (@eat_keyword("beats") or @eat_keyword("beat")) { fail @expected("\"beats\"") }
+  amount
 }
 
 pub fn Reader.length(edit self) -> Length {
