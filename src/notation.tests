@@ -124,6 +124,10 @@ test "a name ignores case, both where it's defined and where it's used" {
     == [:named(1)]
 }
 
+test "a name may have a year in it, written in Chinese" {
+  expect parts("a = hold\n二〇二七春晚 = hold\nb = 二〇二七春晚") == [:named(1)]
+}
+
 test "parts nest just 1,000 deep" {
   expect mistake("a = {"mirror ".repeat(999)}hold") == "no mistake"
   expect mistake("a = {"mirror ".repeat(1000)}hold") == "1:1: \"a\" is nested too deeply"
