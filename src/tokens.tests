@@ -33,6 +33,16 @@ test "Chinese names and punctuation are read, and a column is a character" {
   expect split("\n十字步 = a")[1].place == Place { line: 2, column: 5 }
 }
 
+test "every ideograph can be in a name, and can begin one unless it's a mark" {
+  refused = chars_with("Ideographic").filter(c => {
+    name = if unicode.category(c) == :nonspacing_mark { "舞{c}" } else { "{c}舞{c}" }
+    first = split(name)[0]
+    first.kind != :word or first.text != name
+  })
+
+  expect refused == []
+}
+
 test "a name goes on with digits, dashes, underscores and accents, but begins with a letter" {
   expect spelled("a_1-b का") == "a_1-b का <end_of_line> <end_of_file>"
   expect split(each("_a", "-a"))[0].kind == :stray
