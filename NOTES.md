@@ -30,7 +30,8 @@ SPEC.md is a short brief, so these were decided without the owner.
 - A line ends at a line feed, a carriage return, or the two together, and at a soft line break or a
   page break (U+000B, U+000C, U+0085, U+2028 and U+2029).
 - Names and keywords ignore case. A name begins with a letter, may go on with digits, `-` and `_`,
-  and can't be a setting, a move, `mirror`, `repeat` or `routine`.
+  and can't be a setting, a move, `mirror`, `repeat` or `routine`. Numerals such as 〇 and Ⅱ count
+  as letters.
 - Lengths are whole centimetres, and beats are whole hundredths. Finer ones are refused, not rounded.
 - Square metres are rounded up.
 - A routine that fits exactly does fit. One that would only fit with the rows running the other way

@@ -66,7 +66,7 @@ fn token_at(chars: [Char], at: Size, place: Place) -> Token {
     ')' => :close
     '=' => :equals
     '0'..='9' => :number
-    c if unicode.is_letter(c) => :word
+    c if is_letter(c) => :word
     else => :stray
   }
 
@@ -82,9 +82,14 @@ fn token_at(chars: [Char], at: Size, place: Place) -> Token {
 fn continues(kind: Kind, c: Char) -> Bool {
   match kind {
     :number => c is '0'..='9' | '.'
-    :word => unicode.is_letter(c) or c is '0'..='9' | '_' | '-' or is_accent(c)
+    :word => is_letter(c) or c is '0'..='9' | '_' | '-' or is_accent(c)
     else => false
   }
+}
+
+// The 〇 of a Chinese year is a numeral to Unicode, though 一 and 二 are letters.
+fn is_letter(c: Char) -> Bool {
+  unicode.is_letter(c) or unicode.category(c) == :letter_number
 }
 
 fn is_accent(c: Char) -> Bool { unicode.category(c) is :nonspacing_mark | :spacing_mark }
