@@ -2,10 +2,16 @@
 
 ## Open questions
 SPEC.md is a short brief, so these were decided without the owner.
+- **Should a routine fail if it can't be looped?** Assumed not, since it may be danced just once. So
+  `routine a = step L` passes, and only its "Looped" line says that it doesn't join. To have a loop
+  decide the verdict, write it with `repeat`. The alternative is to fail it, and any that drifts.
+- **Which foot is named for a wrong join inside a `mirror`?** The one that's written there, before
+  the mirror. So `mirror (step L, step L)` is said to need the left foot, though the dancers would
+  stumble on the right. The alternative is to name the foot as it's danced.
 - **Does everyone dance in unison?** Assumed so: all face the same way, and each turns on her own
   spot. Rows that wheel round as a block, or halves that mirror each other, can't be written.
 - **Is the weight ever on both feet?** Assumed not. Once a foot has been used, exactly one is free,
-  so a jump onto both feet has to be written as a step.
+  so a jump onto both feet has to be written as a step, and `touch L, touch R` is a wrong join.
 - **What shape is the ground?** Assumed to be a rectangle, square to the rows.
 - **Which language?** Names and comments may be in Chinese. Keywords and reports are in English.
 
@@ -22,7 +28,6 @@ SPEC.md is a short brief, so these were decided without the owner.
 - A wrong join is listed once, in the phrase where it's written, and at the beat where it first
   comes. Phrases that use that phrase are marked WRONG too.
 - Wrong joins are listed phrase by phrase, and within a phrase in the order of their beats.
-- Inside a `mirror`, a wrong join's foot is named as it's written, before the mirror.
 - A wrong join in any phrase gives exit code 1, even if no routine uses that phrase.
 - A routine with a wrong join still gets its floor, but no "Looped" line.
 - A file with no `routine` is refused, so that it can't seem to have passed.

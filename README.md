@@ -8,7 +8,8 @@ needs the wrong foot, and how much of the plaza your rows need.
     tmp/plaza examples/evening.dance     # or - to read standard input
 
 It exits with 0 if all is well, 1 for a wrong foot or a routine that doesn't fit, 2 if the file can't
-be read or understood, and 3 if the report couldn't be written.
+be read or understood, and 3 if the report couldn't be written. If a pipe closes early, as with
+`| head`, it exits with 141 and gives no verdict.
 
 ## An example
 This is examples/evening.dance:
@@ -45,7 +46,8 @@ And this is its report:
       Looped  joins up, and ends where it began, so it needs no more floor
 
 "Ground" is what one dancer covers, and "free foot" is at the start, then at the end. "Looped" says
-what happens if the routine goes round again and again, and doesn't affect the exit code.
+what happens if the routine goes round again and again. It's only advice: a routine that can't be
+looped still passes. "Start" is for dancing it once, so if "Looped" gives a start, loop from there.
 
 With `vine` in place of `mirror vine`, the report has two wrong joins, of which the first is:
 
@@ -90,7 +92,8 @@ defines dancing a move at a time, and src/written.stet what a written phrase mea
   move. Mirroring a summary twice gives back exactly the same summary.
 - **Wrong joins.** Each phrase's list has just the wrong joins that are written in it, each with its
   part, beat and foot. If you dance up to a listed beat, the next foot that's used does bear the
-  weight. A phrase that can't be danced has one listed, or names a phrase that can't be danced.
+  weight. Inside a `mirror`, the foot is named as it's written, so the dancers use the other one. A
+  phrase that can't be danced has one listed, or names a phrase that can't be danced.
 - **The floor.** Every routine gets one, for the file's own rows. It holds every dancer and her
   margin, at the start and after every move, and no narrower or shallower floor would. Between those
   positions she's taken to move in a straight line.
@@ -110,13 +113,16 @@ defines dancing a move at a time, and src/written.stet what a written phrase mea
 ## What's only tested
 - **Reading the file:** the moves and settings that the text stands for, the line and column of each
   part, and which mistake is reported. So is where a dance is said to be too large to count.
+- **The command line:** that the file you name is the one that's read, and that the check's exit
+  code is the one that the command ends with.
 - **Wording the findings,** along with the little arithmetic that's done there: the "ground" column,
   square metres, how much too wide or deep a routine is, whether it would fit the other way, and
   the order of the wrong joins.
 - **Speed,** on long files, and on songs that repeats or names make trillions of beats long.
 
-For the first two, src/report_model.tests compares every word of generated files' reports with those
-of a slow model, which walks every dancer through the song. Mistakes are tested by examples.
+For reading and wording, src/report_model.tests compares every word of generated files' reports with
+those of a slow model, which walks every dancer through the song. Mistakes are tested by examples,
+and by damaging a file at each word.
 
 ## What's checked as it runs
 Numbers that are too large to count, and parts that nest too deeply, are refused with a message. It
