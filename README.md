@@ -75,6 +75,7 @@ dance, to have its floor checked. Directions are the dancer's own, as she's faci
 | `step L` | a step on the spot | 1 |
 | `touch L` | a tap, a point or a kick, which leaves that foot free | 1 |
 | `turn left` | a quarter turn `left` or `right`, or a half turn `around`, on the same foot | 0 |
+| `stand` | puts the weight on both feet. It may follow any move, and either foot may be next | 1 |
 | `hold` | a pause | 1 |
 | `vine` | a phrase that's written above | |
 | `mirror vine` | the next part, with left and right swapped | |

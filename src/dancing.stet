@@ -41,7 +41,7 @@ pub spec fn pose_after(dance: [Move]) -> Pose {
   match last.action {
     :step(_, travel) => moved(before, travel.right, travel.forward)
     :turn(turn) => turned(before, turn)
-    :touch(_) | :hold => before
+    :touch(_) | :stand | :hold => before
   }
 }
 
@@ -68,26 +68,40 @@ pub spec fn opposite(foot: Foot) -> Foot {
   if foot == :left { :right } else { :left }
 }
 
+pub spec fn opposite_if_any(foot: Foot?) -> Foot? { opposite(try foot) }
+
 pub spec fn foot_used(move: Move) -> Foot? {
   match move.action {
     :step(foot, _) | :touch(foot) => foot
-    :turn(_) | :hold => none
+    :turn(_) | :stand | :hold => none
   }
 }
 
-pub spec fn first_foot_used(dance: [Move]) -> Foot? {
-  last = dance.last() else return none
-  first_foot_used(dance[..dance.size - 1]) else foot_used(last)
+// Some move settles where the weight is, whatever came before the dance.
+pub spec fn sets_weight(dance: [Move]) -> Bool {
+  last = dance.last() else return false
+  sets_weight(dance[..dance.size - 1]) or last.action is :step(_, _) | :touch(_) | :stand
 }
 
-// The foot that bears the weight afterward. Until a foot has been used, it may be either.
+// The foot that has to be free at the start. There's none if a stand comes before any foot is used.
+pub spec fn first_foot_used(dance: [Move]) -> Foot? {
+  claim sets_weight(dance) or result is none
+
+  last = dance.last() else return none
+  before = dance[..dance.size - 1]
+  if sets_weight(before) { first_foot_used(before) } else { foot_used(last) }
+}
+
+// The one foot that bears the weight afterward. There's none after a stand, or until a foot has
+// been used.
 pub spec fn weight_after(dance: [Move]) -> Foot? {
-  claim (result is none) == (first_foot_used(dance) is none)
+  claim sets_weight(dance) or result is none
 
   last = dance.last() else return none
   match last.action {
     :step(foot, _) => foot
     :touch(foot) => opposite(foot)
+    :stand => none
     :turn(_) | :hold => weight_after(dance[..dance.size - 1])
   }
 }
@@ -126,6 +140,7 @@ pub spec fn mirrored_move(move: Move) -> Move {
     :step(foot, travel) => :step(opposite(foot), Travel { ..travel, right: -travel.right })
     :touch(foot) => :touch(opposite(foot))
     :turn(turn) => :turn(reflected(turn))
+    :stand => :stand
     :hold => :hold
   }
 

@@ -1,6 +1,9 @@
 // Facts about dancing a move at a time, which the proofs about summaries rest on.
-import ./dancing { Pose, clashes, first_foot_used, is_danceable, pose_after, reach, weight_after }
-import ./moves { Direction, Foot, Move }
+import ./dancing {
+  Pose, clashes, first_foot_used, is_danceable, opposite_if_any, pose_after, reach, sets_weight,
+  weight_after,
+}
+import ./moves { Direction, Move }
 
 // The pose after a dance that ends in `change`, if it's begun from `start`.
 pub spec fn followed_by(start: Pose, change: Pose) -> Pose {
@@ -35,15 +38,16 @@ pub proof fn reach_of_join(first: [Move], next: [Move], side: Direction) {
 }
 
 pub proof fn feet_of_join(first: [Move], next: [Move]) {
-  claim first_foot_used(first + next) == (first_foot_used(first) else first_foot_used(next))
-  claim weight_after(first + next) == (weight_after(next) else weight_after(first))
+  claim sets_weight(first + next) == (sets_weight(first) or sets_weight(next))
+  claim first_foot_used(first + next)
+    == if sets_weight(first) { first_foot_used(first) } else { first_foot_used(next) }
+  claim weight_after(first + next)
+    == if sets_weight(next) { weight_after(next) } else { weight_after(first) }
   claim is_danceable(first + next)
     == (is_danceable(first) and is_danceable(next) and not clashes(first, next))
 
   if next.size > 0 { feet_of_join(first, next[..next.size - 1]) }
 }
-
-spec fn opposite_if_any(foot: Foot?) -> Foot? { dancing.opposite(try foot) }
 
 pub proof fn mirror_image(dance: [Move]) {
   spec image = dancing.mirrored(dance)
@@ -52,6 +56,7 @@ pub proof fn mirror_image(dance: [Move]) {
     == Pose { right: -end.right, forward: end.forward, facing: dancing.reflected(end.facing) }
   claim every side: Direction { reach(image, side) == reach(dance, dancing.reflected(side)) }
   claim dancing.beats(image) == dancing.beats(dance)
+  claim sets_weight(image) == sets_weight(dance)
   claim first_foot_used(image) == opposite_if_any(first_foot_used(dance))
   claim weight_after(image) == opposite_if_any(weight_after(dance))
   claim is_danceable(image) == is_danceable(dance)

@@ -25,6 +25,7 @@ pub type Action =
   | step(Foot, Travel)  // puts the weight on this foot
   | touch(Foot)         // uses this foot, and leaves it free
   | turn(Direction)     // pivots to face this way, with no change of weight
+  | stand               // puts the weight on both feet, so that either may be used next
   | hold
 
 // A move's directions are the dancer's own, as she faces when she makes it.

@@ -18,7 +18,10 @@ pub data Sheet {
 
 type Setting = plaza | rows | spacing | margin | stride
 
-const keywords: List<Text> = ["step", "touch", "turn", "hold", "mirror", "repeat", "routine"]
+const keywords: List<Text> = [
+  "step", "touch", "turn", "stand", "hold", "mirror", "repeat", "routine",
+]
+
 const one_beat = 100
 
 pub fn parse(text: Str) -> Sheet {
@@ -148,6 +151,7 @@ fn read_action(edit input: Reader, stride: Length) -> Action? {
 
   if input.eat_keyword("touch") { return :touch(read_foot(edit input)) }
   if input.eat_keyword("turn") { return :turn(read_turn(edit input)) }
+  if input.eat_keyword("stand") { return :stand }
   if input.eat_keyword("hold") { return :hold }
 
   none

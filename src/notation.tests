@@ -23,6 +23,10 @@ test "a turn takes no beats unless it says so" {
     == [move(:turn(:left), 0), move(:turn(:back), 200), move(:touch(:right), 100), move(:hold, 100)]
 }
 
+test "a stand takes one beat unless it says otherwise" {
+  expect parts("a = stand, STAND for 3 beats") == [move(:stand, 100), move(:stand, 300)]
+}
+
 test "a mirror or a repeat covers just the next part" {
   expect parts("a = hold\nVine = hold\nroutine c = repeat 3 mirror vine, a")
     is [:repeat(3, Part { shape: :mirror(Part { shape: :named(1), .. }), .. }), :named(0)]
@@ -112,7 +116,7 @@ test "once a word is a mistake, nothing that follows it changes what's reported"
 
 test "no keyword or setting can be a name, in either case" {
   word = each(
-    "step touch turn hold mirror repeat routine plaza rows spacing margin stride STEP Rows".words()
+    "step touch turn stand hold mirror repeat routine plaza rows spacing margin stride STEP Rows".words()
       .list()
   )
   expect mistake("routine {word} = hold")

@@ -68,7 +68,7 @@ fn phrase_row(name: Str, phrase: Summary) -> List<Text> {
     wording.turn(phrase.turn),
     wording.rectangle(ground.left + ground.right, ground.forward + ground.back),
     if phrase.free is some(free) {
-      "{free.at_start.name}, then {free.at_end.name}"
+      "{wording.free_foot(free.at_start)}, then {wording.free_foot(free.at_end)}"
     } else {
       "either"
     },

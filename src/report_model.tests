@@ -63,9 +63,7 @@ fn stumbles(moves: [Plain]) -> Bool {
   false
 }
 
-fn side(foot: Int) -> Str {
-  if foot < 0 { "left" } else { "right" }
-}
+fn side(foot: Int) -> Str { ["left", "either", "right"][foot + 1] }
 
 fn travel(end: Walk) -> Text {
   var ways = List<Text>()
@@ -80,7 +78,7 @@ fn table_row(name: Str, moves: [Plain]) -> Text {
   end = walk(moves)
   turn = ["none", "right", "around", "left"][end.facing]
   ground = Area { width: end.right - end.left, depth: end.front - end.back }
-  free: Text = if first_foot(moves) == 0 {
+  free: Text = if not moves.any(move => move.is_footwork()) {
     "either"
   } else {
     "{side(first_foot(moves))}, then {side(-bearing_foot(moves))}"
@@ -275,7 +273,7 @@ test "the first 300 samples agree, and have every kind of finding among them" {
     "Every join is", "What comes next", "Going round again", "either", " around ", "Plaza fits",
     "0.01 m too wide", "0.01 m too deep", "too wide and", "the other way", "floor's front edge",
     "doesn't join", "no more floor", "every 2 times", "every 4 times", "which fits",
-    "which doesn't fit", "room for 1 time,", "room for 2 times",
+    "which doesn't fit", "room for 1 time,", "room for 2 times", "either, then", "then either",
   ]
   expect kinds.filter(kind => not reports.contains(kind)) == []
 }

@@ -8,6 +8,7 @@ import random { Rng }
 pub data Plain {
   foot: Int = 0,
   takes_weight: Bool = false,
+  is_stand: Bool = false,
   right: Int = 0,
   ahead: Int = 0,
   turn: Int = 0,
@@ -33,10 +34,15 @@ pub fn repeated(moves: [Plain], times: Int) -> List<Plain> {
   all
 }
 
-pub fn first_foot(moves: [Plain]) -> Int { moves.first_where(move => move.foot != 0)?.foot else 0 }
+pub fn Plain.is_footwork(self) -> Bool { @foot != 0 or @is_stand }
+
+// This and the next are 0 for a stand, as they are if there's no footwork.
+pub fn first_foot(moves: [Plain]) -> Int {
+  moves.first_where(move => move.is_footwork())?.foot else 0
+}
 
 pub fn bearing_foot(moves: [Plain]) -> Int {
-  last = moves.last_where(move => move.foot != 0) else return 0
+  last = moves.last_where(move => move.is_footwork()) else return 0
   if last.takes_weight { last.foot } else { -last.foot }
 }
 
@@ -79,7 +85,7 @@ pub fn Author.sequence(edit self, depth: Int) -> Piece {
 fn Author.part(edit self, depth: Int) -> Piece {
   match @rng.below(if depth > 0 { 10 } else { 6 }) {
     0 | 1 | 2 => @timed(@step())
-    3 => @timed(@touch_or_hold())
+    3 => @timed(@on_the_spot())
     4 => @turn()
     5 => @name()
     6 => mirrored(@part(depth - 1))
@@ -106,7 +112,11 @@ fn Author.distance(edit self, edit text: Text, negative: Str, positive: Str) -> 
   sign * length
 }
 
-fn Author.touch_or_hold(edit self) -> Piece {
+fn Author.on_the_spot(edit self) -> Piece {
+  if @rng.below(3) == 0 {
+    return Piece { text: "stand", moves: [Plain { is_stand: true }] }
+  }
+
   foot = @pick([-1, 0, 1])
   Piece { text: if foot == 0 { "hold" } else { "touch {letter(foot)}" }, moves: [Plain { foot }] }
 }

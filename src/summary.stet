@@ -6,7 +6,8 @@ import ./moves { Beats, Count, Direction, Distance, Foot, Length, Move, TooLarge
 // How far a dancer gets from her starting spot, toward each side.
 pub data Ground { forward: Length = 0, right: Length = 0, back: Length = 0, left: Length = 0 }
 
-pub data FreeFoot { at_start: Foot, at_end: Foot }
+// Where there's none, the phrase begins or ends with a stand, and either foot will do.
+pub data FreeFoot { at_start: Foot?, at_end: Foot? }
 
 // Directions are those that the dancer had at the start of the phrase. The defaults are the summary
 // of no moves at all.
@@ -15,7 +16,7 @@ pub data Summary {
   travel: Travel = Travel {},
   turn: Direction = :forward,
   ground: Ground = Ground {},
-  free: FreeFoot? = none,  // none if the phrase uses neither foot
+  free: FreeFoot? = none,  // none if the phrase leaves the weight where it was
   joins_up: Bool = true,   // false if a move anywhere in it uses the foot that bears the weight
 }
 
@@ -32,9 +33,10 @@ pub spec fn describes(summary: Summary, dance: [Move]) -> Bool {
     and summary.ground.left == dancing.reach(dance, :left)
     and summary.joins_up == dancing.is_danceable(dance)
     and match summary.free {
-      some(free) => dancing.first_foot_used(dance) == free.at_start
-        and dancing.weight_after(dance) == dancing.opposite(free.at_end)
-      none => dancing.first_foot_used(dance) is none
+      some(free) => dancing.sets_weight(dance)
+        and dancing.first_foot_used(dance) == free.at_start
+        and dancing.weight_after(dance) == dancing.opposite_if_any(free.at_end)
+      none => not dancing.sets_weight(dance)
     }
 }
 
@@ -65,14 +67,15 @@ pub fn Summary.of(move: Move) -> Summary {
     }
     :touch(foot) => Summary { ..still, free: FreeFoot { at_start: foot, at_end: foot } }
     :turn(turn) => Summary { ..still, turn }
+    :stand => Summary { ..still, free: FreeFoot { at_start: none, at_end: none } }
     :hold => still
   }
 }
 
 // Returns the foot that `next` starts with, if that foot bears the weight after this phrase.
 pub fn Summary.wrong_foot(self, next: Summary) -> Foot? {
-  needed = (try next.free).at_start
-  if (try @free).at_end == needed { none } else { needed }
+  needed = try (try next.free).at_start
+  if (try @free).at_end == needed.other() { needed } else { none }
 }
 
 // Returns the summary of this phrase followed by `next`.
@@ -136,8 +139,8 @@ pub fn Summary.mirrored(self) -> Summary {
     turn: @turn.mirrored(),
     ground: Ground { ..@ground, right: @ground.left, left: @ground.right },
     free: @free.map(free => FreeFoot {
-      at_start: free.at_start.other(),
-      at_end: free.at_end.other(),
+      at_start: free.at_start.map(foot => foot.other()),
+      at_end: free.at_end.map(foot => foot.other()),
     }),
   }
 }

@@ -41,6 +41,16 @@ test "a join that steps with the foot bearing the weight is rejected, even acros
   expect turned.then(step(:right)).joins_up
 }
 
+test "a stand may follow either foot, and either may follow it" {
+  stand = Summary.of(Move { action: :stand, beats: 100 })
+  first = each(Foot.all)
+  next = each(Foot.all)
+  expect step(first).then(stand).free == FreeFoot { at_start: first, at_end: none }
+  expect stand.then(step(next)).free == FreeFoot { at_start: none, at_end: next.other() }
+  expect step(first).then(stand.then(turn(:left)).then(step(next))).joins_up
+  expect not stand.then(step(next)).then(step(next)).joins_up
+}
+
 test "a join that's too large to count fails" {
   expect step(:left, right: moves.max_count).then(step(:right, right: 1)) fails TooLarge {}
 }

@@ -1,5 +1,5 @@
 // Puts measurements into words.
-import ./moves { Direction, Length, Travel }
+import ./moves { Direction, Foot, Length, Travel }
 
 type Hundredths = Decimal(2)
 
@@ -26,6 +26,8 @@ pub table turn(side: Direction) -> Str {
   :back    => "around"
   :left    => "left"
 }
+
+pub fn free_foot(foot: Foot?) -> Str { foot?.name else "either" }
 
 fn decimal(hundredths: Int) -> Text { Hundredths.units(hundredths).text().without_trailing_zeros() }
 
