@@ -2,7 +2,7 @@
 import ./dancing
 import ./floor { Fit, Formation, Rectangle }
 import ./looping { Outcome }
-import ./moves { Move }
+import ./moves { Half, Move }
 import ./notation { Sheet }
 import ./score { Part, Phrase, Place, Score, TooLargeAt }
 import ./written
@@ -17,7 +17,9 @@ pub data NoRoutine {}
 
 spec fn bodies(sheet: Sheet) -> [Part] { sheet.phrases.values().map(definition => definition.body) }
 
-spec fn dance_at(sheet: Sheet, at: Int) -> [Move] { written.dances(bodies(sheet)).get(at) else [] }
+spec fn dance_at(sheet: Sheet, at: Int, half: Half) -> [Move] {
+  written.dances(bodies(sheet), half).get(at) else []
+}
 
 spec fn routine_positions(sheet: Sheet) -> [Int] {
   range_list(0, sheet.phrases.size).filter(at => sheet.phrases.values()[at].is_routine)
@@ -27,9 +29,10 @@ spec fn routine_positions(sheet: Sheet) -> [Int] {
 // one.
 pub spec fn passes(sheet: Sheet) -> Bool {
   every at, definition in sheet.phrases.values() {
-    dancing.is_danceable(dance_at(sheet, at))
+    dancing.is_danceable(dance_at(sheet, at, :left))
+      and dancing.is_danceable(dance_at(sheet, at, :right))
       and if definition.is_routine and sheet.plaza is some(area) {
-        floor.can_fit(area, sheet.formation, dance_at(sheet, at))
+        floor.can_fit(area, sheet.formation, dance_at(sheet, at, :left))
       }
   }
 }
@@ -39,7 +42,7 @@ pub spec fn can_be_checked(sheet: Sheet) -> Bool {
   sheet.phrases.values().any(definition => definition.is_routine)
     and written.are_countable(bodies(sheet))
     and every at, definition in sheet.phrases.values() {
-      if definition.is_routine { can_be_measured(sheet.formation, dance_at(sheet, at)) }
+      if definition.is_routine { can_be_measured(sheet.formation, dance_at(sheet, at, :left)) }
     }
 }
 
@@ -68,11 +71,18 @@ pub fn Findings.of(sheet: Sheet) -> Findings {
 
   // The summaries and the wrong joins are those of this file's phrases.
   claim if succeeds {
-    score.dances_of(result.score.phrases) == written.dances(bodies(sheet))
+    score.splits_of(result.score.phrases) == written.in_halves(bodies(sheet))
       and result.score.wrong_joins.size == sheet.phrases.size
-      and every at, joins in result.score.wrong_joins {
-        score.as_clashes(joins)
-          == written.clashes_in(bodies(sheet)[at], written.dances(bodies(sheet)[..at]), 0)
+      and every half: Half {
+        score.dances_of(result.score.phrases, half) == written.dances(bodies(sheet), half)
+          and every at, joins in result.score.wrong_joins {
+            score.as_clashes(joins, half) == written.clashes_in(
+              bodies(sheet)[at],
+              written.dances(bodies(sheet)[..at], half),
+              half,
+              0,
+            )
+          }
       }
   }
 
@@ -80,7 +90,7 @@ pub fn Findings.of(sheet: Sheet) -> Findings {
   claim if succeeds {
     result.routines.map(routine => Int(routine.position)) == routine_positions(sheet)
       and every routine in result.routines {
-        is_true_of(routine, sheet.formation, sheet.plaza, dance_at(sheet, routine.position))
+        is_true_of(routine, sheet.formation, sheet.plaza, dance_at(sheet, routine.position, :left))
       }
   }
 
@@ -93,23 +103,26 @@ pub fn Findings.of(sheet: Sheet) -> Findings {
     invariant routines.map(routine => Int(routine.position))
       == range_list(0, at).filter(done => definitions[done].is_routine)
     invariant every routine in routines {
-      is_true_of(routine, sheet.formation, sheet.plaza, dance_at(sheet, routine.position))
+      is_true_of(routine, sheet.formation, sheet.plaza, dance_at(sheet, routine.position, :left))
     }
 
     invariant every done in 0..at {
-      if definitions[done].is_routine { can_be_measured(sheet.formation, dance_at(sheet, done)) }
+      if definitions[done].is_routine {
+        can_be_measured(sheet.formation, dance_at(sheet, done, :left))
+      }
     }
 
     invariant routines.all(routine => routine.fit.on_plaza is not :too_big(_))
       == every done in 0..at {
         if definitions[done].is_routine and sheet.plaza is some(area) {
-          floor.can_fit(area, sheet.formation, dance_at(sheet, done))
+          floor.can_fit(area, sheet.formation, dance_at(sheet, done, :left))
         }
       }
 
     if not definition.is_routine { continue }
-    prove checked.phrases[at].dance == dance_at(sheet, at)
-    routine = measure(at, checked.phrases[at], sheet.formation, sheet.plaza) catch _ {
+    if checked.phrases[at].has_split { panic("a routine in halves can't be measured yet") }
+    prove checked.phrases[at].left.dance == dance_at(sheet, at, :left)
+    routine = measure(at, checked.phrases[at].left, sheet.formation, sheet.plaza) catch _ {
       fail TooLargeAt { place: definition.body.place }
     }
 

@@ -2,7 +2,7 @@ import ./notation
 import ./score { Score }
 
 fn phrase(text: Str) -> Phrase {
-  Score.of(notation.parse("a = {text}").phrases.values().map(found => found.body)).phrases[0]
+  Score.of(notation.parse("a = {text}").phrases.values().map(found => found.body)).phrases[0].left
 }
 
 test "one dancer who stays put needs just her margin" {

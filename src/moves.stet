@@ -15,6 +15,9 @@ pub data TooLarge {}
 
 pub type Foot = left | right
 
+// The halves of the group, named as they face the front.
+pub type Half = left | right
+
 // The cases are in clockwise order, which `turned` relies on.
 pub type Direction = forward | right | back | left
 

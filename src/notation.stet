@@ -19,7 +19,7 @@ pub data Sheet {
 type Setting = plaza | rows | spacing | margin | stride
 
 const keywords: List<Text> = [
-  "step", "touch", "turn", "stand", "hold", "mirror", "repeat", "routine",
+  "step", "touch", "turn", "stand", "hold", "mirror", "split", "repeat", "routine",
 ]
 
 const one_beat = 100
@@ -112,6 +112,8 @@ fn read_part(edit input: Reader, sheet: Sheet) -> Part {
     sequence
   } else if input.eat_keyword("mirror") {
     :mirror(read_part(edit input, sheet))
+  } else if input.eat_keyword("split") {
+    :split(read_part(edit input, sheet))
   } else if input.eat_keyword("repeat") {
     times = input.count()
     :repeat(times, read_part(edit input, sheet))

@@ -32,6 +32,11 @@ test "a mirror or a repeat covers just the next part" {
     is [:repeat(3, Part { shape: :mirror(Part { shape: :named(1), .. }), .. }), :named(0)]
 }
 
+test "a split covers just the next part" {
+  expect parts("a = hold\nb = split mirror a, a")
+    is [:split(Part { shape: :mirror(Part { shape: :named(0), .. }), .. }), :named(0)]
+}
+
 test "a mistake says where it is, and what was expected" {
   expect mistake("a = step left") == "1:10: expected a foot, L or R, but found \"left\""
   expect mistake("a = hold hold")
@@ -116,7 +121,7 @@ test "once a word is a mistake, nothing that follows it changes what's reported"
 
 test "no keyword or setting can be a name, in either case" {
   word = each(
-    "step touch turn stand hold mirror repeat routine plaza rows spacing margin stride STEP Rows".words()
+    "step touch turn stand hold mirror split repeat routine plaza rows spacing margin stride STEP Rows".words()
       .list()
   )
   expect mistake("routine {word} = hold")
@@ -133,6 +138,7 @@ test "a name may have a year in it, written in Chinese" {
 }
 
 test "parts nest just 1,000 deep" {
-  expect mistake("a = {"mirror ".repeat(999)}hold") == "no mistake"
-  expect mistake("a = {"mirror ".repeat(1000)}hold") == "1:1: \"a\" is nested too deeply"
+  word = each("mirror ", "split ")
+  expect mistake("a = {word.repeat(999)}hold") == "no mistake"
+  expect mistake("a = {word.repeat(1000)}hold") == "1:1: \"a\" is nested too deeply"
 }

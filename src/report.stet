@@ -1,6 +1,7 @@
 // Checks a routine file, and writes what was found.
 import unicode
 import ./findings { Findings, NoRoutine }
+import ./moves { Half }
 import ./notation { Sheet }
 import ./routine_report
 import ./score { Place, Score, TooLargeAt, WrongJoin }
@@ -54,10 +55,21 @@ fn phrase_table(names: [Text], checked: Score) -> Text {
   var rows: List<List<Text>> = [
     ["phrase", "beats", "travel", "turn", "ground", "free foot", "joins"],
   ]
-  for at, name in names { rows.push(phrase_row(name, checked.phrases[at].summary)) }
+  for at, name in names {
+    phrase = checked.phrases[at]
+    if phrase.has_split {
+      for half in Half.all {
+        rows.push(phrase_row(half_of(name, half), phrase.of(half).summary))
+      }
+    } else {
+      rows.push(phrase_row(name, phrase.left.summary))
+    }
+  }
 
   unicode.format_table(rows, [:left, :right])
 }
+
+fn half_of(name: Str, half: Half) -> Text { "{name} ({half.name} half)" }
 
 fn phrase_row(name: Str, phrase: Summary) -> List<Text> {
   ground = phrase.ground
@@ -88,10 +100,17 @@ fn wrong_joins(names: [Text], checked: Score) -> Text {
 }
 
 fn wrong_join(name: Str, join: WrongJoin) -> Text {
+  (who, foot) = match (join.left, join.right) {
+    (some(needed), some(_)) => (Text(name), needed)
+    (some(needed), none) => (half_of(name, :left), needed)
+    (none, some(needed)) => (half_of(name, :right), needed)
+    (none, none) => panic("a wrong join is wrong for some half")
+  }
+
   what = if join.is_repeat { "Going round again" } else { "What comes next" }
   """
-    WRONG FOOT in {name}, after beat {wording.beats(join.beats)} ({join.place.text()}).
-      {what} needs the {join.foot.name} foot, which bears the weight.
+    WRONG FOOT in {who}, after beat {wording.beats(join.beats)} ({join.place.text()}).
+      {what} needs the {foot.name} foot, which bears the weight.
 
     """
 }

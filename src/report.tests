@@ -141,3 +141,27 @@ test "a long song is checked quickly, whether names, mirrors or repeats make it 
 
   expect found.text.lines()[42].words().list()[..2] == ["song", "2199023255552"]
 }
+
+test "a phrase in halves gets a line for each, and a join says which half it's wrong for" {
+  found = check("""
+    out = split (step L left, turn left)
+    limp = step R, out
+    limp-too = mirror limp, split split touch L
+    routine rest = hold
+    """)
+  expect not found.has_passed
+  expect found.text.lines()[1..13] == [
+    "out (left half)            1  0.5 m left   left   0.5 m by 0 m  left, then right   ok",
+    "out (right half)           1  0.5 m right  right  0.5 m by 0 m  right, then left   ok",
+    "limp (left half)           2  0.5 m left   left   0.5 m by 0 m  right, then right  ok",
+    "limp (right half)          2  0.5 m right  right  0.5 m by 0 m  right, then left   WRONG",
+    "limp-too (left half)       3  0.5 m right  right  0.5 m by 0 m  left, then left    ok",
+    "limp-too (right half)      3  0.5 m left   left   0.5 m by 0 m  left, then left    WRONG",
+    "rest                       1  none         none   0 m by 0 m    either             ok",
+    "",
+    "WRONG FOOT in limp (right half), after beat 1 (line 2, column 16).",
+    "  What comes next needs the right foot, which bears the weight.",
+    "WRONG FOOT in limp-too (right half), after beat 2 (line 3, column 25).",
+    "  What comes next needs the left foot, which bears the weight.",
+  ]
+}

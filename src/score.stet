@@ -1,7 +1,8 @@
 // Phrases as they're written, and the check that summarizes them and finds their wrong joins.
 import ./dancing
 import ./dancing_laws
-import ./moves { Count, Foot, Move }
+import ./halves { Halves }
+import ./moves { Count, Foot, Half, Move }
 import ./summary { Summary, describes }
 import ./written { Clash }
 import ./written_laws
@@ -18,31 +19,38 @@ pub type Shape =
   | named(Size)  // the position of an earlier phrase
   | sequence(List<Part>)
   | mirror(Part)
+  | split(Part)  // the right half dances it mirrored
   | repeat(Count, Part)
 
 // A summary, tied to the moves that it stands for. Those are never listed when the program runs.
 pub type Phrase { pub readonly summary: Summary, pub readonly dance: ProofOnly<List<Move>> }
   claim describes(@summary, @dance)
 
-// `foot` is needed, and bears the weight. It's named as it's written there, before any mirror
+// `left` and `right` are the feet that those halves need, and have their weight on. There's none
+// for a half that gets through the join. A foot is named as it is there, before any mirror or split
 // around it. `beats` is how far into the phrase the join first comes.
-pub data WrongJoin { place: Place, beats: Int, foot: Foot, is_repeat: Bool }
+pub data WrongJoin { place: Place, beats: Int, left: Foot?, right: Foot?, is_repeat: Bool }
 
 pub data TooLargeAt { place: Place }
 
-pub spec fn dances_of(phrases: [Phrase]) -> [[Move]] { phrases.map(phrase => phrase.dance) }
+pub spec fn dances_of(phrases: [Halves], half: Half) -> [[Move]] {
+  phrases.map(phrase => phrase.of(half).dance)
+}
 
-pub spec fn as_clashes(joins: [WrongJoin]) -> [Clash] {
-  joins.map(join => Clash {
-    place: join.place,
-    beats: join.beats,
-    foot: join.foot,
-    is_repeat: join.is_repeat,
-  })
+pub spec fn splits_of(phrases: [Halves]) -> [Bool] { phrases.map(phrase => phrase.has_split) }
+
+// The joins that are wrong for one half.
+pub spec fn as_clashes(joins: [WrongJoin], half: Half) -> [Clash] {
+  joins.flat_map(join => as_clash(join, half))
+}
+
+spec fn as_clash(join: WrongJoin, half: Half) -> [Clash] {
+  foot = (if half == :left { join.left } else { join.right }) else return []
+  [Clash { place: join.place, beats: join.beats, foot, is_repeat: join.is_repeat }]
 }
 
 // Both lists have an item for each phrase.
-pub data Score { phrases: List<Phrase>, wrong_joins: List<List<WrongJoin>> }
+pub data Score { phrases: List<Halves>, wrong_joins: List<List<WrongJoin>> }
 
 pub fn Score.of(bodies: [Part]) -> Score {
   // A file is only refused here if it's too large to count.
@@ -52,47 +60,65 @@ pub fn Score.of(bodies: [Part]) -> Score {
     result.phrases.size == bodies.size and result.wrong_joins.size == bodies.size
   }
 
-  // Each summary is that of its own phrase, written out in full.
-  claim if succeeds { dances_of(result.phrases) == written.dances(bodies) }
-
-  // Each phrase lists just the wrong joins that are written in it, with their places, beats and
-  // feet.
+  // Each summary is that of its own phrase, written out in full for its own half.
   claim if succeeds {
-    every at, joins in result.wrong_joins {
-      as_clashes(joins) == written.clashes_in(bodies[at], written.dances(bodies[..at]), 0)
+    every half: Half {
+      dances_of(result.phrases, half) == written.dances(bodies, half)
+    }
+  }
+
+  claim if succeeds { splits_of(result.phrases) == written.in_halves(bodies) }
+
+  // Each phrase lists just the wrong joins that are written in it, with their halves, places, beats
+  // and feet.
+  claim if succeeds {
+    every half: Half {
+      every at, joins in result.wrong_joins {
+        as_clashes(joins, half)
+          == written.clashes_in(bodies[at], written.dances(bodies[..at], half), half, 0)
+      }
     }
   }
 
   // Nobody is sent to a beat where nothing is wrong.
   claim if succeeds {
-    every at, joins in result.wrong_joins {
-      every clash in as_clashes(joins) {
-        written_laws.stumbles_after(result.phrases[at].dance, clash.beats)
+    every half: Half {
+      every at, joins in result.wrong_joins {
+        every clash in as_clashes(joins, half) {
+          written_laws.stumbles_after(result.phrases[at].of(half).dance, clash.beats)
+        }
       }
     }
   }
 
   // A phrase that can't be danced always leads to a wrong join, in it or in a phrase that it names.
   claim if succeeds {
-    every at, joins in result.wrong_joins {
-      dancing.is_danceable(result.phrases[at].dance)
-        or joins.size > 0
-        or written_laws.borrows_a_stumble(bodies[at], written.dances(bodies[..at]))
+    every half: Half {
+      every at, joins in result.wrong_joins {
+        dancing.is_danceable(result.phrases[at].of(half).dance)
+          or as_clashes(joins, half).size > 0
+          or written_laws.borrows_a_stumble(bodies[at], written.dances(bodies[..at], half), half)
+      }
     }
   }
 
-  // A wrong join is listed if, and only if, some phrase can't be danced.
+  // A wrong join is listed if, and only if, some phrase can't be danced by some half.
   claim if succeeds {
-    result.wrong_joins.all(joins => joins.is_empty())
-      == every phrase in result.phrases { dancing.is_danceable(phrase.dance) }
+    result.wrong_joins.all(joins => joins.is_empty()) == every phrase in result.phrases {
+      dancing.is_danceable(phrase.left.dance) and dancing.is_danceable(phrase.right.dance)
+    }
   }
 
-  var phrases = List<Phrase>(), wrong_joins = List<List<WrongJoin>>()
+  var phrases = List<Halves>(), wrong_joins = List<List<WrongJoin>>()
   for at, body in bodies {
-    invariant dances_of(phrases) == written.dances(bodies[..at])
+    invariant dances_of(phrases, :left) == written.dances(bodies[..at], :left)
+    invariant dances_of(phrases, :right) == written.dances(bodies[..at], :right)
+    invariant splits_of(phrases) == written.in_halves(bodies[..at])
 
-    proof written_laws.every_clash_is_real(body, dances_of(phrases), 0)
-    proof written_laws.no_stumble_is_missed(body, dances_of(phrases), 0)
+    proof written_laws.every_clash_is_real(body, dances_of(phrases, :left), :left, 0)
+    proof written_laws.every_clash_is_real(body, dances_of(phrases, :right), :right, 0)
+    proof written_laws.no_stumble_is_missed(body, dances_of(phrases, :left), :left, 0)
+    proof written_laws.no_stumble_is_missed(body, dances_of(phrases, :right), :right, 0)
     var wrong = List<WrongJoin>()
     phrases.push(summarize(body, phrases, 0, edit wrong))
     wrong_joins.push(wrong)
@@ -103,56 +129,71 @@ pub fn Score.of(bodies: [Part]) -> Score {
 
 // Summarizes a part that begins `start` beats into its phrase, and lists the wrong joins that are
 // written in it. Those inside a phrase that it names aren't listed again.
-fn summarize(part: Part, earlier: [Phrase], start: Int, edit wrong: List<WrongJoin>) -> Phrase {
-  claim succeeds == written.is_countable(part, dances_of(earlier))
-  claim if succeeds { result.dance == written.moves_of(part, dances_of(earlier)) }
+fn summarize(part: Part, earlier: [Halves], start: Int, edit wrong: List<WrongJoin>) -> Halves {
+  spec lefts = dances_of(earlier, :left)
+  spec rights = dances_of(earlier, :right)
+  claim succeeds
+    == (written.is_countable(part, lefts, :left) and written.is_countable(part, rights, :right))
+  claim if succeeds { result.left.dance == written.moves_of(part, lefts, :left) }
+  claim if succeeds { result.right.dance == written.moves_of(part, rights, :right) }
+  claim if succeeds {
+    result.has_split == written.has_split(part, splits_of(earlier))
+  }
 
   claim if succeeds {
-    as_clashes(wrong) == as_clashes(old wrong) + written.clashes_in(part, dances_of(earlier), start)
+    as_clashes(wrong, :left)
+      == as_clashes(old wrong, :left) + written.clashes_in(part, lefts, :left, start)
+  }
+
+  claim if succeeds {
+    as_clashes(wrong, :right)
+      == as_clashes(old wrong, :right) + written.clashes_in(part, rights, :right, start)
   }
 
   // Nothing is listed for a part that can be danced.
-  claim if succeeds and result.summary.joins_up { wrong.size == old wrong.size }
+  claim if succeeds and result.joins_up() { wrong.size == old wrong.size }
 
   // A part that can't be danced is listed, unless the fault may be in an earlier phrase.
-  claim if succeeds and not result.summary.joins_up {
-    wrong.size > old wrong.size or any phrase in earlier { not phrase.summary.joins_up }
+  claim if succeeds and not result.joins_up() {
+    wrong.size > old wrong.size or any phrase in earlier { not phrase.joins_up() }
   }
 
   claim wrong.size >= old wrong.size
 
   match part.shape {
-    :move(move) => Phrase { summary: Summary.of(move), dance: proof_only([move]) }
+    :move(move) => Halves.in_unison(Phrase.of(move))
     :named(position) => earlier[position]
     :sequence(parts) => {
-      var done = Phrase { summary: Summary {}, dance: proof_only([]) }
+      var done = Halves.in_unison(Phrase.empty())
       for at, next_part in parts {
-        invariant done.dance
-          == parts[..at].flat_map(each_part => written.moves_of(each_part, dances_of(earlier)))
-        invariant as_clashes(wrong)
-          == as_clashes(old wrong) + written.clashes_among(parts[..at], dances_of(earlier), start)
+        invariant done.left.dance
+          == parts[..at].flat_map(each_part => written.moves_of(each_part, lefts, :left))
+        invariant done.right.dance
+          == parts[..at].flat_map(each_part => written.moves_of(each_part, rights, :right))
+        invariant as_clashes(wrong, :left)
+          == as_clashes(old wrong, :left) + written.clashes_among(parts[..at], lefts, :left, start)
+        invariant as_clashes(wrong, :right)
+          == as_clashes(old wrong, :right)
+            + written.clashes_among(parts[..at], rights, :right, start)
 
-        beats = start + done.summary.beats
-        next = summarize(next_part, earlier, beats, edit wrong)
-        if done.summary.wrong_foot(next.summary) is some(foot) {
-          wrong.push(WrongJoin { place: next_part.place, beats, foot, is_repeat: false })
+        next = summarize(next_part, earlier, start + done.beats(), edit wrong)
+        if wrong_join(done, next, next_part.place, start, is_repeat: false) is some(join) {
+          wrong.push(join)
         }
 
-        spec rest =
-          parts[at + 1..].flat_map(each_part => written.moves_of(each_part, dances_of(earlier)))
-        prove written.moves_of(part, dances_of(earlier)) == done.dance + next.dance + rest
-        proof dancing_laws.start_is_countable(done.dance + next.dance, rest)
+        proof start_is_countable(parts, at, lefts, :left)
+        proof start_is_countable(parts, at, rights, :right)
         done = done.then(next) catch _ { fail TooLargeAt { place: next_part.place } }
       }
 
       done
     }
     :mirror(inner) => summarize(inner, earlier, start, edit wrong).mirrored()
+    :split(inner) => summarize(inner, earlier, start, edit wrong).split()
     :repeat(times, inner) => {
       once = summarize(inner, earlier, start, edit wrong)
-      if times > 1 and once.summary.wrong_foot(once.summary) is some(foot) {
-        beats = start + once.summary.beats
-        wrong.push(WrongJoin { place: part.place, beats, foot, is_repeat: true })
+      if times > 1 and wrong_join(once, once, part.place, start, is_repeat: true) is some(join) {
+        wrong.push(join)
       }
 
       once.repeated(times) catch _ { fail TooLargeAt { place: part.place } }
@@ -160,14 +201,50 @@ fn summarize(part: Part, earlier: [Phrase], start: Int, edit wrong: List<WrongJo
   }
 }
 
-fn Phrase.then(self, next: Phrase) -> Phrase {
+// Returns the join of `first`, which begins `start` beats into its phrase, to `next`, if it's wrong
+// for either half.
+fn wrong_join(
+  first: Halves,
+  next: Halves,
+  place: Place,
+  start: Int,
+  is_repeat: Bool,
+) -> WrongJoin? {
+  left = first.left.summary.wrong_foot(next.left.summary)
+  right = first.right.summary.wrong_foot(next.right.summary)
+  if left is none and right is none { return none }
+
+  WrongJoin { place, beats: start + first.beats(), left, right, is_repeat }
+}
+
+// If a sequence can be counted, so can all that's danced up to the end of one of its parts.
+proof fn start_is_countable(parts: [Part], at: Int, earlier: [[Move]], half: Half) {
+  require 0 <= at < parts.size
+
+  spec whole = parts.flat_map(part => written.moves_of(part, earlier, half))
+  spec so_far = parts[..at].flat_map(part => written.moves_of(part, earlier, half))
+    + written.moves_of(parts[at], earlier, half)
+  claim if dancing.is_countable(whole) { dancing.is_countable(so_far) }
+
+  rest = parts[at + 1..].flat_map(part => written.moves_of(part, earlier, half))
+  prove whole == so_far + rest
+  dancing_laws.start_is_countable(so_far, rest)
+}
+
+pub fn Phrase.empty() -> Phrase { Phrase { summary: Summary {}, dance: proof_only([]) } }
+
+pub fn Phrase.of(move: Move) -> Phrase {
+  Phrase { summary: Summary.of(move), dance: proof_only([move]) }
+}
+
+pub fn Phrase.then(self, next: Phrase) -> Phrase {
   claim succeeds == dancing.is_countable(@dance + next.dance)
 
   proof summary.joining_is_exact(@summary, next.summary, @dance, next.dance)
   Phrase { summary: @summary.then(next.summary), dance: proof_only(@dance + next.dance) }
 }
 
-fn Phrase.mirrored(self) -> Phrase {
+pub fn Phrase.mirrored(self) -> Phrase {
   proof summary.mirroring_is_exact(@summary, @dance)
   Phrase { summary: @summary.mirrored(), dance: proof_only(dancing.mirrored(@dance)) }
 }

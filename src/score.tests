@@ -6,14 +6,14 @@ fn step(column: Int, foot: Foot) -> Part {
   at(column, :move(Move { action: :step(foot, Travel { forward: 50 }), beats: 100 }))
 }
 
-fn wrong_joins(part: Part, earlier: [Phrase] = []) -> List<WrongJoin> {
+fn wrong_joins(part: Part, earlier: [Halves] = []) -> List<WrongJoin> {
   var wrong = List<WrongJoin>()
   _ = summarize(part, earlier, 0, edit wrong)
   wrong
 }
 
 fn wrong_at(column: Int, beats: Int, foot: Foot, is_repeat: Bool = false) -> WrongJoin {
-  WrongJoin { place: Place { line: 1, column }, beats, foot, is_repeat }
+  WrongJoin { place: Place { line: 1, column }, beats, left: foot, right: foot, is_repeat }
 }
 
 test "each wrong join is listed, with its place and its beat" {
@@ -32,6 +32,16 @@ test "a wrong join in a mirror or a repeat counts the beats before it, and keeps
   shape = each(Shape.mirror(limp), :repeat(3, limp))
   pause = at(1, :move(Move { action: :hold, beats: 250 }))
   expect wrong_joins(at(1, :sequence([pause, at(2, shape)]))) == [wrong_at(5, 350, :right)]
+}
+
+test "a join can be wrong for just one half, or for each on its own foot" {
+  left = at(3, :split(step(4, :left)))
+  expect wrong_joins(at(1, :sequence([step(1, :right), left])))
+    == [WrongJoin { ..wrong_at(3, 100, :right), left: none }]
+  expect wrong_joins(at(1, :sequence([step(1, :left), left])))
+    == [WrongJoin { ..wrong_at(3, 100, :left), right: none }]
+  expect wrong_joins(at(1, :repeat(2, left)))
+    == [WrongJoin { ..wrong_at(1, 100, :left, true), right: :right }]
 }
 
 test "a phrase's wrong join isn't listed again where it's named" {

@@ -1,71 +1,100 @@
 // What a written phrase means: the moves that it stands for, and the joins in it that are wrong.
 // Like dancing.stet, none of this is built, and it calls none of the code that it judges.
 import ./dancing
-import ./moves { Foot, Move }
+import ./moves { Foot, Half, Move }
 import ./score { Part, Place }
 
-// Every move of a part, written out in full. `earlier` has the moves of each phrase above it.
-pub spec fn moves_of(part: Part, earlier: [[Move]]) -> [Move] {
+// Every move that one half makes in a part, written out in full. `earlier` has that half's moves in
+// each phrase above it.
+pub spec fn moves_of(part: Part, earlier: [[Move]], half: Half) -> [Move] {
   match part.shape {
     :move(move) => [move]
     :named(position) => earlier.get(position) else []
-    :sequence(parts) => parts.flat_map(each_part => moves_of(each_part, earlier))
-    :mirror(inner) => dancing.mirrored(moves_of(inner, earlier))
-    :repeat(times, inner) => dancing.repeated(moves_of(inner, earlier), times)
+    :sequence(parts) => parts.flat_map(each_part => moves_of(each_part, earlier, half))
+    :mirror(inner) => dancing.mirrored(moves_of(inner, earlier, half))
+    :split(inner) => match half {
+      :left => moves_of(inner, earlier, half)
+      :right => dancing.mirrored(moves_of(inner, earlier, half))
+    }
+    :repeat(times, inner) => dancing.repeated(moves_of(inner, earlier, half), times)
   }
 }
 
-// The moves of each phrase in a file.
-pub spec fn dances(bodies: [Part]) -> [[Move]] {
+// The moves that one half makes in each phrase of a file.
+pub spec fn dances(bodies: [Part], half: Half) -> [[Move]] {
   claim result.size == bodies.size
 
   last = bodies.last() else return []
-  earlier = dances(bodies[..bodies.size - 1])
-  earlier + [moves_of(last, earlier)]
+  earlier = dances(bodies[..bodies.size - 1], half)
+  earlier + [moves_of(last, earlier, half)]
+}
+
+// The part has a split, directly or through a name. `earlier` says which phrases above it have one.
+pub spec fn has_split(part: Part, earlier: [Bool]) -> Bool {
+  match part.shape {
+    :move(_) => false
+    :named(position) => earlier.get(position) else false
+    :sequence(parts) => parts.any(each_part => has_split(each_part, earlier))
+    :split(_) => true
+    :mirror(inner) | :repeat(_, inner) => has_split(inner, earlier)
+  }
+}
+
+// Whether each phrase in a file is in halves.
+pub spec fn in_halves(bodies: [Part]) -> [Bool] {
+  claim result.size == bodies.size
+
+  last = bodies.last() else return []
+  earlier = in_halves(bodies[..bodies.size - 1])
+  earlier + [has_split(last, earlier)]
 }
 
 // The program can count this part, and each part that's written inside it.
-pub spec fn is_countable(part: Part, earlier: [[Move]]) -> Bool {
-  is_whole_countable = dancing.is_countable(moves_of(part, earlier))
+pub spec fn is_countable(part: Part, earlier: [[Move]], half: Half) -> Bool {
+  is_whole_countable = dancing.is_countable(moves_of(part, earlier, half))
   match part.shape {
     :move(_) | :named(_) => true
-    :sequence(parts) => is_whole_countable and parts.all(inner => is_countable(inner, earlier))
-    :mirror(inner) => is_countable(inner, earlier)
-    :repeat(_, inner) => is_whole_countable and is_countable(inner, earlier)
+    :sequence(parts) =>
+      is_whole_countable and parts.all(inner => is_countable(inner, earlier, half))
+    :mirror(inner) | :split(inner) => is_countable(inner, earlier, half)
+    :repeat(_, inner) => is_whole_countable and is_countable(inner, earlier, half)
   }
 }
 
 pub spec fn are_countable(bodies: [Part]) -> Bool {
-  every at, body in bodies { is_countable(body, dances(bodies[..at])) }
+  every at, body in bodies {
+    is_countable(body, dances(bodies[..at], :left), :left)
+      and is_countable(body, dances(bodies[..at], :right), :right)
+  }
 }
 
-// A score.WrongJoin, with no limit on its beats.
+// A score.WrongJoin as one half finds it, with no limit on its beats.
 pub spec data Clash { place: Place, beats: Int, foot: Foot, is_repeat: Bool }
 
 // The wrong joins that are written in a part, which begins `start` beats into its phrase. A named
 // phrase keeps its own, and a repeat has only those of its first time round and of going round
 // again.
-pub spec fn clashes_in(part: Part, earlier: [[Move]], start: Int) -> [Clash] {
+pub spec fn clashes_in(part: Part, earlier: [[Move]], half: Half, start: Int) -> [Clash] {
   match part.shape {
     :move(_) | :named(_) => []
-    :sequence(parts) => clashes_among(parts, earlier, start)
-    :mirror(inner) => clashes_in(inner, earlier, start)
+    :sequence(parts) => clashes_among(parts, earlier, half, start)
+    :mirror(inner) | :split(inner) => clashes_in(inner, earlier, half, start)
     :repeat(times, inner) => {
-      once = moves_of(inner, earlier)
-      clashes_in(inner, earlier, start)
+      once = moves_of(inner, earlier, half)
+      clashes_in(inner, earlier, half, start)
         + if times > 1 { clash_at(part.place, once, once, start, true) } else { [] }
     }
   }
 }
 
-pub spec fn clashes_among(parts: [Part], earlier: [[Move]], start: Int) -> [Clash] {
+pub spec fn clashes_among(parts: [Part], earlier: [[Move]], half: Half, start: Int) -> [Clash] {
   if parts.size == 0 { return [] }
   last = parts[parts.size - 1]
   others = parts[..parts.size - 1]
-  before = others.flat_map(part => moves_of(part, earlier))
-  clashes_among(others, earlier, start)
-    + clashes_in(last, earlier, start + dancing.beats(before))
-    + clash_at(last.place, before, moves_of(last, earlier), start, false)
+  before = others.flat_map(part => moves_of(part, earlier, half))
+  clashes_among(others, earlier, half, start)
+    + clashes_in(last, earlier, half, start + dancing.beats(before))
+    + clash_at(last.place, before, moves_of(last, earlier, half), start, false)
 }
 
 // The join of `first` to `next`, if it's wrong.

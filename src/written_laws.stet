@@ -2,7 +2,7 @@
 // the leader to a beat where nothing is wrong, or leave her with nothing to look for.
 import ./dancing { beats, clashes, is_danceable }
 import ./dancing_laws
-import ./moves { Move }
+import ./moves { Half, Move }
 import ./score { Part }
 import ./written { clashes_among, clashes_in, moves_of }
 
@@ -18,28 +18,28 @@ spec fn stumbles_at(dance: [Move], made: Int, count: Int) -> Bool {
 }
 
 // Whoever dances the part up to a wrong join's beat does find herself on the wrong foot.
-pub proof fn every_clash_is_real(part: Part, earlier: [[Move]], start: Int) {
-  claim every clash in clashes_in(part, earlier, start) {
-    stumbles_after(moves_of(part, earlier), clash.beats - start)
+pub proof fn every_clash_is_real(part: Part, earlier: [[Move]], half: Half, start: Int) {
+  claim every clash in clashes_in(part, earlier, half, start) {
+    stumbles_after(moves_of(part, earlier, half), clash.beats - start)
   }
 
   match part.shape {
     :move(_) | :named(_) => {}
-    :sequence(parts) => real_in_sequence(parts, earlier, start)
-    :mirror(inner) => {
-      every_clash_is_real(inner, earlier, start)
-      prove every clash in clashes_in(inner, earlier, start) {
-        stumbles_after(moves_of(part, earlier), clash.beats - start)
+    :sequence(parts) => real_in_sequence(parts, earlier, half, start)
+    :mirror(inner) | :split(inner) => {
+      every_clash_is_real(inner, earlier, half, start)
+      prove every clash in clashes_in(inner, earlier, half, start) {
+        stumbles_after(moves_of(part, earlier, half), clash.beats - start)
       } by {
-        stumble_in_mirror(moves_of(inner, earlier), clash.beats - start)
+        stumble_in_mirror(moves_of(inner, earlier, half), clash.beats - start)
       }
     }
     :repeat(times, inner) => {
-      once = moves_of(inner, earlier)
+      once = moves_of(inner, earlier, half)
       rest = dancing.repeated(once, times - 1)
-      every_clash_is_real(inner, earlier, start)
+      every_clash_is_real(inner, earlier, half, start)
       dancing_laws.repeats_add_up(once, 1, times - 1)
-      prove moves_of(part, earlier) == once + rest
+      prove moves_of(part, earlier, half) == once + rest
       stumbles_of_join(once, rest)
       if times > 1 {
         dancing_laws.feet_of_join(once, dancing.repeated(once, times - 2))
@@ -48,17 +48,17 @@ pub proof fn every_clash_is_real(part: Part, earlier: [[Move]], start: Int) {
   }
 }
 
-proof fn real_in_sequence(parts: [Part], earlier: [[Move]], start: Int) {
-  claim every clash in clashes_among(parts, earlier, start) {
-    stumbles_after(parts.flat_map(part => moves_of(part, earlier)), clash.beats - start)
+proof fn real_in_sequence(parts: [Part], earlier: [[Move]], half: Half, start: Int) {
+  claim every clash in clashes_among(parts, earlier, half, start) {
+    stumbles_after(parts.flat_map(part => moves_of(part, earlier, half)), clash.beats - start)
   }
 
   if parts.size > 0 {
     last = parts[parts.size - 1]
-    before = parts[..parts.size - 1].flat_map(part => moves_of(part, earlier))
-    real_in_sequence(parts[..parts.size - 1], earlier, start)
-    every_clash_is_real(last, earlier, start + beats(before))
-    stumbles_of_join(before, moves_of(last, earlier))
+    before = parts[..parts.size - 1].flat_map(part => moves_of(part, earlier, half))
+    real_in_sequence(parts[..parts.size - 1], earlier, half, start)
+    every_clash_is_real(last, earlier, half, start + beats(before))
+    stumbles_of_join(before, moves_of(last, earlier, half))
   }
 }
 
@@ -108,47 +108,48 @@ proof fn stumble_in_mirror(dance: [Move], count: Int) {
 }
 
 // The part names a phrase that can't be danced.
-pub spec fn borrows_a_stumble(part: Part, earlier: [[Move]]) -> Bool {
+pub spec fn borrows_a_stumble(part: Part, earlier: [[Move]], half: Half) -> Bool {
   match part.shape {
     :move(_) => false
-    :named(_) => not is_danceable(moves_of(part, earlier))
-    :sequence(parts) => parts.any(each_part => borrows_a_stumble(each_part, earlier))
-    :mirror(inner) | :repeat(_, inner) => borrows_a_stumble(inner, earlier)
+    :named(_) => not is_danceable(moves_of(part, earlier, half))
+    :sequence(parts) => parts.any(each_part => borrows_a_stumble(each_part, earlier, half))
+    :mirror(inner) | :split(inner) | :repeat(_, inner) => borrows_a_stumble(inner, earlier, half)
   }
 }
 
 // If a part can't be danced, it has a wrong join of its own, or names a phrase that can't be
 // danced.
-pub proof fn no_stumble_is_missed(part: Part, earlier: [[Move]], start: Int) {
-  claim if clashes_in(part, earlier, start).size == 0 and not borrows_a_stumble(part, earlier) {
-    is_danceable(moves_of(part, earlier))
+pub proof fn no_stumble_is_missed(part: Part, earlier: [[Move]], half: Half, start: Int) {
+  claim if clashes_in(part, earlier, half, start).size == 0
+      and not borrows_a_stumble(part, earlier, half) {
+    is_danceable(moves_of(part, earlier, half))
   }
 
   match part.shape {
     :move(_) | :named(_) => {}
-    :sequence(parts) => none_missed_in_sequence(parts, earlier, start)
-    :mirror(inner) => {
-      no_stumble_is_missed(inner, earlier, start)
-      dancing_laws.mirror_image(moves_of(inner, earlier))
+    :sequence(parts) => none_missed_in_sequence(parts, earlier, half, start)
+    :mirror(inner) | :split(inner) => {
+      no_stumble_is_missed(inner, earlier, half, start)
+      dancing_laws.mirror_image(moves_of(inner, earlier, half))
     }
     :repeat(times, inner) => {
-      no_stumble_is_missed(inner, earlier, start)
-      dancing_laws.feet_of_repeat(moves_of(inner, earlier), times)
+      no_stumble_is_missed(inner, earlier, half, start)
+      dancing_laws.feet_of_repeat(moves_of(inner, earlier, half), times)
     }
   }
 }
 
-proof fn none_missed_in_sequence(parts: [Part], earlier: [[Move]], start: Int) {
-  claim if clashes_among(parts, earlier, start).size == 0
-      and not parts.any(part => borrows_a_stumble(part, earlier)) {
-    is_danceable(parts.flat_map(part => moves_of(part, earlier)))
+proof fn none_missed_in_sequence(parts: [Part], earlier: [[Move]], half: Half, start: Int) {
+  claim if clashes_among(parts, earlier, half, start).size == 0
+      and not parts.any(part => borrows_a_stumble(part, earlier, half)) {
+    is_danceable(parts.flat_map(part => moves_of(part, earlier, half)))
   }
 
   if parts.size > 0 {
     last = parts[parts.size - 1]
-    before = parts[..parts.size - 1].flat_map(part => moves_of(part, earlier))
-    none_missed_in_sequence(parts[..parts.size - 1], earlier, start)
-    no_stumble_is_missed(last, earlier, start + beats(before))
-    dancing_laws.feet_of_join(before, moves_of(last, earlier))
+    before = parts[..parts.size - 1].flat_map(part => moves_of(part, earlier, half))
+    none_missed_in_sequence(parts[..parts.size - 1], earlier, half, start)
+    no_stumble_is_missed(last, earlier, half, start + beats(before))
+    dancing_laws.feet_of_join(before, moves_of(last, earlier, half))
   }
 }
