@@ -1,19 +1,27 @@
 // Everything that's found out about a file, and its verdict. The report only puts these into words.
 import ./dancing
 import ./floor { Fit, Formation, Rectangle }
-import ./looping { Outcome }
-import ./moves { Half, Move }
+import ./halves { Halves }
+import ./halves_floor { EmptyHalf }
+import ./looping { Outcome, OutcomeInHalves }
+import ./moves { Half, Move, TooLarge }
 import ./notation { Sheet }
-import ./score { Part, Phrase, Place, Score, TooLargeAt }
+import ./score { Part, Place, Score, TooLargeAt }
 import ./written
 
-// `position` is its place among the phrases. It isn't looped if it has a wrong join.
-pub data Routine { position: Size, fit: Fit, looped: Outcome? }
+// `position` is its place among the phrases.
+pub data Routine { position: Size, fit: Fit, style: Style }
+
+// A routine isn't looped if it has a wrong join.
+pub type Style = in_unison(looped: Outcome?) | in_halves(looped: OutcomeInHalves?)
 
 pub data Findings { score: Score, routines: List<Routine>, has_passed: Bool }
 
 // A file with no routine is refused, so that it can't seem to have passed.
 pub data NoRoutine {}
+
+// This routine is in halves, and no row has two dancers.
+pub data EmptyHalfAt { place: Place }
 
 spec fn bodies(sheet: Sheet) -> [Part] { sheet.phrases.values().map(definition => definition.body) }
 
@@ -21,47 +29,85 @@ spec fn dance_at(sheet: Sheet, at: Int, half: Half) -> [Move] {
   written.dances(bodies(sheet), half).get(at) else []
 }
 
+// A phrase, written out in full.
+spec data Dance { left: List<Move>, right: List<Move>, is_in_halves: Bool }
+
+spec fn phrase_at(sheet: Sheet, at: Int) -> Dance {
+  Dance {
+    left: dance_at(sheet, at, :left),
+    right: dance_at(sheet, at, :right),
+    is_in_halves: written.in_halves(bodies(sheet)).get(at) else false,
+  }
+}
+
+spec fn written_out(phrase: Halves) -> Dance {
+  Dance { left: phrase.left.dance, right: phrase.right.dance, is_in_halves: phrase.has_split }
+}
+
 spec fn routine_positions(sheet: Sheet) -> [Int] {
   range_list(0, sheet.phrases.size).filter(at => sheet.phrases.values()[at].is_routine)
 }
 
-// No phrase uses the foot that bears the weight, and every routine can fit the plaza if there is
-// one.
+// No phrase uses the foot that bears the weight, and every routine has the room that it needs.
 pub spec fn passes(sheet: Sheet) -> Bool {
   every at, definition in sheet.phrases.values() {
-    dancing.is_danceable(dance_at(sheet, at, :left))
-      and dancing.is_danceable(dance_at(sheet, at, :right))
-      and if definition.is_routine and sheet.plaza is some(area) {
-        floor.can_fit(area, sheet.formation, dance_at(sheet, at, :left))
-      }
+    is_danceable(phrase_at(sheet, at))
+      and if definition.is_routine { has_room(sheet.formation, sheet.plaza, phrase_at(sheet, at)) }
   }
 }
 
-// The file has a routine, and nothing in it is too large to count.
+spec fn is_danceable(dance: Dance) -> Bool {
+  dancing.is_danceable(dance.left) and dancing.is_danceable(dance.right)
+}
+
+// The routine can fit the plaza, if there is one.
+spec fn has_room(formation: Formation, plaza: Rectangle?, dance: Dance) -> Bool {
+  if not dance.is_in_halves {
+    return if plaza is some(area) { floor.can_fit(area, formation, dance.left) }
+  }
+
+  if plaza is some(area) {
+    halves_floor.can_fit(area, formation, dance.left, dance.right)
+  }
+}
+
+// The file has a routine, nothing in it is too large to count, and there's a right half for any
+// routine that needs one.
 pub spec fn can_be_checked(sheet: Sheet) -> Bool {
   sheet.phrases.values().any(definition => definition.is_routine)
     and written.are_countable(bodies(sheet))
     and every at, definition in sheet.phrases.values() {
-      if definition.is_routine { can_be_measured(sheet.formation, dance_at(sheet, at, :left)) }
+      if definition.is_routine { can_be_measured(sheet.formation, phrase_at(sheet, at)) }
     }
 }
 
-spec fn can_be_measured(formation: Formation, dance: [Move]) -> Bool {
-  can_loop = dancing.is_danceable(dance) and not dancing.clashes(dance, dance)
-  floor.has_a_floor(formation, dance)
-    and not (can_loop and looping.has_too_large_a_lap(formation, dance))
+spec fn can_be_measured(formation: Formation, dance: Dance) -> Bool {
+  if dance.is_in_halves {
+    return halves_floor.has_two_halves(formation)
+      and halves_floor.has_a_floor(formation, dance.left, dance.right)
+  }
+
+  can_loop = dancing.is_danceable(dance.left) and not dancing.clashes(dance.left, dance.left)
+  floor.has_a_floor(formation, dance.left)
+    and not (can_loop and looping.has_too_large_a_lap(formation, dance.left))
 }
 
 spec fn is_true_of(
   routine: Routine,
   formation: Formation,
   plaza: Rectangle?,
-  dance: [Move],
+  dance: Dance,
 ) -> Bool {
-  floor.measures(routine.fit, formation, plaza, dance) and match routine.looped {
-    some(outcome) =>
-      dancing.is_danceable(dance) and looping.foretells(outcome, formation, plaza, dance)
-    none => not dancing.is_danceable(dance)
+  match routine.style {
+    :in_unison(looped) => not dance.is_in_halves
+      and dance.left == dance.right
+      and floor.measures(routine.fit, formation, plaza, dance.left)
+      and (looped is not none) == is_danceable(dance)
+      and if looped is some(outcome) { looping.foretells(outcome, formation, plaza, dance.left) }
+    :in_halves(looped) => dance.is_in_halves
+      and halves_floor.measures(routine.fit, formation, plaza, dance.left, dance.right)
+      and (looped is not none) == is_danceable(dance)
+      and if looped is some(outcome) { looping.foretells_halves(outcome, dance.left, dance.right) }
   }
 }
 
@@ -90,7 +136,7 @@ pub fn Findings.of(sheet: Sheet) -> Findings {
   claim if succeeds {
     result.routines.map(routine => Int(routine.position)) == routine_positions(sheet)
       and every routine in result.routines {
-        is_true_of(routine, sheet.formation, sheet.plaza, dance_at(sheet, routine.position, :left))
+        is_true_of(routine, sheet.formation, sheet.plaza, phrase_at(sheet, routine.position))
       }
   }
 
@@ -103,45 +149,58 @@ pub fn Findings.of(sheet: Sheet) -> Findings {
     invariant routines.map(routine => Int(routine.position))
       == range_list(0, at).filter(done => definitions[done].is_routine)
     invariant every routine in routines {
-      is_true_of(routine, sheet.formation, sheet.plaza, dance_at(sheet, routine.position, :left))
+      is_true_of(routine, sheet.formation, sheet.plaza, phrase_at(sheet, routine.position))
     }
 
     invariant every done in 0..at {
+      if definitions[done].is_routine { can_be_measured(sheet.formation, phrase_at(sheet, done)) }
+    }
+
+    invariant routines.all(routine => routine.has_room()) == every done in 0..at {
       if definitions[done].is_routine {
-        can_be_measured(sheet.formation, dance_at(sheet, done, :left))
+        has_room(sheet.formation, sheet.plaza, phrase_at(sheet, done))
       }
     }
 
-    invariant routines.all(routine => routine.fit.on_plaza is not :too_big(_))
-      == every done in 0..at {
-        if definitions[done].is_routine and sheet.plaza is some(area) {
-          floor.can_fit(area, sheet.formation, dance_at(sheet, done, :left))
-        }
-      }
-
     if not definition.is_routine { continue }
-    if checked.phrases[at].has_split { panic("a routine in halves can't be measured yet") }
-    prove checked.phrases[at].left.dance == dance_at(sheet, at, :left)
-    routine = measure(at, checked.phrases[at].left, sheet.formation, sheet.plaza) catch _ {
-      fail TooLargeAt { place: definition.body.place }
+    prove written_out(checked.phrases[at]) == phrase_at(sheet, at)
+    routine = measure(at, checked.phrases[at], sheet.formation, sheet.plaza) catch e {
+      match e {
+        TooLarge(_) => fail TooLargeAt { place: definition.body.place }
+        EmptyHalf(_) => fail EmptyHalfAt { place: definition.body.place }
+      }
     }
 
     routines.push(routine)
   }
 
   joins_up = checked.wrong_joins.all(joins => joins.is_empty())
-  all_fit = routines.all(routine => routine.fit.on_plaza is not :too_big(_))
-  Findings { score: checked, routines, has_passed: joins_up and all_fit }
+  all_have_room = routines.all(routine => routine.has_room())
+  Findings { score: checked, routines, has_passed: joins_up and all_have_room }
 }
 
-fn measure(position: Size, phrase: Phrase, formation: Formation, plaza: Rectangle?) -> Routine {
-  claim succeeds == can_be_measured(formation, phrase.dance)
+fn Routine.has_room(self) -> Bool { @fit.on_plaza is not :too_big(_) }
+
+fn measure(position: Size, phrase: Halves, formation: Formation, plaza: Rectangle?) -> Routine {
+  claim succeeds == can_be_measured(formation, written_out(phrase))
   claim if succeeds {
-    result.position == position and is_true_of(result, formation, plaza, phrase.dance)
+    result.position == position
+      and is_true_of(result, formation, plaza, written_out(phrase))
+      and result.has_room() == has_room(formation, plaza, written_out(phrase))
   }
 
-  fit = Fit.of(phrase, formation, plaza)
-  if not phrase.summary.joins_up { return Routine { position, fit, looped: none } }
+  if phrase.has_split {
+    fit = halves_floor.fit(phrase, formation, plaza)
+    looped = if phrase.joins_up() { some(looping.outcome_in_halves(phrase)) } else { none }
+    return Routine { position, fit, style: :in_halves(looped) }
+  }
 
-  Routine { position, fit, looped: looping.outcome(phrase, fit, formation, plaza) }
+  fit = Fit.of(phrase.left, formation, plaza)
+  looped = if phrase.joins_up() {
+    some(looping.outcome(phrase.left, fit, formation, plaza))
+  } else {
+    none
+  }
+
+  Routine { position, fit, style: :in_unison(looped) }
 }

@@ -1,5 +1,5 @@
-// Works out how much ground the whole group needs. Everyone makes the same moves at once, and turns
-// on her own spot, so the rows keep their places on the floor's own grid.
+// Works out how much ground the whole group needs in unison. Everyone makes the same moves at once,
+// and turns on her own spot, so the rows keep their places on the floor's own grid.
 import ./dancing
 import ./moves { Count, Direction, Length, Move, TooLarge }
 import ./score { Phrase }
@@ -7,14 +7,17 @@ import ./score { Phrase }
 // Width runs along the rows, and depth from the front row to the back.
 pub data Rectangle { width: Length, depth: Length }
 
-// How many dancers each row has, from the front. Each row is centred on the longest.
+// How many dancers each row has, from the front. In unison, each row is centred on the longest.
 pub type Rows = List<Count> where it.size > 0
 
 pub data Formation {
   rows: Rows = [1],
   spacing: Rectangle = Rectangle { width: 150, depth: 150 },  // between neighbours, and rows
   margin: Length = 50,  // kept clear on every side of a dancer, for her arms and her free foot
+  aisle: Length? = none,  // between the halves, for a routine that has them
 }
+
+pub fn Formation.aisle_at_start(self) -> Length { @aisle else @spacing.width }
 
 // An area, and where the group starts in it: the longest row's left end is so far from the left
 // edge, and the front row so far from the front edge.
@@ -76,7 +79,7 @@ pub spec fn is_least(floor: Floor, formation: Formation, dance: [Move]) -> Bool 
 }
 
 // Opposite sides have the same ground to spare, to within a centimetre.
-spec fn is_centred(start: Floor, least: Floor) -> Bool {
+pub spec fn is_centred(start: Floor, least: Floor) -> Bool {
   left = start.from_left - least.from_left
   front = start.from_front - least.from_front
   right = start.area.width - least.area.width - left
@@ -103,11 +106,14 @@ pub fn Fit.of(routine: Phrase, formation: Formation, plaza: Rectangle?) -> Fit {
   claim succeeds == has_a_floor(formation, routine.dance)
   claim if succeeds { measures(result, formation, plaza, routine.dance) }
 
-  least = needed(routine, formation)
-  area = plaza else return Fit { least, on_plaza: :no_plaza }
-  if not least.area.fits_in(area) { return Fit { least, on_plaza: :too_big(area) } }
+  needed(routine, formation).fit_to(plaza)
+}
 
-  Fit { least, on_plaza: :fits(least.centred_on(area)) }
+pub fn Floor.fit_to(self, plaza: Rectangle?) -> Fit {
+  area = plaza else return Fit { least: self, on_plaza: :no_plaza }
+  if not @area.fits_in(area) { return Fit { least: self, on_plaza: :too_big(area) } }
+
+  Fit { least: self, on_plaza: :fits(@centred_on(area)) }
 }
 
 pub fn Floor.centred_on(self, plaza: Rectangle) -> Floor {
@@ -141,7 +147,7 @@ fn needed(routine: Phrase, formation: Formation) -> Floor {
   Floor { area, from_left, from_front }
 }
 
-fn length(centimetres: i128) -> Length { Length.of(centimetres) else fail TooLarge {} }
+pub fn length(centimetres: i128) -> Length { Length.of(centimetres) else fail TooLarge {} }
 
 // The outermost dancers are on the floor when they're farthest out.
 pub spec fn holds_the_edges(floor: Floor, formation: Formation, dance: [Move]) -> Bool {

@@ -2,8 +2,10 @@
 import ./dancing { reach, repeated }
 import ./dancing_laws
 import ./floor { Fit, Floor, Formation, Rectangle }
-import ./moves { Count, Direction, Foot, Move, Travel }
+import ./halves { Halves }
+import ./moves { Count, Direction, Foot, Half, Move, Travel }
 import ./score { Phrase }
+import ./summary { Summary }
 
 pub type Outcome =
   | stumbles(Foot)  // going round again needs this foot, which bears the weight
@@ -110,6 +112,37 @@ pub fn outcome(routine: Phrase, once: Fit, formation: Formation, plaza: Rectangl
 
   :laps(found.times, Fit.of(found.phrase, formation, plaza))
 }
+
+pub type OutcomeInHalves =
+  | stumbles(Half, Foot)  // it's the left half if both do
+  | ends_where_it_began
+  | ends_otherwise
+
+// All that `outcome` says is true of halves that dance these moves over and over.
+pub spec fn foretells_halves(outcome: OutcomeInHalves, left: [Move], right: [Move]) -> Bool {
+  joins_up = not dancing.clashes(left, left) and not dancing.clashes(right, right)
+  match outcome {
+    :stumbles(:left, foot) => dancing.clashes(left, left) and dancing.weight_after(left) == foot
+    :stumbles(:right, foot) => not dancing.clashes(left, left)
+      and dancing.clashes(right, right)
+      and dancing.weight_after(right) == foot
+    :ends_where_it_began => joins_up and is_home(left) and is_home(right)
+    :ends_otherwise => joins_up and not (is_home(left) and is_home(right))
+  }
+}
+
+pub fn outcome_in_halves(routine: Halves) -> OutcomeInHalves {
+  claim foretells_halves(result, routine.left.dance, routine.right.dance)
+
+  left = routine.left.summary
+  right = routine.right.summary
+  if left.wrong_foot(left) is some(foot) { return :stumbles(:left, foot) }
+  if right.wrong_foot(right) is some(foot) { return :stumbles(:right, foot) }
+
+  if comes_back(left) and comes_back(right) { :ends_where_it_began } else { :ends_otherwise }
+}
+
+fn comes_back(routine: Summary) -> Bool { routine.turn == :forward and routine.travel == Travel {} }
 
 fn room_to_drift(routine: Phrase, once: Fit, formation: Formation, plaza: Rectangle?) -> Room? {
   proved require floor.measures(once, formation, plaza, routine.dance)

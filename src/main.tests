@@ -159,6 +159,15 @@ test "a floor or a lap that's too large to count is refused, at its routine" wit
   })
 }
 
+test "a routine in halves is refused if its right half is empty" with scenarios {
+  with_tool(() => {
+    expect run_command("-", input: "rows 1, 1\nroutine solo = split step L left\n") == refused(
+      "line 2, column 9: this routine is in halves, but the right half is empty, since no row has two dancers"
+    )
+    expect run_command("-", input: "unused = split step L\nroutine solo = hold").exit_code == 0
+  })
+}
+
 test "a file with no routine doesn't pass" with scenarios {
   with_tool(() => {
     expect run_command("-", input: each("", "a = hold")) == refused(

@@ -16,7 +16,7 @@ pub data Sheet {
   phrases: Map<Text, Definition> = Map(),
 }
 
-type Setting = plaza | rows | spacing | margin | stride
+type Setting = plaza | rows | spacing | margin | aisle | stride
 
 const keywords: List<Text> = [
   "step", "touch", "turn", "stand", "hold", "mirror", "split", "repeat", "routine",
@@ -52,6 +52,7 @@ fn read_setting(edit input: Reader, setting: Setting, edit sheet: Sheet) {
     :rows => sheet.formation.rows = read_rows(edit input)
     :spacing => sheet.formation.spacing = read_rectangle(edit input)
     :margin => sheet.formation.margin = input.length()
+    :aisle => sheet.formation.aisle = input.length()
     :stride => sheet.stride = input.length()
   }
 

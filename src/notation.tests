@@ -62,6 +62,7 @@ test "settings describe the plaza and the group" {
   expect sheet.plaza == Rectangle { width: 2000, depth: 1250 }
   expect sheet.formation
     == Formation { rows: [7, 8], spacing: Rectangle { width: 120, depth: 200 }, margin: 0 }
+  expect parse("aisle 2m").formation == Formation { aisle: 200 }
   expect parts("stride 40cm\na = step L back") == [move(:step(:left, Travel { forward: -40 }), 100)]
 }
 
@@ -121,7 +122,7 @@ test "once a word is a mistake, nothing that follows it changes what's reported"
 
 test "no keyword or setting can be a name, in either case" {
   word = each(
-    "step touch turn stand hold mirror split repeat routine plaza rows spacing margin stride STEP Rows".words()
+    "step touch turn stand hold mirror split repeat routine plaza rows spacing margin aisle stride STEP Rows".words()
       .list()
   )
   expect mistake("routine {word} = hold")

@@ -1,6 +1,6 @@
 // Checks a routine file, and writes what was found.
 import unicode
-import ./findings { Findings, NoRoutine }
+import ./findings { EmptyHalfAt, Findings, NoRoutine }
 import ./moves { Half }
 import ./notation { Sheet }
 import ./routine_report
@@ -24,6 +24,7 @@ pub fn check(text: Str) -> Report {
     fail match e {
       NoRoutine(_) => no_routine(sheet)
       TooLargeAt(at) => too_large(at.place)
+      EmptyHalfAt(at) => empty_half(at.place)
     }
   }
 
@@ -39,6 +40,13 @@ fn no_routine(sheet: Sheet) -> Mistake {
 
 fn too_large(place: Place) -> Mistake {
   Mistake { place, message: "this makes the dance too long or too wide to count" }
+}
+
+fn empty_half(place: Place) -> Mistake {
+  Mistake {
+    place,
+    message: "this routine is in halves, but the right half is empty, since no row has two dancers",
+  }
 }
 
 fn write(sheet: Sheet, found: Findings) -> Text {

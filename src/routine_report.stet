@@ -1,14 +1,19 @@
 // Writes the part of the report that says how much ground one routine needs.
 import ./findings { Routine }
 import ./floor { Fit, Floor, Formation, Rectangle }
-import ./looping { Outcome, Room }
+import ./looping { Outcome, OutcomeInHalves, Room }
+import ./moves { Foot }
 import ./wording { metres }
 
 pub fn write(name: Str, routine: Routine, formation: Formation) -> Text {
-  "Routine {name}, for {rows(formation)}\n"
+  in_halves = if routine.style is :in_halves(_) { ", in halves" } else { "" }
+  "Routine {name}, for {rows(formation)}{in_halves}\n"
     + floor_line(routine.fit.least.area, formation.margin)
     + plaza_lines(routine.fit)
-    + if routine.looped is some(outcome) { looped(outcome) } else { "" }
+    + match routine.style {
+      :in_unison(outcome) => outcome.map(found => looped(found)) else ""
+      :in_halves(outcome) => outcome.map(found => looped_in_halves(found)) else ""
+    }
 }
 
 fn plaza_lines(fit: Fit) -> Text {
@@ -23,17 +28,33 @@ fn plaza_lines(fit: Fit) -> Text {
 // This is advice, and doesn't decide whether the routine passes, since it may be danced just once.
 fn looped(outcome: Outcome) -> Text {
   match outcome {
-    :stumbles(foot) => line(
-      "Looped",
-      "doesn't join: it starts with the {foot.name} foot, and ends with the weight on it",
-    )
-    :ends_where_it_began =>
-      line("Looped", "joins up, and ends where it began, so it needs no more floor")
+    :stumbles(foot) => stumble_line("it", foot)
+    :ends_where_it_began => home_line()
     :laps(times, fit) =>
       line("Looped", "joins up, and is back where it began every {times} times") + lap_lines(fit)
     :drifts(travel, room) =>
       line("Looped", "joins up, but drifts {wording.travel(travel)} each time") + room_lines(room)
   }
+}
+
+fn looped_in_halves(outcome: OutcomeInHalves) -> Text {
+  match outcome {
+    :stumbles(half, foot) => stumble_line("the {half.name} half", foot)
+    :ends_where_it_began => home_line()
+    :ends_otherwise =>
+      line("Looped", "joins up, but doesn't end as it began, so check it with repeat")
+  }
+}
+
+fn stumble_line(who: Str, foot: Foot) -> Text {
+  line(
+    "Looped",
+    "doesn't join: {who} starts with the {foot.name} foot, and ends with the weight on it",
+  )
+}
+
+fn home_line() -> Text {
+  line("Looped", "joins up, and ends where it began, so it needs no more floor")
 }
 
 fn lap_lines(lap: Fit) -> Text {

@@ -72,3 +72,28 @@ test "the times that fit are the most that a repeat would pass with" {
   expect report.check("plaza 4m by 2m\nroutine a = repeat {times} {routine}").has_passed
   expect not report.check("plaza 4m by 2m\nroutine a = repeat {times + 1} {routine}").has_passed
 }
+
+fn advice_in_halves(routine: Str) -> Text { advice(routine, "rows 2\naisle 9m").join("\n") }
+
+test "a loop in halves names the half that stumbles, or the left if both do" {
+  ending = "foot, and ends with the weight on it"
+  expect advice_in_halves("split step L")
+    == "doesn't join: the left half starts with the left {ending}"
+  expect advice_in_halves("step R, stand, split step R")
+    == "doesn't join: the left half starts with the right {ending}"
+  expect advice_in_halves("step R, stand, split step L")
+    == "doesn't join: the right half starts with the right {ending}"
+}
+
+test "a loop in halves ends where it began only if both halves do, facing front" {
+  expect advice_in_halves("split (step L left, step R right)")
+    == "joins up, and ends where it began, so it needs no more floor"
+  routine = each(
+    "step L left, stand, split step R right, stand",
+    "step L left, stand, split step R left, stand",
+    "turn left, split turn right",
+    "turn left, split turn left",
+  )
+  expect advice_in_halves(routine)
+    == "joins up, but doesn't end as it began, so check it with repeat"
+}

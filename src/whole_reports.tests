@@ -1,10 +1,11 @@
 // Files with stands and halves, and the reports that the owner expects of them, word for word.
 import ./report { Report }
 
-test "a stand frees either foot" {
+test "a stand frees either foot, and a routine in unison ignores the aisle" {
   input = """
     plaza 8m by 5m
     rows 3, 2
+    aisle 10cm
     close = stand
     routine hop = step R right, close, hold, step R left, stand for 2 beats, touch L
     routine bow = step L, stand

@@ -1,0 +1,150 @@
+// Works out how much ground a routine in halves needs. Each half's rows line up along the aisle,
+// and the half moves as a block.
+import ./dancing
+import ./floor { Fit, Floor, Formation, Rectangle, length }
+import ./halves { Halves }
+import ./moves { Half, Move }
+
+// An odd dancer goes to the left half.
+pub spec fn dancers_in(half: Half, row_size: Int) -> Int {
+  match half {
+    :left => row_size - row_size / 2
+    :right => row_size / 2
+  }
+}
+
+pub spec fn has_two_halves(formation: Formation) -> Bool {
+  any row_size in formation.rows { dancers_in(:right, row_size) > 0 }
+}
+
+pub spec fn starting_aisle(formation: Formation) -> Int {
+  formation.aisle else formation.spacing.width
+}
+
+// How far a dancer is to the right of where the longest row's left end started, after these moves.
+// Places count outward from the aisle.
+pub spec fn across(formation: Formation, half: Half, place: Int, so_far: [Move]) -> Int {
+  left_line = (dancers_in(:left, floor.longest_row(formation.rows)) - 1) * formation.spacing.width
+  dancing.pose_after(so_far).right + match half {
+    :left => left_line - place * formation.spacing.width
+    :right => left_line + starting_aisle(formation) + place * formation.spacing.width
+  }
+}
+
+// After these moves, this dancer is on the floor, and so is her margin.
+spec fn is_on_floor(
+  ground: Floor,
+  formation: Formation,
+  half: Half,
+  row: Int,
+  place: Int,
+  so_far: [Move],
+) -> Bool {
+  from_left = ground.from_left + across(formation, half, place, so_far)
+  behind = ground.from_front - dancing.pose_after(so_far).forward + row * formation.spacing.depth
+  formation.margin <= from_left <= ground.area.width - formation.margin
+    and formation.margin <= behind <= ground.area.depth - formation.margin
+}
+
+spec fn holds_half(ground: Floor, formation: Formation, half: Half, dance: [Move]) -> Bool {
+  every made in 0..=dance.size {
+    every row, row_size in formation.rows {
+      every place in 0..dancers_in(half, row_size) {
+        is_on_floor(ground, formation, half, row, place, dance[..made])
+      }
+    }
+  }
+}
+
+// Every dancer in both halves is on the floor at the start, and after each move.
+pub spec fn holds_everyone(
+  ground: Floor,
+  formation: Formation,
+  left: [Move],
+  right: [Move],
+) -> Bool {
+  holds_half(ground, formation, :left, left) and holds_half(ground, formation, :right, right)
+}
+
+// There's somewhere in this area that the group can start, and stay inside it.
+pub spec fn can_fit(area: Rectangle, formation: Formation, left: [Move], right: [Move]) -> Bool {
+  any ground: Floor {
+    ground.area == area and holds_everyone(ground, formation, left, right)
+  }
+}
+
+// Some floor that the program can count is large enough.
+pub spec fn has_a_floor(formation: Formation, left: [Move], right: [Move]) -> Bool {
+  any ground: Floor { holds_everyone(ground, formation, left, right) }
+}
+
+// The floor holds everyone, and any other that does is at least as large.
+spec fn is_least(least: Floor, formation: Formation, left: [Move], right: [Move]) -> Bool {
+  holds_everyone(least, formation, left, right) and every other: Floor {
+    if holds_everyone(other, formation, left, right) {
+      least.area.width <= other.area.width and least.area.depth <= other.area.depth
+    }
+  }
+}
+
+// All that `fit` says is true of this group, when its halves dance these moves.
+pub spec fn measures(
+  fit: Fit,
+  formation: Formation,
+  plaza: Rectangle?,
+  left: [Move],
+  right: [Move],
+) -> Bool {
+  is_least(fit.least, formation, left, right) and match fit.on_plaza {
+    :no_plaza => plaza is none
+    :fits(start) => plaza == start.area
+      and holds_everyone(start, formation, left, right)
+      and floor.is_centred(start, fit.least)
+    :too_big(area) => plaza == area and not can_fit(area, formation, left, right)
+  }
+}
+
+// No row has two dancers.
+pub data EmptyHalf {}
+
+pub fn fit(routine: Halves, formation: Formation, plaza: Rectangle?) -> Fit {
+  claim succeeds
+    == (has_two_halves(formation)
+      and has_a_floor(formation, routine.left.dance, routine.right.dance))
+  claim if succeeds {
+    measures(result, formation, plaza, routine.left.dance, routine.right.dance)
+  }
+
+  needed(routine, formation).fit_to(plaza)
+}
+
+// Returns the smallest floor that holds both halves all through the routine.
+fn needed(routine: Halves, formation: Formation) -> Floor {
+  // A row of one has nobody in the right half, so that half may not reach the front or the back.
+  first_row = formation.rows.find_where(row_size => row_size >= 2) else fail EmptyHalf {}
+  last_row = formation.rows.find_last_where(row_size => row_size >= 2) else fail EmptyHalf {}
+  longest = formation.rows.max() else panic("there's at least one row")
+  spacing = formation.spacing
+
+  // These are measured from the longest row's left end, and from the front row.
+  left_line = i128((longest - 1) / 2) * spacing.width
+  right_line = left_line + formation.aisle_at_start()
+  right_end = right_line + i128(longest / 2 - 1) * spacing.width
+  right_front = i128(first_row) * spacing.depth
+  right_back = i128(last_row) * spacing.depth
+  left_back = i128(formation.rows.size - 1) * spacing.depth
+
+  // The halves may cross, so either can be the one that goes farthest toward any side.
+  left = routine.left.summary.ground
+  right = routine.right.summary.ground
+  from_left = length(formation.margin + max(i128(left.left), right.left - right_line))
+  from_front = length(formation.margin + max(i128(left.forward), right.forward - right_front))
+  to_right = max(left_line + left.right, right_end + right.right)
+  to_back = max(left_back + left.back, right_back + right.back)
+  area = Rectangle {
+    width: length(from_left + to_right + formation.margin),
+    depth: length(from_front + to_back + formation.margin),
+  }
+
+  Floor { area, from_left, from_front }
+}
