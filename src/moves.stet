@@ -21,6 +21,9 @@ pub type Half = left | right
 // The cases are in clockwise order, which `turned` relies on.
 pub type Direction = forward | right | back | left
 
+// A side of the floor for each half.
+pub data Sides { left: Direction, right: Direction }
+
 // Negative distances are to the left and to the back.
 pub data Travel { right: Distance = 0, forward: Distance = 0 }
 
@@ -51,6 +54,10 @@ pub table Direction.mirrored(self) -> Direction {
   :back    => :back
   :left    => :right
 }
+
+pub fn Sides.mirrored(self) -> Sides { Sides { left: @left.mirrored(), right: @right.mirrored() } }
+
+pub fn Sides.split(self) -> Sides { Sides { ..self, right: @right.mirrored() } }
 
 pub fn Travel.toward(self, side: Direction) -> Distance {
   match side {

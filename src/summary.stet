@@ -96,7 +96,7 @@ pub fn Summary.then(self, next: Summary) -> Summary {
 }
 
 // Returns what the dancer calls this side, once she has made the phrase's turn.
-fn Summary.side_after(self, side: Direction) -> Direction { side.turned(@turn.mirrored()) }
+pub fn Summary.side_after(self, side: Direction) -> Direction { side.turned(@turn.mirrored()) }
 
 fn Summary.end_of(self, next: Summary, side: Direction) -> Distance {
   Distance.of(@travel.toward(side) + next.travel.toward(@side_after(side))) else fail TooLarge {}
