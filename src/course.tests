@@ -40,3 +40,13 @@ test "a repeat is the same as joining that many copies" {
 test "the halves may close by more than either can travel" {
   expect step(right: moves.max_count).split().reach(inward) == 2 * moves.max_count
 }
+
+test "the move that uses up the room is found through joins, mirrors, splits and repeats" {
+  // The halves face each other, and close by 20 at the second beat of every three.
+  rock = step(forward: -30).then(step(forward: 40)).then(step(right: 5))
+  phrase = turn(:left).split().then(rock.repeated(1_000_000_000)).mirrored()
+  expect phrase.beats_until(inward, 0) == 200
+  expect phrase.beats_until(inward, 19) == 200
+  expect phrase.beats_until(inward, 20) == 500
+  expect phrase.beats_until(inward, 20_000_000_000 - 1) == 300_000_000_000 - 100
+}

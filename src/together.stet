@@ -16,3 +16,13 @@ pub spec fn reach(left: [Move], right: [Move], sides: Sides) -> Int {
   if left.size == 0 or right.size == 0 { return 0 }
   max(reach(left[..left.size - 1], right[..right.size - 1], sides), gain(left, right, sides))
 }
+
+// The beats to the end of the first move at which they've gained more than `room`, if one does.
+pub spec fn beats_until(left: [Move], right: [Move], sides: Sides, room: Int) -> Int {
+  if left.size == 0 or right.size == 0 { return 0 }
+  if reach(left[..left.size - 1], right[..right.size - 1], sides) <= room {
+    return dancing.beats(left)
+  }
+
+  beats_until(left[..left.size - 1], right[..right.size - 1], sides, room)
+}
