@@ -3,9 +3,10 @@
 import arrays
 import ./dancing
 import ./halves { Halves }
-import ./moves { Count, Direction, Move, Sides }
-import ./score { Phrase }
+import ./moves { Count, Direction, Half, Move, Sides }
+import ./score { Part, Phrase }
 import ./together
+import ./written
 
 // Whatever comes before a phrase may turn either half, so it keeps a reach for each pair of sides.
 pub type Course { pub readonly halves: Halves, reaches: Reaches, origin: Origin }
@@ -72,7 +73,62 @@ fn Course.sides_after(self, sides: Sides) -> Sides {
   }
 }
 
-pub fn Course.empty() -> Course {
+pub spec fn dances_of(courses: [Course], half: Half) -> [[Move]] {
+  courses.map(course => course.halves.of(half).dance)
+}
+
+// Returns the course of each phrase in a file that has been scored.
+pub fn of_phrases(bodies: [Part]) -> List<Course> {
+  proved require written.are_countable(bodies)
+  claim dances_of(result, :left) == written.dances(bodies, :left)
+  claim dances_of(result, :right) == written.dances(bodies, :right)
+
+  var courses = List<Course>()
+  for at, body in bodies {
+    invariant dances_of(courses, :left) == written.dances(bodies[..at], :left)
+    invariant dances_of(courses, :right) == written.dances(bodies[..at], :right)
+
+    course = of_part(body, courses) catch _ { panic("every phrase was counted") }
+    courses.push(course)
+  }
+
+  courses
+}
+
+fn of_part(part: Part, earlier: [Course]) -> Course {
+  spec lefts = dances_of(earlier, :left)
+  spec rights = dances_of(earlier, :right)
+  claim if succeeds {
+    result.halves.left.dance == written.moves_of(part, lefts, :left)
+  }
+
+  claim if succeeds {
+    result.halves.right.dance == written.moves_of(part, rights, :right)
+  }
+
+  match part.shape {
+    :move(move) => Course.of(move)
+    :named(position) => earlier[position]
+    :sequence(parts) => {
+      var done = Course.empty()
+      for at, next in parts {
+        invariant done.halves.left.dance
+          == parts[..at].flat_map(each_part => written.moves_of(each_part, lefts, :left))
+        invariant done.halves.right.dance
+          == parts[..at].flat_map(each_part => written.moves_of(each_part, rights, :right))
+
+        done = done.then(of_part(next, earlier))
+      }
+
+      done
+    }
+    :mirror(inner) => of_part(inner, earlier).mirrored()
+    :split(inner) => of_part(inner, earlier).split()
+    :repeat(times, inner) => of_part(inner, earlier).repeated(times)
+  }
+}
+
+fn Course.empty() -> Course {
   Course {
     halves: Halves.in_unison(Phrase.empty()),
     reaches: Reaches.of(_ => 0),
@@ -80,7 +136,7 @@ pub fn Course.empty() -> Course {
   }
 }
 
-pub fn Course.of(move: Move) -> Course {
+fn Course.of(move: Move) -> Course {
   both = Halves.in_unison(Phrase.of(move))
   Course {
     halves: both,
@@ -89,7 +145,7 @@ pub fn Course.of(move: Move) -> Course {
   }
 }
 
-pub fn Course.then(self, next: Course) -> Course {
+fn Course.then(self, next: Course) -> Course {
   Course {
     halves: @halves.then(next.halves),
     reaches: Reaches.of(
@@ -99,7 +155,7 @@ pub fn Course.then(self, next: Course) -> Course {
   }
 }
 
-pub fn Course.mirrored(self) -> Course {
+fn Course.mirrored(self) -> Course {
   Course {
     halves: @halves.mirrored(),
     reaches: Reaches.of(sides => @reach(sides.mirrored())),
@@ -107,7 +163,7 @@ pub fn Course.mirrored(self) -> Course {
   }
 }
 
-pub fn Course.split(self) -> Course {
+fn Course.split(self) -> Course {
   Course {
     halves: @halves.split(),
     reaches: Reaches.of(sides => @reach(sides.split())),
@@ -116,7 +172,7 @@ pub fn Course.split(self) -> Course {
 }
 
 // This works by doubling, as Summary.repeated does. The doublings aren't kept, to save memory.
-pub fn Course.repeated(self, times: Count) -> Course {
+fn Course.repeated(self, times: Count) -> Course {
   claim if succeeds {
     result.halves.left.dance == dancing.repeated(@halves.left.dance, times)
       and result.halves.right.dance == dancing.repeated(@halves.right.dance, times)
@@ -134,9 +190,7 @@ pub fn Course.repeated(self, times: Count) -> Course {
 // toward these sides. It's a loop because a chain of names can be too deep for the stack.
 pub fn Course.beats_until(self, sides: Sides, room: Int) -> Int {
   require 0 <= room < @reach(sides)
-  claim if succeeds {
-    result == together.beats_until(@halves.left.dance, @halves.right.dance, sides, room)
-  }
+  claim result == together.beats_until(@halves.left.dance, @halves.right.dance, sides, room)
 
   // The move is in `part`. The others are as they stand when that begins.
   var part = Frozen.of(self), own_sides = sides, room_left = room, beats = 0
@@ -159,8 +213,13 @@ pub fn Course.beats_until(self, sides: Sides, room: Int) -> Int {
         own_sides = own_sides.split()
         part = inner
       }
-      :repeat(times, once) =>
-        part = Frozen.of(once.repeated(times / 2).then(once.repeated(times - times / 2)))
+      :repeat(times, once) => {
+        halved = (once.repeated(times / 2).then(once.repeated(times - times / 2))) catch _ {
+          panic("the whole repeat was counted")
+        }
+
+        part = Frozen.of(halved)
+      }
     }
   }
 }

@@ -1,4 +1,6 @@
 // Everything that's found out about a file, and its verdict. The report only puts these into words.
+import ./aisle { Aisle }
+import ./course { Course }
 import ./dancing
 import ./floor { Fit, Formation, Rectangle }
 import ./halves { Halves }
@@ -6,14 +8,14 @@ import ./halves_floor { EmptyHalf }
 import ./looping { Outcome, OutcomeInHalves }
 import ./moves { Half, Move, TooLarge }
 import ./notation { Sheet }
-import ./score { Part, Place, Score, TooLargeAt }
+import ./score { Part, Phrase, Place, Score, TooLargeAt }
 import ./written
 
 // `position` is its place among the phrases.
 pub data Routine { position: Size, fit: Fit, style: Style }
 
 // A routine isn't looped if it has a wrong join.
-pub type Style = in_unison(looped: Outcome?) | in_halves(looped: OutcomeInHalves?)
+pub type Style = in_unison(looped: Outcome?) | in_halves(aisle: Aisle, looped: OutcomeInHalves?)
 
 pub data Findings { score: Score, routines: List<Routine>, has_passed: Bool }
 
@@ -60,15 +62,16 @@ spec fn is_danceable(dance: Dance) -> Bool {
   dancing.is_danceable(dance.left) and dancing.is_danceable(dance.right)
 }
 
-// The routine can fit the plaza, if there is one.
+// The routine can fit the plaza if there is one, and any aisle stays wide enough.
 spec fn has_room(formation: Formation, plaza: Rectangle?, dance: Dance) -> Bool {
   if not dance.is_in_halves {
     return if plaza is some(area) { floor.can_fit(area, formation, dance.left) }
   }
 
-  if plaza is some(area) {
-    halves_floor.can_fit(area, formation, dance.left, dance.right)
-  }
+  aisle.is_wide_enough(formation, dance.left, dance.right)
+    and if plaza is some(area) {
+      halves_floor.can_fit(area, formation, dance.left, dance.right)
+    }
 }
 
 // The file has a routine, nothing in it is too large to count, and there's a right half for any
@@ -104,7 +107,8 @@ spec fn is_true_of(
       and floor.measures(routine.fit, formation, plaza, dance.left)
       and (looped is not none) == is_danceable(dance)
       and if looped is some(outcome) { looping.foretells(outcome, formation, plaza, dance.left) }
-    :in_halves(looped) => dance.is_in_halves
+    :in_halves(width, looped) => dance.is_in_halves
+      and aisle.measures(width, formation, dance.left, dance.right)
       and halves_floor.measures(routine.fit, formation, plaza, dance.left, dance.right)
       and (looped is not none) == is_danceable(dance)
       and if looped is some(outcome) { looping.foretells_halves(outcome, dance.left, dance.right) }
@@ -143,7 +147,12 @@ pub fn Findings.of(sheet: Sheet) -> Findings {
   definitions = sheet.phrases.values()
   if not definitions.any(definition => definition.is_routine) { fail NoRoutine {} }
 
-  checked = Score.of(definitions.map(definition => definition.body))
+  parts = definitions.map(definition => definition.body)
+  checked = Score.of(parts)
+
+  // Only an aisle needs these, so a file in unison doesn't pay for them.
+  has_halves = checked.phrases.any(phrase => phrase.has_split)
+  courses = if has_halves { course.of_phrases(parts) } else { [] }
   var routines = List<Routine>()
   for at, definition in definitions {
     invariant routines.map(routine => Int(routine.position))
@@ -163,8 +172,15 @@ pub fn Findings.of(sheet: Sheet) -> Findings {
     }
 
     if not definition.is_routine { continue }
-    prove written_out(checked.phrases[at]) == phrase_at(sheet, at)
-    routine = measure(at, checked.phrases[at], sheet.formation, sheet.plaza) catch e {
+    phrase = checked.phrases[at]
+    prove written_out(phrase) == phrase_at(sheet, at)
+    routine = {
+      if phrase.has_split {
+        measure_in_halves(at, courses[at], sheet.formation, sheet.plaza)
+      } else {
+        measure_in_unison(at, phrase.left, sheet.formation, sheet.plaza)
+      }
+    } catch e {
       match e {
         TooLarge(_) => fail TooLargeAt { place: definition.body.place }
         EmptyHalf(_) => fail EmptyHalfAt { place: definition.body.place }
@@ -179,28 +195,46 @@ pub fn Findings.of(sheet: Sheet) -> Findings {
   Findings { score: checked, routines, has_passed: joins_up and all_have_room }
 }
 
-fn Routine.has_room(self) -> Bool { @fit.on_plaza is not :too_big(_) }
+fn Routine.has_room(self) -> Bool {
+  @fit.on_plaza is not :too_big(_) and @style is not :in_halves(:too_narrow(_, _), _)
+}
 
-fn measure(position: Size, phrase: Halves, formation: Formation, plaza: Rectangle?) -> Routine {
-  claim succeeds == can_be_measured(formation, written_out(phrase))
+fn measure_in_unison(
+  position: Size,
+  phrase: Phrase,
+  formation: Formation,
+  plaza: Rectangle?,
+) -> Routine {
+  spec dance = Dance { left: phrase.dance, right: phrase.dance, is_in_halves: false }
+  claim succeeds == can_be_measured(formation, dance)
   claim if succeeds {
-    result.position == position
-      and is_true_of(result, formation, plaza, written_out(phrase))
-      and result.has_room() == has_room(formation, plaza, written_out(phrase))
+    result.position == position and is_true_of(result, formation, plaza, dance)
   }
 
-  if phrase.has_split {
-    fit = halves_floor.fit(phrase, formation, plaza)
-    looped = if phrase.joins_up() { some(looping.outcome_in_halves(phrase)) } else { none }
-    return Routine { position, fit, style: :in_halves(looped) }
+  claim if succeeds { result.has_room() == has_room(formation, plaza, dance) }
+
+  fit = Fit.of(phrase, formation, plaza)
+  if not phrase.summary.joins_up { return Routine { position, fit, style: :in_unison(none) } }
+
+  Routine { position, fit, style: :in_unison(looping.outcome(phrase, fit, formation, plaza)) }
+}
+
+fn measure_in_halves(
+  position: Size,
+  phrase: Course,
+  formation: Formation,
+  plaza: Rectangle?,
+) -> Routine {
+  spec dance = Dance { ..written_out(phrase.halves), is_in_halves: true }
+  claim succeeds == can_be_measured(formation, dance)
+  claim if succeeds {
+    result.position == position and is_true_of(result, formation, plaza, dance)
   }
 
-  fit = Fit.of(phrase.left, formation, plaza)
-  looped = if phrase.joins_up() {
-    some(looping.outcome(phrase.left, fit, formation, plaza))
-  } else {
-    none
-  }
+  claim if succeeds { result.has_room() == has_room(formation, plaza, dance) }
 
-  Routine { position, fit, style: :in_unison(looped) }
+  both = phrase.halves
+  fit = halves_floor.fit(both, formation, plaza)
+  looped = if both.joins_up() { some(looping.outcome_in_halves(both)) } else { none }
+  Routine { position, fit, style: :in_halves(Aisle.of(phrase, formation), looped) }
 }

@@ -106,6 +106,20 @@ test "a routine that's a centimetre too big exits with 1" with scenarios {
   })
 }
 
+test "an aisle that's a centimetre too narrow exits with 1, even with no plaza" with scenarios {
+  routine = "routine meet = hold, split (step R right 1m, step L left 1m)"
+  with_tool(() => {
+    wide = run_command("-", input: "rows 2\naisle 3m\n{routine}")
+    expect wide.exit_code == 0
+    expect wide.stdout.contains("  Aisle   3 m at the start, 1 m at its narrowest\n")
+    narrow = run_command("-", input: "rows 2\naisle 2.99m\n{routine}")
+    expect narrow.exit_code == 1
+    expect narrow.stdout.contains(
+      "  Aisle   TOO NARROW after beat 2: it must start at 3 m or more\n"
+    )
+  })
+}
+
 test "one fault fails the file, whether it comes first, in the middle or last" with scenarios {
   with_tool(() => {
     var lines: List<Text> = ["routine a = hold", "routine b = hold"]

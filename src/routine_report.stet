@@ -1,4 +1,5 @@
 // Writes the part of the report that says how much ground one routine needs.
+import ./aisle { Aisle }
 import ./findings { Routine }
 import ./floor { Fit, Floor, Formation, Rectangle }
 import ./looping { Outcome, OutcomeInHalves, Room }
@@ -6,13 +7,14 @@ import ./moves { Foot }
 import ./wording { metres }
 
 pub fn write(name: Str, routine: Routine, formation: Formation) -> Text {
-  in_halves = if routine.style is :in_halves(_) { ", in halves" } else { "" }
+  in_halves = if routine.style is :in_halves(_, _) { ", in halves" } else { "" }
   "Routine {name}, for {rows(formation)}{in_halves}\n"
     + floor_line(routine.fit.least.area, formation.margin)
     + plaza_lines(routine.fit)
     + match routine.style {
       :in_unison(outcome) => outcome.map(found => looped(found)) else ""
-      :in_halves(outcome) => outcome.map(found => looped_in_halves(found)) else ""
+      :in_halves(width, outcome) =>
+        aisle_line(width) + (outcome.map(found => looped_in_halves(found)) else "")
     }
 }
 
@@ -23,6 +25,15 @@ fn plaza_lines(fit: Fit) -> Text {
       line("Plaza", "fits in {size(start.area)}") + start_lines("Start", start, "plaza")
     :too_big(plaza) => shortfall(fit.least.area, plaza)
   }
+}
+
+fn aisle_line(width: Aisle) -> Text {
+  line("Aisle", match width {
+    :wide_enough(start, narrowest) =>
+      "{metres(start)} at the start, {metres(narrowest)} at its narrowest"
+    :too_narrow(beats, needed) =>
+      "TOO NARROW after beat {wording.beats(beats)}: it must start at {metres(needed)} or more"
+  })
 }
 
 // This is advice, and doesn't decide whether the routine passes, since it may be danced just once.
