@@ -3,11 +3,18 @@
 import random
 import ./report
 import ./samples {
-  Author, Piece, Plain, beats, bearing_foot, clashes, decimal, first_foot, repeated,
+  Author, Piece, Plain, beats, bearing_foot, clashes, decimal, first_foot, repeated, right_half,
 }
 
 data Area { width: Int, depth: Int }
-data Group { rows: List<Int> = [1], across: Int = 150, behind: Int = 150, margin: Int = 50 }
+
+data Group {
+  rows: List<Int> = [1],
+  across: Int = 150,
+  behind: Int = 150,
+  margin: Int = 50,
+  aisle: Int? = none,
+}
 
 // Where a walk ends, and the farthest that it goes each way. `facing` counts quarters to the right.
 data Walk { x: Int, y: Int, facing: Int = 0, left: Int, right: Int, back: Int, front: Int }
@@ -31,12 +38,21 @@ fn walk(moves: [Plain], x: Int = 0, y: Int = 0) -> Walk {
 }
 
 // The longest row's left end starts at x = 0, and the front row at y = 0.
-fn needs(moves: [Plain], group: Group) -> Needs {
+fn needs(moves: [Plain], group: Group, in_halves: Bool = false) -> Needs {
   longest = group.rows.max() else panic("there's a row")
   var left = 0, right = 0, back = 0, front = 0
   for row, dancers in group.rows {
     for place in 0..dancers {
-      path = walk(moves, (longest - dancers + 2 * place) * group.across / 2, -row * group.behind)
+      y = -row * group.behind
+      x = (place + (longest + 1) / 2 - (dancers + 1) / 2) * group.across
+      path = if not in_halves {
+        walk(moves, (longest - dancers + 2 * place) * group.across / 2, y)
+      } else if 2 * place < dancers {
+        walk(moves, x, y)
+      } else {
+        walk(right_half(moves), x - group.across + (group.aisle else group.across), y)
+      }
+
       left = min(left, path.left - group.margin)
       right = max(right, path.right + group.margin)
       back = min(back, path.back - group.margin)
@@ -88,13 +104,28 @@ fn table_row(name: Str, moves: [Plain]) -> Text {
   "{name} {decimal(beats(moves))} {travel(end)} {turn} {ground.text()} {free} {joins}\n"
 }
 
+fn table_rows(name: Str, phrase: Piece) -> Text {
+  if not phrase.has_split { return table_row(name, phrase.moves) }
+  table_row("{name} (left half)", phrase.moves)
+    + table_row("{name} (right half)", right_half(phrase.moves))
+}
+
 fn faults(name: Str, phrase: Piece, line: Int, column: Int) -> Text {
   var text = ""
   for fault in phrase.faults.sorted_by(each_fault => each_fault.beats) {
     what = if fault.is_repeat { "Going round again" } else { "What comes next" }
-    text.add("WRONG FOOT in {name}, after beat {decimal(fault.beats)} ")
+    half = if fault.right == 0 {
+      " (left half)"
+    } else if fault.left == 0 {
+      " (right half)"
+    } else {
+      ""
+    }
+
+    foot = if fault.left == 0 { fault.right } else { fault.left }
+    text.add("WRONG FOOT in {name}{half}, after beat {decimal(fault.beats)} ")
     text.add("(line {line}, column {column + fault.offset}).\n")
-    text.add("{what} needs the {side(fault.foot)} foot, which bears the weight.\n")
+    text.add("{what} needs the {side(foot)} foot, which bears the weight.\n")
   }
 
   text
@@ -163,21 +194,64 @@ fn drifting(moves: [Plain], group: Group, plaza: Area?) -> Text {
     + start(needs(repeated(moves, times), group), ground)
 }
 
-fn section(name: Str, moves: [Plain], group: Group, plaza: Area?) -> Text {
-  least = needs(moves, group)
+// The aisle's width at the start, and after each move.
+fn widths(moves: [Plain], at_start: Int) -> List<Int> {
+  others = right_half(moves)
+  List.filled_by(moves.size + 1, made => walk(others[..made], at_start).x - walk(moves[..made]).x)
+}
+
+fn narrowest(moves: [Plain], at_start: Int) -> Int {
+  widths(moves, at_start).min() else panic("there's a width at the start")
+}
+
+fn aisle(moves: [Plain], group: Group) -> Text {
+  at_start = group.aisle else group.across
+  made = widths(moves, at_start).find_where(width => width < 2 * group.margin)
+    else return "Aisle {decimal(at_start)} m at the start, {decimal(narrowest(moves, at_start))} m at its narrowest\n"
+  needed = 2 * group.margin - narrowest(moves, 0)
+  "Aisle TOO NARROW after beat {decimal(beats(moves[..made]))}: it must start at {decimal(needed)} m or more\n"
+}
+
+fn looped_in_halves(moves: [Plain]) -> Text {
+  both = [("left", copy moves), ("right", right_half(moves))]
+  if both.any(half => stumbles(half.1)) { return "" }
+  if both.first_where(half => stumbles(repeated(half.1, 2))) is some((name, dance)) {
+    return "Looped doesn't join: the {name} half starts with the {side(first_foot(dance))} foot, and ends with the weight on it\n"
+  }
+
+  if both.all(half => walk(half.1) is Walk { x: 0, y: 0, facing: 0, .. }) {
+    "Looped joins up, and ends where it began, so it needs no more floor\n"
+  } else {
+    "Looped joins up, but doesn't end as it began, so check it with repeat\n"
+  }
+}
+
+fn section(name: Str, routine: Piece, group: Group, plaza: Area?) -> Text {
+  moves = routine.moves
+  least = needs(moves, group, routine.has_split)
   rows = group.rows.map(dancers => "{dancers}").join(", ")
   covered = (least.area.width * least.area.depth).ceil_div(10_000)
-  "\nRoutine {name}, for {if group.rows.size == 1 { "a row" } else { "rows" }} of {rows}\n"
+  "\nRoutine {name}, for {if group.rows.size == 1 { "a row" } else { "rows" }} of {rows}"
+    + (if routine.has_split { ", in halves\n" } else { "\n" })
     + "Floor {least.area.text()} ({covered} m²), with {decimal(group.margin)} m clear around each dancer\n"
     + on_plaza(least, plaza)
-    + looped(moves, group, plaza)
+    + if routine.has_split {
+      aisle(moves, group) + looped_in_halves(moves)
+    } else {
+      looped(moves, group, plaza)
+    }
 }
 
 // Each setting is left out now and then.
 fn some_group(edit author: Author, edit file: Text) -> Group {
   var group = Group {}
-  if author.rng.below(4) > 0 {
+  if author.may_split or author.rng.below(4) > 0 {
     group.rows = List.filled_by(author.pick([1, 2, 3]), _ => author.pick([1, 2, 3]))
+    if author.may_split {
+      at = author.rng.below(group.rows.size)
+      group.rows[at] = author.pick([2, 3, 4, 5])
+    }
+
     file.add("rows {group.rows.map(dancers => "{dancers}").join(", ")}\n")
   }
 
@@ -196,12 +270,23 @@ fn some_group(edit author: Author, edit file: Text) -> Group {
   group
 }
 
+// The aisle is close to what one of the phrases needs, so that a centimetre can decide.
+fn some_aisle(edit author: Author, group: Group, edit file: Text) -> Int? {
+  if author.rng.below(4) == 0 { return none }
+
+  at = author.rng.below(author.phrases.size)
+  needed = 2 * group.margin - narrowest(author.phrases[at].moves, 0)
+  width = max(needed + author.pick([-100, -25, -1, 0, 1, 200]), 0)
+  file.add("aisle {author.length(width)}\n")
+  width
+}
+
 // The plaza is close to what one of the phrases needs, so that a centimetre can decide.
 fn some_plaza(edit author: Author, group: Group, edit file: Text) -> Area? {
   if author.rng.below(5) == 0 { return none }
 
   at = author.rng.below(author.phrases.size)
-  area = needs(author.phrases[at].moves, group).area
+  area = needs(author.phrases[at].moves, group, author.phrases[at].has_split).area
   width = max(area.width + author.pick([-1, 0, 1, 151, 300]), 0)
   depth = max(area.depth + author.pick([-1, 0, 1, 151, 300]), 0)
   plaza = if author.rng.below(4) == 0 {
@@ -216,8 +301,8 @@ fn some_plaza(edit author: Author, group: Group, edit file: Text) -> Area? {
 
 data Case { file: Text, report: Text, passes: Bool }
 
-fn some_case(seed: u64) -> Case {
-  var author = Author { rng: random.new(seed), stride: 50, is_careful: true }, file = ""
+fn some_case(seed: u64, may_split: Bool = false) -> Case {
+  var author = Author { rng: random.new(seed), stride: 50, is_careful: true, may_split }, file = ""
   author.stride = author.pick([50, 75])
   for _ in 0..author.pick([1, 2, 4]) {
     author.is_careful = author.rng.below(4) > 0
@@ -225,7 +310,8 @@ fn some_case(seed: u64) -> Case {
     author.phrases.push(phrase)
   }
 
-  group = some_group(edit author, edit file)
+  var group = some_group(edit author, edit file)
+  if may_split { group.aisle = some_aisle(edit author, group, edit file) }
   plaza = some_plaza(edit author, group, edit file)
   surely_a_routine = author.rng.below(author.phrases.size)
   var rows = "phrase beats travel turn ground free foot joins\n"
@@ -237,13 +323,21 @@ fn some_case(seed: u64) -> Case {
     is_routine = at == surely_a_routine or author.rng.below(2) == 0
     head = "{if is_routine { "routine " } else { "" }}{name} = "
     file.add("{head}{phrase.text}\n")
-    rows.add(table_row(name, phrase.moves))
+    rows.add(table_rows(name, phrase))
     joins.add(faults(name, phrase, file.lines().size, head.size + 1))
-    if stumbles(phrase.moves) { passes = false }
+    if stumbles(phrase.moves) or stumbles(right_half(phrase.moves)) { passes = false }
     if not is_routine { continue }
 
-    sections.add(section(name, phrase.moves, group, plaza))
-    if plaza is some(ground) and not needs(phrase.moves, group).area.fits(ground) { passes = false }
+    sections.add(section(name, phrase, group, plaza))
+    if plaza is some(ground)
+        and not needs(phrase.moves, group, phrase.has_split).area.fits(ground) {
+      passes = false
+    }
+
+    if phrase.has_split
+        and narrowest(phrase.moves, group.aisle else group.across) < 2 * group.margin {
+      passes = false
+    }
   }
 
   if joins.is_empty() { joins = "Every join is on the free foot.\n" }
@@ -276,6 +370,42 @@ test "the first 300 samples agree, and have every kind of finding among them" {
     "which doesn't fit", "room for 1 time,", "room for 2 times", "either, then", "then either",
   ]
   expect kinds.filter(kind => not reports.contains(kind)) == []
+}
+
+test "every word of a report on halves agrees with walking each dancer" (seed: u64) {
+  compare(some_case(seed, may_split: true))
+}
+
+test "the first 300 samples with halves agree, and have every kind of finding among them" {
+  var reports = ""
+  for seed in 0..300 {
+    sample = some_case(u64(seed), may_split: true)
+    compare(sample)
+    reports.add(sample.report)
+  }
+
+  kinds = [
+    "(left half), after",
+    "(right half), after",
+    "WRONG FOOT in p0, after",
+    "Going round again",
+    "at its narrowest",
+    "NARROW after beat 0:",
+    "NARROW after beat 1:",
+
+    "the left half starts",
+    "the right half starts",
+    "no more floor",
+    "check it with repeat",
+    "Plaza fits",
+    "0.01 m too wide",
+    "0.01 m too deep",
+    "drifts",
+  ]
+  expect kinds.filter(kind => not reports.contains(kind)) == []
+
+  // Plenty of the aisles start wide enough, and have to be searched.
+  expect reports.count("NARROW") - reports.count("NARROW after beat 0:") >= 20
 }
 
 // How many times running this line of a report says that the plaza has room for, if it does.

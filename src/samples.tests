@@ -4,7 +4,8 @@
 import random { Rng }
 
 // `foot` is -1 for the left, 1 for the right and 0 for neither. `turn` counts quarters to the
-// right. Lengths are in centimetres, and beats in hundredths.
+// right. Lengths are in centimetres, and beats in hundredths. It's the left half's move, which the
+// right half mirrors if `is_split`.
 pub data Plain {
   foot: Int = 0,
   takes_weight: Bool = false,
@@ -13,15 +14,23 @@ pub data Plain {
   ahead: Int = 0,
   turn: Int = 0,
   beats: Int = 100,
+  is_split: Bool = false,
 }
 
-// `offset` and `beats` are from the start of the part that has this fault.
-pub data Fault { offset: Int, beats: Int, foot: Int, is_repeat: Bool }
+// `offset` and `beats` are from the start of the part that has this fault. `left` and `right` are
+// the feet that those halves stumble on, or 0.
+pub data Fault { offset: Int, beats: Int, left: Int, right: Int, is_repeat: Bool }
 
-pub data Piece { text: Text, moves: List<Plain>, faults: List<Fault> = [] }
+pub data Piece { text: Text, moves: List<Plain>, faults: List<Fault> = [], has_split: Bool = false }
 
 // A careful author mends each wrong join as she writes.
-pub data Author { rng: Rng, stride: Int, is_careful: Bool, phrases: List<Piece> = [] }
+pub data Author {
+  rng: Rng,
+  stride: Int,
+  is_careful: Bool,
+  may_split: Bool = false,
+  phrases: List<Piece> = [],
+}
 
 pub fn decimal(hundredths: Int) -> Text {
   if hundredths % 100 == 0 { return "{hundredths / 100}" }
@@ -50,6 +59,25 @@ pub fn clashes(first: [Plain], next: [Plain]) -> Bool {
   first_foot(next) != 0 and first_foot(next) == bearing_foot(first)
 }
 
+pub fn right_half(moves: [Plain]) -> List<Plain> {
+  moves.map(move => if move.is_split { image(move) } else { move })
+}
+
+fn image(move: Plain) -> Plain {
+  Plain { ..move, foot: -move.foot, right: -move.right, turn: (4 - move.turn) % 4 }
+}
+
+fn wrong_foot(first: [Plain], next: [Plain]) -> Int {
+  if clashes(first, next) { first_foot(next) } else { 0 }
+}
+
+fn fault_between(first: [Plain], next: [Plain], offset: Int, is_repeat: Bool) -> Fault? {
+  left = wrong_foot(first, next)
+  right = wrong_foot(right_half(first), right_half(next))
+  if left == 0 and right == 0 { return none }
+  Fault { offset, beats: beats(first), left, right, is_repeat }
+}
+
 pub fn beats(moves: [Plain]) -> Int { moves.sum(move => move.beats) }
 
 pub fn Author.pick(edit self, choices: [Int]) -> Int { choices[@rng.below(choices.size)] }
@@ -64,17 +92,18 @@ pub fn Author.sequence(edit self, depth: Int) -> Piece {
   for _ in 0..@rng.below(4) {
     var next = @part(depth)
     if @is_careful and clashes(whole.moves, next.moves) { next = mirrored(next) }
-
-    whole.text.add(", ")
-    join = Fault {
-      offset: whole.text.size,
-      beats: beats(whole.moves),
-      foot: first_foot(next.moves),
-      is_repeat: false,
+    if @is_careful and clashes(right_half(whole.moves), right_half(next.moves)) {
+      whole.text.add(", stand")
+      whole.moves.push(Plain { is_stand: true })
     }
 
-    if clashes(whole.moves, next.moves) { whole.faults.push(join) }
-    whole.faults.append(shifted(next.faults, join.offset, join.beats))
+    whole.text.add(", ")
+    if fault_between(whole.moves, next.moves, whole.text.size, false) is some(fault) {
+      whole.faults.push(fault)
+    }
+
+    whole.faults.append(shifted(next.faults, whole.text.size, beats(whole.moves)))
+    whole.has_split = whole.has_split or next.has_split
     whole.text.add(next.text)
     whole.moves.extend(next.moves)
   }
@@ -83,6 +112,8 @@ pub fn Author.sequence(edit self, depth: Int) -> Piece {
 }
 
 fn Author.part(edit self, depth: Int) -> Piece {
+  if @may_split and @rng.below(4) == 0 { return split(@part(depth)) }
+
   match @rng.below(if depth > 0 { 10 } else { 6 }) {
     0 | 1 | 2 => @timed(@step())
     3 => @timed(@on_the_spot())
@@ -143,45 +174,37 @@ fn Author.timed(edit self, move: Piece) -> Piece {
 fn Author.name(edit self) -> Piece {
   at = @rng.below(@phrases.size + 1)
   if @phrases.get(at) is some(phrase) and phrase.moves.size <= 12 {
-    return Piece { text: "p{at}", moves: phrase.moves }
+    return Piece { text: "p{at}", moves: phrase.moves, has_split: phrase.has_split }
   }
 
   @turn()
 }
 
 fn Author.repeat(edit self, once: Piece) -> Piece {
-  limps = clashes(once.moves, once.moves)
-  times = if @is_careful and limps { 1 } else { @pick([1, 2, 3]) }
+  limp = fault_between(once.moves, once.moves, 0, true)
+  times = if @is_careful and limp is not none { 1 } else { @pick([1, 2, 3]) }
   var whole = wrapped("repeat {times} ", once, "")
   whole.moves = repeated(once.moves, times)
-  if limps and times > 1 {
-    whole.faults.push(Fault {
-      offset: 0,
-      beats: beats(once.moves),
-      foot: first_foot(once.moves),
-      is_repeat: true,
-    })
-  }
-
+  if times > 1 and limp is some(fault) { whole.faults.push(fault) }
   whole
 }
 
 fn mirrored(inner: Piece) -> Piece {
+  Piece { ..wrapped("mirror ", inner, ""), moves: inner.moves.map(move => image(move)) }
+}
+
+fn split(inner: Piece) -> Piece {
   Piece {
-    ..wrapped("mirror ", inner, ""),
-    moves: inner.moves.map(move => Plain {
-      ..move,
-      foot: -move.foot,
-      right: -move.right,
-      turn: (4 - move.turn) % 4,
-    }),
+    ..wrapped("split ", inner, ""),
+    moves: inner.moves.map(move => Plain { ..move, is_split: not move.is_split }),
+    has_split: true,
   }
 }
 
 fn wrapped(before: Str, inner: Piece, after: Str) -> Piece {
   Piece {
+    ..inner,
     text: "{before}{inner.text}{after}",
-    moves: inner.moves,
     faults: shifted(inner.faults, before.size, 0),
   }
 }
