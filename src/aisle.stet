@@ -2,8 +2,9 @@
 import ./course { Course }
 import ./dancing
 import ./floor { Formation }
-import ./halves_floor { starting_aisle }
+import ./halves_floor { across, starting_aisle }
 import ./moves { Move, Sides }
+import ./together
 
 // `needed` is the least width that it could start at.
 pub type Aisle = wide_enough(start: Int, narrowest: Int) | too_narrow(beats: Int, needed: Int)
@@ -33,9 +34,14 @@ pub spec fn measures(aisle: Aisle, formation: Formation, left: [Move], right: [M
       and not stays_at_least(narrowest + 1, start, left, right)
     :too_narrow(beats, needed) => stays_at_least(least, needed, left, right)
       and not stays_at_least(least, needed - 1, left, right)
-      and any made in 0..=left.size {
-        is_first_below(least, start, left, right, made) and beats == dancing.beats(left[..made])
-      }
+      and falls_below_after(beats, least, start, left, right)
+  }
+}
+
+// The aisle is first less than `least` after so many beats, at the start or the end of a move.
+spec fn falls_below_after(beats: Int, least: Int, start: Int, left: [Move], right: [Move]) -> Bool {
+  any made in 0..=left.size {
+    is_first_below(least, start, left, right, made) and beats == dancing.beats(left[..made])
   }
 }
 
@@ -44,17 +50,82 @@ spec fn is_first_below(least: Int, start: Int, left: [Move], right: [Move], made
     and every fewer in 0..made { width_after(start, left, right, fewer) >= least }
 }
 
+// Wherever the aisle is said to be wide enough, nobody is ever in the margin of a dancer from the
+// other half, whatever rows they're in. The places are those that the floor is measured for.
+pub proof fn halves_never_collide(
+  aisle: Aisle,
+  formation: Formation,
+  left: [Move],
+  right: [Move],
+  made: Int,
+  left_place: Int,
+  right_place: Int,
+) {
+  require measures(aisle, formation, left, right), aisle is :wide_enough(_, _)
+  require 0 <= made <= left.size, left.size == right.size, left_place >= 0, right_place >= 0
+
+  claim across(formation, :left, left_place, left[..made]) + formation.margin
+    <= across(formation, :right, right_place, right[..made]) - formation.margin
+
+  prove width_after(starting_aisle(formation), left, right, made) >= 2 * formation.margin
+}
+
 // Each half closes the aisle by going toward the other.
 const inward = Sides { left: :right, right: :left }
 
 pub fn Aisle.of(routine: Course, formation: Formation) -> Aisle {
-  claim measures(result, formation, routine.halves.left.dance, routine.halves.right.dance)
+  claim measures(result, formation, routine.left(), routine.right())
 
   start = formation.aisle_at_start()
   least = 2 * formation.margin
   closing = routine.reach(inward)
+  proof closing_decides(routine.left(), routine.right(), least, start)
+  proof closing_decides(routine.left(), routine.right(), start - closing, start)
+  proof closing_decides(routine.left(), routine.right(), start - closing + 1, start)
   if start - closing >= least { return :wide_enough(start, start - closing) }
 
+  proof closing_decides(routine.left(), routine.right(), least, least + closing)
+  proof closing_decides(routine.left(), routine.right(), least, least + closing - 1)
+  proof first_move_is_found(routine.left(), routine.right(), least, start, routine.left().size)
   beats = if start < least { 0 } else { routine.beats_until(inward, start - least) }
   :too_narrow(beats, least + closing)
+}
+
+// Whether an aisle is wide enough depends only on the most that the halves close in.
+proof fn closing_decides(left: [Move], right: [Move], least: Int, start: Int) {
+  require left.size == right.size
+
+  claim stays_at_least(least, start, left, right)
+    == (start - together.reach(left, right, inward) >= least)
+
+  closing_so_far(left, right, least, start, left.size)
+}
+
+proof fn closing_so_far(left: [Move], right: [Move], least: Int, start: Int, made: Int) {
+  require left.size == right.size, 0 <= made <= left.size
+
+  claim (every fewer in 0..=made { width_after(start, left, right, fewer) >= least })
+    == (start - together.reach(left[..made], right[..made], inward) >= least)
+
+  prove width_after(start, left, right, made)
+    == start - together.gain(left[..made], right[..made], inward)
+
+  if made > 0 { closing_so_far(left, right, least, start, made - 1) }
+}
+
+proof fn first_move_is_found(left: [Move], right: [Move], least: Int, start: Int, made: Int) {
+  require left.size == right.size, 0 <= made <= left.size
+  require start - together.reach(left[..made], right[..made], inward) < least
+
+  spec beats = together.beats_until(left[..made], right[..made], inward, start - least)
+  claim falls_below_after(beats, least, start, left, right)
+  claim if start < least { beats == 0 }
+
+  closing_so_far(left, right, least, start, made)
+  if made > 0 and start - together.reach(left[..made - 1], right[..made - 1], inward) < least {
+    first_move_is_found(left, right, least, start, made - 1)
+  } else {
+    if made > 0 { closing_so_far(left, right, least, start, made - 1) }
+    prove is_first_below(least, start, left, right, made) and beats == dancing.beats(left[..made])
+  }
 }

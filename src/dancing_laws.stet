@@ -94,3 +94,22 @@ pub proof fn feet_of_repeat(dance: [Move], times: Int) {
   feet_of_join(dancing.repeated(dance, times - 1), dance)
   if times > 1 { feet_of_repeat(dance, times - 1) }
 }
+
+// Two dances that keep in time still do when they're repeated.
+pub proof fn repeats_keep_in_time(one: [Move], other: [Move], times: Int) {
+  require one.size == other.size, dancing.beats(one) == dancing.beats(other)
+
+  claim dancing.repeated(one, times).size == dancing.repeated(other, times).size
+  claim dancing.beats(dancing.repeated(one, times)) == dancing.beats(dancing.repeated(other, times))
+
+  if times > 0 { repeats_keep_in_time(one, other, times - 1) }
+}
+
+pub proof fn stays_within_reach(dance: [Move], made: Int) {
+  require 0 <= made <= dance.size
+
+  claim -reach(dance, :left) <= pose_after(dance[..made]).right <= reach(dance, :right)
+  claim -reach(dance, :back) <= pose_after(dance[..made]).forward <= reach(dance, :forward)
+
+  if made < dance.size { stays_within_reach(dance[..dance.size - 1], made) }
+}

@@ -1,5 +1,6 @@
 // A phrase as each half of the group dances it. Without a split, they both dance the same.
 import ./dancing
+import ./dancing_laws
 import ./moves { Count, Half }
 import ./score { Phrase }
 
@@ -49,6 +50,7 @@ pub fn Halves.mirrored(self) -> Halves {
 pub fn Halves.split(self) -> Halves { Halves { ..self, right: @right.mirrored(), has_split: true } }
 
 pub fn Halves.repeated(self, times: Count) -> Halves {
+  proof dancing_laws.repeats_keep_in_time(@left.dance, @right.dance, times)
   left = @left.repeated(times)
   Halves { ..self, left, right: if @has_split { @right.repeated(times) } else { left } }
 }

@@ -1,6 +1,7 @@
 // Works out how much ground a routine in halves needs. Each half's rows line up along the aisle,
 // and the half moves as a block.
 import ./dancing
+import ./dancing_laws
 import ./floor { Fit, Floor, Formation, Rectangle, length }
 import ./halves { Halves }
 import ./moves { Half, Move }
@@ -115,16 +116,27 @@ pub fn fit(routine: Halves, formation: Formation, plaza: Rectangle?) -> Fit {
     measures(result, formation, plaza, routine.left.dance, routine.right.dance)
   }
 
-  needed(routine, formation).fit_to(plaza)
+  least = needed(routine, formation)
+  proof centring_holds_everyone(least, formation, routine.left.dance, routine.right.dance)
+  least.fit_to(plaza)
 }
 
 // Returns the smallest floor that holds both halves all through the routine.
 fn needed(routine: Halves, formation: Formation) -> Floor {
+  claim succeeds
+    == (has_two_halves(formation)
+      and has_a_floor(formation, routine.left.dance, routine.right.dance))
+  claim if succeeds {
+    is_least(result, formation, routine.left.dance, routine.right.dance)
+  }
+
   // A row of one has nobody in the right half, so that half may not reach the front or the back.
   first_row = formation.rows.find_where(row_size => row_size >= 2) else fail EmptyHalf {}
   last_row = formation.rows.find_last_where(row_size => row_size >= 2) else fail EmptyHalf {}
   longest = formation.rows.max() else panic("there's at least one row")
   spacing = formation.spacing
+  proof edges_decide(formation, :left, routine.left.dance, 0, formation.rows.size - 1)
+  proof edges_decide(formation, :right, routine.right.dance, first_row, last_row)
 
   // These are measured from the longest row's left end, and from the front row.
   left_line = i128((longest - 1) / 2) * spacing.width
@@ -147,4 +159,128 @@ fn needed(routine: Halves, formation: Formation) -> Floor {
   }
 
   Floor { area, from_left, from_front }
+}
+
+// The outermost dancers of a half are on the floor when they're farthest out. The half has dancers
+// from the row `first` to the row `last`.
+spec fn holds_the_edges(
+  ground: Floor,
+  formation: Formation,
+  half: Half,
+  dance: [Move],
+  first: Int,
+  last: Int,
+) -> Bool {
+  inner = across(formation, half, 0, [])
+  outer = across(formation, half, dancers_in(half, floor.longest_row(formation.rows)) - 1, [])
+  (left_end, right_end) = if half == :left { (outer, inner) } else { (inner, outer) }
+  margin = formation.margin
+  ground.from_left + left_end - dancing.reach(dance, :left) >= margin
+    and ground.from_left + right_end + dancing.reach(dance, :right) + margin <= ground.area.width
+    and ground.from_front + first * formation.spacing.depth - dancing.reach(dance, :forward)
+      >= margin
+    and ground.from_front + last * formation.spacing.depth + dancing.reach(dance, :back) + margin
+      <= ground.area.depth
+}
+
+spec fn spans(formation: Formation, half: Half, first: Int, last: Int) -> Bool {
+  0 <= first <= last < formation.rows.size
+    and dancers_in(half, formation.rows[first]) > 0
+    and dancers_in(half, formation.rows[last]) > 0
+    and every row, row_size in formation.rows {
+      if dancers_in(half, row_size) > 0 { first <= row <= last }
+    }
+}
+
+// Every other dancer stands between those, and every other position is within their reach.
+proof fn edges_decide(formation: Formation, half: Half, dance: [Move], first: Int, last: Int) {
+  require spans(formation, half, first, last)
+
+  claim every ground: Floor {
+    holds_half(ground, formation, half, dance)
+      == holds_the_edges(ground, formation, half, dance, first, last)
+  }
+
+  prove every ground: Floor {
+    if holds_the_edges(ground, formation, half, dance, first, last) {
+      holds_half(ground, formation, half, dance)
+    }
+  } by {
+    edges_hold_the_rest(ground, formation, half, dance, first, last)
+  }
+
+  prove every ground: Floor {
+    if holds_half(ground, formation, half, dance) {
+      holds_the_edges(ground, formation, half, dance, first, last)
+    }
+  } by {
+    widest = formation.rows.find(floor.longest_row(formation.rows)) else 0
+    outermost = dancers_in(half, formation.rows[widest]) - 1
+    holds_her_reach(ground, formation, half, dance, first, 0, dance.size)
+    holds_her_reach(ground, formation, half, dance, last, 0, dance.size)
+    holds_her_reach(ground, formation, half, dance, widest, outermost, dance.size)
+  }
+}
+
+proof fn edges_hold_the_rest(
+  ground: Floor,
+  formation: Formation,
+  half: Half,
+  dance: [Move],
+  first: Int,
+  last: Int,
+) {
+  require spans(formation, half, first, last),
+    holds_the_edges(ground, formation, half, dance, first, last)
+
+  claim holds_half(ground, formation, half, dance)
+
+  prove every made in 0..=dance.size {
+    every row, row_size in formation.rows {
+      every place in 0..dancers_in(half, row_size) {
+        is_on_floor(ground, formation, half, row, place, dance[..made])
+      }
+    }
+  } by {
+    dancing_laws.stays_within_reach(dance, made)
+    prove place <= dancers_in(half, floor.longest_row(formation.rows)) - 1
+  }
+}
+
+// A floor that holds a half has room for the farthest that one of its dancers goes each way.
+proof fn holds_her_reach(
+  ground: Floor,
+  formation: Formation,
+  half: Half,
+  dance: [Move],
+  row: Int,
+  place: Int,
+  made: Int,
+) {
+  require holds_half(ground, formation, half, dance), 0 <= made <= dance.size
+  require 0 <= row < formation.rows.size, 0 <= place < dancers_in(half, formation.rows[row])
+
+  spec from_left = ground.from_left + across(formation, half, place, [])
+  spec behind = ground.from_front + row * formation.spacing.depth
+  claim from_left - dancing.reach(dance[..made], :left) >= formation.margin
+  claim from_left + dancing.reach(dance[..made], :right) + formation.margin <= ground.area.width
+  claim behind - dancing.reach(dance[..made], :forward) >= formation.margin
+  claim behind + dancing.reach(dance[..made], :back) + formation.margin <= ground.area.depth
+
+  prove is_on_floor(ground, formation, half, row, place, dance[..made])
+  if made > 0 {
+    holds_her_reach(ground, formation, half, dance, row, place, made - 1)
+  }
+}
+
+// A floor still holds everyone with more ground around it.
+proof fn centring_holds_everyone(least: Floor, formation: Formation, left: [Move], right: [Move]) {
+  require holds_everyone(least, formation, left, right)
+
+  claim every other: Floor {
+    if 0 <= other.from_left - least.from_left <= other.area.width - least.area.width
+        and 0 <= other.from_front - least.from_front <= other.area.depth - least.area.depth {
+      holds_everyone(other, formation, left, right)
+    }
+  }
 }

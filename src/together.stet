@@ -10,7 +10,7 @@ pub spec fn gain(left: [Move], right: [Move], sides: Sides) -> Int {
 
 // The most that they've gained at any one time.
 pub spec fn reach(left: [Move], right: [Move], sides: Sides) -> Int {
-  claim result >= 0
+  claim 0 <= result <= dancing.reach(left, sides.left) + dancing.reach(right, sides.right)
   claim if left.size == right.size { result >= gain(left, right, sides) }
 
   if left.size == 0 or right.size == 0 { return 0 }
