@@ -66,8 +66,6 @@ pub proof fn halves_never_collide(
 
   claim across(formation, :left, left_place, left[..made]) + formation.margin
     <= across(formation, :right, right_place, right[..made]) - formation.margin
-
-  prove width_after(starting_aisle(formation), left, right, made) >= 2 * formation.margin
 }
 
 // Each half closes the aisle by going toward the other.
@@ -79,12 +77,9 @@ pub fn Aisle.of(routine: Course, formation: Formation) -> Aisle {
   start = formation.aisle_at_start()
   least = 2 * formation.margin
   closing = routine.reach(inward)
-  proof closing_decides(routine.left(), routine.right(), least, start)
-  proof closing_decides(routine.left(), routine.right(), start - closing, start)
   proof closing_decides(routine.left(), routine.right(), start - closing + 1, start)
   if start - closing >= least { return :wide_enough(start, start - closing) }
 
-  proof closing_decides(routine.left(), routine.right(), least, least + closing)
   proof closing_decides(routine.left(), routine.right(), least, least + closing - 1)
   proof first_move_is_found(routine.left(), routine.right(), least, start, routine.left().size)
   beats = if start < least { 0 } else { routine.beats_until(inward, start - least) }
@@ -97,8 +92,6 @@ proof fn closing_decides(left: [Move], right: [Move], least: Int, start: Int) {
 
   claim stays_at_least(least, start, left, right)
     == (start - together.reach(left, right, inward) >= least)
-
-  closing_so_far(left, right, least, start, left.size)
 }
 
 proof fn closing_so_far(left: [Move], right: [Move], least: Int, start: Int, made: Int) {
@@ -107,6 +100,7 @@ proof fn closing_so_far(left: [Move], right: [Move], least: Int, start: Int, mad
   claim (every fewer in 0..=made { width_after(start, left, right, fewer) >= least })
     == (start - together.reach(left[..made], right[..made], inward) >= least)
 
+  // The aisle loses just what the halves gain toward each other.
   prove width_after(start, left, right, made)
     == start - together.gain(left[..made], right[..made], inward)
 
@@ -124,8 +118,7 @@ proof fn first_move_is_found(left: [Move], right: [Move], least: Int, start: Int
   closing_so_far(left, right, least, start, made)
   if made > 0 and start - together.reach(left[..made - 1], right[..made - 1], inward) < least {
     first_move_is_found(left, right, least, start, made - 1)
-  } else {
-    if made > 0 { closing_so_far(left, right, least, start, made - 1) }
-    prove is_first_below(least, start, left, right, made) and beats == dancing.beats(left[..made])
+  } else if made > 0 {
+    closing_so_far(left, right, least, start, made - 1)
   }
 }

@@ -104,12 +104,3 @@ pub proof fn repeats_keep_in_time(one: [Move], other: [Move], times: Int) {
 
   if times > 0 { repeats_keep_in_time(one, other, times - 1) }
 }
-
-pub proof fn stays_within_reach(dance: [Move], made: Int) {
-  require 0 <= made <= dance.size
-
-  claim -reach(dance, :left) <= pose_after(dance[..made]).right <= reach(dance, :right)
-  claim -reach(dance, :back) <= pose_after(dance[..made]).forward <= reach(dance, :forward)
-
-  if made < dance.size { stays_within_reach(dance[..dance.size - 1], made) }
-}

@@ -1,7 +1,6 @@
 // Works out how much ground a routine in halves needs. Each half's rows line up along the aisle,
 // and the half moves as a block.
 import ./dancing
-import ./dancing_laws
 import ./floor { Fit, Floor, Formation, Rectangle, length }
 import ./halves { Halves }
 import ./moves { Half, Move }
@@ -208,18 +207,6 @@ proof fn edges_decide(formation: Formation, half: Half, dance: [Move], first: In
   } by {
     edges_hold_the_rest(ground, formation, half, dance, first, last)
   }
-
-  prove every ground: Floor {
-    if holds_half(ground, formation, half, dance) {
-      holds_the_edges(ground, formation, half, dance, first, last)
-    }
-  } by {
-    widest = formation.rows.find(floor.longest_row(formation.rows)) else 0
-    outermost = dancers_in(half, formation.rows[widest]) - 1
-    holds_her_reach(ground, formation, half, dance, first, 0, dance.size)
-    holds_her_reach(ground, formation, half, dance, last, 0, dance.size)
-    holds_her_reach(ground, formation, half, dance, widest, outermost, dance.size)
-  }
 }
 
 proof fn edges_hold_the_rest(
@@ -241,35 +228,6 @@ proof fn edges_hold_the_rest(
         is_on_floor(ground, formation, half, row, place, dance[..made])
       }
     }
-  } by {
-    dancing_laws.stays_within_reach(dance, made)
-    prove place <= dancers_in(half, floor.longest_row(formation.rows)) - 1
-  }
-}
-
-// A floor that holds a half has room for the farthest that one of its dancers goes each way.
-proof fn holds_her_reach(
-  ground: Floor,
-  formation: Formation,
-  half: Half,
-  dance: [Move],
-  row: Int,
-  place: Int,
-  made: Int,
-) {
-  require holds_half(ground, formation, half, dance), 0 <= made <= dance.size
-  require 0 <= row < formation.rows.size, 0 <= place < dancers_in(half, formation.rows[row])
-
-  spec from_left = ground.from_left + across(formation, half, place, [])
-  spec behind = ground.from_front + row * formation.spacing.depth
-  claim from_left - dancing.reach(dance[..made], :left) >= formation.margin
-  claim from_left + dancing.reach(dance[..made], :right) + formation.margin <= ground.area.width
-  claim behind - dancing.reach(dance[..made], :forward) >= formation.margin
-  claim behind + dancing.reach(dance[..made], :back) + formation.margin <= ground.area.depth
-
-  prove is_on_floor(ground, formation, half, row, place, dance[..made])
-  if made > 0 {
-    holds_her_reach(ground, formation, half, dance, row, place, made - 1)
   }
 }
 

@@ -227,7 +227,6 @@ proof fn start_is_countable(parts: [Part], at: Int, earlier: [[Move]], half: Hal
   claim if dancing.is_countable(whole) { dancing.is_countable(so_far) }
 
   rest = parts[at + 1..].flat_map(part => written.moves_of(part, earlier, half))
-  prove whole == so_far + rest
   dancing_laws.start_is_countable(so_far, rest)
 }
 

@@ -44,8 +44,6 @@ pub proof fn reach_of_join(
     fewer = next_left.size - 1
     gain_of_join(left, right, next_left, next_right, sides)
     reach_of_join(left, right, next_left[..fewer], next_right[..fewer], sides)
-    prove (left + next_left)[..left.size + fewer] == left + next_left[..fewer]
-    prove (right + next_right)[..right.size + fewer] == right + next_right[..fewer]
   }
 }
 
@@ -72,8 +70,6 @@ pub proof fn beats_until_in_join(
     fewer = next_left.size - 1
     reach_of_join(left, right, next_left[..fewer], next_right[..fewer], sides)
     beats_until_in_join(left, right, next_left[..fewer], next_right[..fewer], sides, room)
-    prove (left + next_left)[..left.size + fewer] == left + next_left[..fewer]
-    prove (right + next_right)[..right.size + fewer] == right + next_right[..fewer]
   }
 }
 
@@ -89,7 +85,6 @@ pub proof fn mirror_of_right(left: [Move], right: [Move], sides: Sides, room: In
     dancing_laws.mirror_image(right)
     mirror_of_right(left[..fewer], right[..fewer], sides, room)
     prove mirrored(right)[..fewer] == mirrored(right[..fewer])
-    prove gain(left, mirrored(right), sides) == gain(left, right, swapped)
   }
 }
 
@@ -108,6 +103,5 @@ pub proof fn mirror_of_both(left: [Move], right: [Move], sides: Sides, room: Int
     mirror_of_both(left[..fewer], right[..fewer], sides, room)
     prove mirrored(left)[..fewer] == mirrored(left[..fewer])
     prove mirrored(right)[..fewer] == mirrored(right[..fewer])
-    prove gain(mirrored(left), mirrored(right), sides) == gain(left, right, swapped)
   }
 }

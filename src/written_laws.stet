@@ -39,7 +39,6 @@ pub proof fn every_clash_is_real(part: Part, earlier: [[Move]], half: Half, star
       rest = dancing.repeated(once, times - 1)
       every_clash_is_real(inner, earlier, half, start)
       dancing_laws.repeats_add_up(once, 1, times - 1)
-      prove moves_of(part, earlier, half) == once + rest
       stumbles_of_join(once, rest)
       if times > 1 {
         dancing_laws.feet_of_join(once, dancing.repeated(once, times - 2))
