@@ -33,3 +33,37 @@ awk 'BEGIN {
 }' > deep
 "$PROGRAM" deep > out
 grep -q '^deep  *1 ' out
+
+# The aisle gets too narrow on the last move but one of ten trillion beats.
+printf '%s\n' 'rows 2' 'aisle 100000000000.99m' \
+  'routine creep = repeat 5000000000000 split (step R right 1cm, step L)' > creep
+code=0
+"$PROGRAM" creep > out || code=$?
+[ "$code" = 1 ]
+grep -q 'TOO NARROW after beat 9999999999999: it must start at 100000000001 m or more' out
+
+# The move that does it is at the bottom of a chain of 100,000 phrases.
+awk 'BEGIN {
+  print "rows 2"
+  print "p0 = split step R right 1m"
+  for (i = 1; i <= 100000; i++) print "p" i " = hold, mirror p" i - 1 ", hold"
+  print "routine chain = p100000"
+}' > chain
+code=0
+"$PROGRAM" chain > out || code=$?
+[ "$code" = 1 ]
+grep -q 'TOO NARROW after beat 100001: it must start at 3 m or more' out
+
+# It's at the end of 100,000 moves, inside the deepest nesting that's allowed.
+awk 'BEGIN {
+  printf "rows 2\nroutine deep = "
+  for (i = 0; i < 998; i++) printf "("
+  for (i = 0; i < 100000; i++) printf "hold, "
+  printf "split step R right 1m"
+  for (i = 0; i < 998; i++) printf ", hold)"
+  print ""
+}' > deep
+code=0
+"$PROGRAM" deep > out || code=$?
+[ "$code" = 1 ]
+grep -q 'TOO NARROW after beat 100001: it must start at 3 m or more' out
