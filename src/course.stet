@@ -1,6 +1,5 @@
 // Reduces a phrase to how far its halves get at the same moment, which is what decides the aisle.
 // Their own summaries can't tell that, since each half may be farthest in at a different time.
-import arrays
 import ./dancing
 import ./dancing_laws
 import ./halves { Halves }
@@ -47,15 +46,12 @@ spec fn is_made_from(left: [Move], right: [Move], origin: Origin) -> Bool {
 type Reaches { by_side: [[Int; 4]; 4] }
 
 fn Reaches.of(reach: fn(Sides) -> Int) -> Reaches {
-  Reaches {
-    by_side: arrays.map(
-      Direction.all,
-      left_side => arrays.map(Direction.all, right_side => reach(Sides {
-        left: left_side,
-        right: right_side,
-      })),
-    ),
-  }
+  Reaches { by_side: for_each_side(left => for_each_side(right => reach(Sides { left, right }))) }
+}
+
+// These are in the order of Direction's cases.
+fn for_each_side<T>(value: fn(Direction) -> T) -> [T; 4] {
+  [value(:forward), value(:right), value(:back), value(:left)]
 }
 
 fn Reaches.toward(self, sides: Sides) -> Int { @by_side[Int(sides.left)][Int(sides.right)] }
@@ -115,7 +111,6 @@ fn of_part(part: Part, earlier: [Course]) -> Course {
   spec lefts = dances_of(earlier, :left)
   spec rights = dances_of(earlier, :right)
   claim if succeeds { result.left() == written.moves_of(part, lefts, :left) }
-
   claim if succeeds { result.right() == written.moves_of(part, rights, :right) }
 
   match part.shape {
