@@ -123,6 +123,9 @@ pub fn Findings.of(sheet: Sheet) -> Findings {
   claim if succeeds {
     score.splits_of(result.score.phrases) == written.in_halves(bodies(sheet))
       and result.score.wrong_joins.size == sheet.phrases.size
+      and (every at, joins in result.score.wrong_joins {
+        result.score.phrases[at].has_split or score.count_uneven(joins) == 0
+      })
       and every half: Half {
         score.dances_of(result.score.phrases, half) == written.dances(bodies(sheet), half)
           and every at, joins in result.score.wrong_joins {

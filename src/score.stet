@@ -49,6 +49,11 @@ spec fn as_clash(join: WrongJoin, half: Half) -> [Clash] {
   [Clash { place: join.place, beats: join.beats, foot, is_repeat: join.is_repeat }]
 }
 
+// How many of these joins aren't simply wrong for the whole group, on the same foot.
+pub spec fn count_uneven(joins: [WrongJoin]) -> Int {
+  joins.count(join => join.left is none or join.left != join.right)
+}
+
 // Both lists have an item for each phrase.
 pub data Score { phrases: List<Halves>, wrong_joins: List<List<WrongJoin>> }
 
@@ -77,6 +82,13 @@ pub fn Score.of(bodies: [Part]) -> Score {
         as_clashes(joins, half)
           == written.clashes_in(bodies[at], written.dances(bodies[..at], half), half, 0)
       }
+    }
+  }
+
+  // In unison, a wrong join is listed once for everyone, and not for each half.
+  claim if succeeds {
+    every at, joins in result.wrong_joins {
+      result.phrases[at].has_split or count_uneven(joins) == 0
     }
   }
 
@@ -150,6 +162,8 @@ fn summarize(part: Part, earlier: [Halves], start: Int, edit wrong: List<WrongJo
       == as_clashes(old wrong, :right) + written.clashes_in(part, rights, :right, start)
   }
 
+  claim if succeeds and not result.has_split { count_uneven(wrong) == count_uneven(old wrong) }
+
   // Nothing is listed for a part that can be danced.
   claim if succeeds and result.joins_up() { wrong.size == old wrong.size }
 
@@ -175,6 +189,7 @@ fn summarize(part: Part, earlier: [Halves], start: Int, edit wrong: List<WrongJo
         invariant as_clashes(wrong, :right)
           == as_clashes(old wrong, :right)
             + written.clashes_among(parts[..at], rights, :right, start)
+        invariant done.has_split or count_uneven(wrong) == count_uneven(old wrong)
 
         next = summarize(next_part, earlier, start + done.beats(), edit wrong)
         if wrong_join(done, next, next_part.place, start, is_repeat: false) is some(join) {
