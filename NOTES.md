@@ -52,6 +52,7 @@ These were decided without the owner.
   doesn't, and the report mentions that way.
 - The starting place centres the routine's floor on the plaza. An odd centimetre to spare goes to the
   right, or to the back.
-- A looped routine in unison that drifts gets a start of its own, which centres all the times that fit.
+- A looped routine in unison that drifts gets a start of its own, which centres all the times that
+  fit.
 - Counting stops at ten trillion beats or metres, which the looped lap of a routine in unison has to
   be within too, and parts nest at most 1,000 deep. Beyond those, the file is refused.

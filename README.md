@@ -2,14 +2,15 @@
 
 Checks plaza dance routines. It reduces each phrase to its beats, travel, turn, ground and free
 foot, and combines those summaries without stepping through the song. It tells you where a join
-needs the wrong foot, and how much of the plaza your rows need.
+needs the wrong foot, how much of the plaza your rows need, and whether the group's halves keep
+clear of each other.
 
     stet build -o tmp/plaza
     tmp/plaza examples/evening.dance     # or - to read standard input
 
-It exits with 0 if all is well, 1 for a wrong foot or a routine that doesn't fit, 2 if the file can't
-be read or understood, and 3 if the report couldn't be written. If a pipe closes early, as with
-`| head`, it exits with 141 and gives no verdict.
+It exits with 0 if all is well, 1 for a wrong foot, a routine that doesn't fit or too narrow an
+aisle, 2 if the file can't be read or understood, and 3 if the report couldn't be written. If a pipe
+closes early, as with `| head`, it exits with 141 and gives no verdict.
 
 ## An example
 This is examples/evening.dance:
@@ -60,9 +61,10 @@ Settings come first, and each may be left out. Lengths are in `m` or `cm`.
 | Setting | Meaning | If left out |
 |-|-|-|
 | `plaza 24m by 16m` | the ground: along the rows, by front to back | the floor is just measured |
-| `rows 7, 8, 7` | the dancers in each row, from the front. Rows are centred | one dancer |
+| `rows 7, 8, 7` | the dancers in each row, from the front. In unison, rows are centred | one dancer |
 | `spacing 1.5m by 2m` | between neighbours, by between rows | 1.5m by 1.5m |
 | `margin 50cm` | kept clear around each dancer, for her arms and free foot | 50cm |
+| `aisle 2m` | between the halves at the start. A routine in unison ignores it | the spacing between neighbours |
 | `stride 50cm` | the length of a step that doesn't give one | 50cm |
 
 Then write each phrase as `NAME = part, part, ...`. Put `routine` before each one that's a whole
@@ -79,47 +81,104 @@ dance, to have its floor checked. Directions are the dancer's own, as she's faci
 | `hold` | a pause | 1 |
 | `vine` | a phrase that's written above | |
 | `mirror vine` | the next part, with left and right swapped | |
+| `split vine` | the next part: as written for the left half, and mirrored for the right half | |
 | `repeat 4 (vine, hold)` | the next part, so many times. Brackets make several parts into one | |
 
 To change a move's beats, end it with `for 2 beats` or `for 0.5 beats`. A line goes on after a comma
 or inside brackets, and `#` begins a comment. Names may be in Chinese, and full-width punctuation
 works too. Save the file as UTF-8.
 
+## Dancing in halves
+A phrase is *in halves* if it has any `split`, directly or through a name. `split` nests like
+`mirror`, which swaps each dancer's own left and right. So two splits cancel, and `mirror split vine`
+is `split mirror vine`.
+
+    rows 4, 5
+    aisle 4m
+    vine = step R right, step L right, step R right, touch L
+    routine meet = split vine, mirror split vine, stand
+
+Each half gets a line in the table, and the floor covers them both:
+
+    phrase             beats  travel       turn  ground        free foot           joins
+    vine                   4  1.5 m right  none  1.5 m by 0 m  right, then left    ok
+    meet (left half)       9  none         none  1.5 m by 0 m  right, then either  ok
+    meet (right half)      9  none         none  1.5 m by 0 m  left, then either   ok
+
+    Every join is on the free foot.
+
+    Routine meet, for rows of 4, 5, in halves
+      Floor   9.5 m by 2.5 m (24 m²), with 0.5 m clear around each dancer
+      Start   front row 0.5 m from the floor's front edge
+              longest row's left end 0.5 m from its left edge
+      Aisle   4 m at the start, 1 m at its narrowest
+      Looped  joins up, and ends where it began, so it needs no more floor
+
+Each row divides in two, and an odd dancer goes to the left half, so some row has to have two
+dancers. Rows aren't centred. Each half's innermost dancers line up front to back, and the aisle is
+the distance across from the left half's line to the right half's, which is negative if they cross.
+If it's ever less than twice the margin, the file fails, even with no plaza. With `aisle 3m` above:
+
+    Aisle   TOO NARROW after beat 3: it must start at 4 m or more
+
+**The halves can't pass between each other's rows.** The aisle is only measured across, so it's too
+narrow then even if one half is well in front of the other, and nobody would touch.
+
+A join that's wrong for just one half says so, as in `WRONG FOOT in meet (right half)`. One that's
+wrong for both is listed once, with the left half's foot. "Looped" says whether both halves join up
+and end as they began. If they end some other way, write the loop with `repeat` to check its floor
+and its aisle.
+
 ## What's proved
 The proofs start from the phrases and settings as they were read, and end at the findings that the
 report puts into words (src/findings.stet). They hold however long the song is. src/dancing.stet
 defines dancing a move at a time, and src/written.stet what a written phrase means.
-- **Summaries.** A phrase's summary says just what you'd find by writing it out and dancing each
-  move. Mirroring a summary twice gives back exactly the same summary.
-- **Wrong joins.** Each phrase's list has just the wrong joins that are written in it, each with its
-  part, beat and foot. If you dance up to a listed beat, the next foot that's used does bear the
-  weight. Inside a `mirror`, the foot is named as it's written, so the dancers use the other one. A
-  phrase that can't be danced has one listed, or names a phrase that can't be danced.
-- **The floor.** Every routine gets one, for the file's own rows. It holds every dancer and her
-  margin, at the start and after every move, and no narrower or shallower floor would. Between those
-  positions she's taken to move in a straight line.
+- **Summaries.** A phrase's summary, for each half, says just what you'd find by writing it out and
+  dancing each move. Mirroring or splitting twice gives back exactly the same summary, and a split
+  and a mirror may come in either order. A phrase is found to be in halves just if it has a `split`.
+- **Wrong joins.** For each half, a phrase's list has just the wrong joins that are written in it,
+  each with its part, beat and foot. If that half dances up to a listed beat, the next foot that it
+  uses does bear the weight. Inside a `mirror` or a `split`, the foot is named as it is before that
+  swap, so the dancers may use the other one. A phrase that a half can't dance has one listed for
+  that half, or names a phrase that it can't dance.
+- **The floor.** Every routine gets one, for the file's own rows, in unison or in halves. It holds
+  every dancer and her margin, at the start and after every move, and no narrower or shallower floor
+  would. Between those positions she's taken to move in a straight line, at a steady pace.
+- **The aisle.** It's found to be wide enough just if it's at least twice the margin, at the start
+  and after every move. Then its narrowest width is exact, and no dancer's margin ever overlaps that
+  of one from the other half. Otherwise the beat is the first at which it's too narrow, and the
+  length is the least that serves the whole routine.
 - **The plaza.** A routine is found to fit if there's somewhere that it can start, and only then.
   The starting place is centred to within a centimetre, and everyone stays on the plaza from it.
-- **Looped.** A routine is found to join up when looped just if it does. If it comes home, that's
-  after the number of times that's given and no sooner, and the lap's floor and starting place hold
-  all the rows for any number of times. If it drifts, the number of times that fit is exact, and
-  everyone stays on the plaza through them all from the start that's given with it.
-- **The verdict.** A file passes just when no phrase uses the foot that bears the weight, and every
-  routine fits the plaza, if there is one. A file that's understood is refused only if it has no
-  routine, or is too large to count.
+- **Looped.** A routine is found to join up when looped just if it does. If one in unison comes
+  home, that's after the number of times that's given and no sooner, and the lap's floor and starting
+  place hold all the rows for any number of times. If it drifts, the number of times that fit is
+  exact, and everyone stays on the plaza through them all from the start that's given with it. For
+  one in halves, the half that's named does stumble on that foot, and it's the left if both do. If
+  neither does, it's found to end where it began just if both halves end on their spots, facing
+  front.
+- **The verdict.** A file passes just when no half uses the foot that bears the weight in any phrase,
+  every routine fits the plaza, if there is one, and every aisle is wide enough. A file that's
+  understood is refused just if it has no routine, is too large to count, or has a routine in halves
+  and no row of two.
 - **The exit code.** A check ends with 0 for a pass and 1 for a failure, and gives those only after
   it has printed the whole report. It ends with 2 just when there's no report, and with 3 just when
   printing failed. Any file that can be read as UTF-8 does get checked.
 
 ## What's only tested
 - **Reading the file:** the moves and settings that the text stands for, the line and column of each
-  part, and which mistake is reported. So is where a dance is said to be too large to count.
+  part, and which mistake is reported. So are the place and the reason that are given when a file is
+  refused.
 - **The command line:** that the file you name is the one that's read, and that the check's exit
   code is the one that the command ends with.
 - **Wording the findings,** along with the little arithmetic that's done there: the "ground" column,
-  square metres, how much too wide or deep a routine is, whether it would fit the other way, and
-  the order of the wrong joins.
-- **Speed,** on long files, and on songs that repeats or names make trillions of beats long.
+  square metres, how much too wide or deep a routine is, whether it would fit the other way, the
+  order of the wrong joins, and that one that's wrong for both halves of a phrase in halves is
+  listed once.
+- **Speed,** on long files, and on songs that repeats or names make trillions of beats long. That
+  includes finding where an aisle gets too narrow. Each routine with such an aisle has its own
+  search, which may look through all that's written above it, so a file with thousands of those can
+  take seconds or minutes.
 
 For reading and wording, src/report_model.tests compares every word of generated files' reports with
 those of a slow model, which walks every dancer through the song. Mistakes are tested by examples,
