@@ -2,9 +2,13 @@
 
 ## Open questions
 These were decided without the owner.
-- **Is a file refused if its right half is empty, but no routine is in halves?** Assumed not, since
-  only a routine has places. So with `rows 1`, a phrase with a `split` that no routine uses still
-  gets its two lines in the table. The alternative is to refuse any `split` in such a file.
+- **What if the nearest line between slabs would take a dancer, or her margin, off the ground?** The
+  ticket moves every start to the nearest line, but rules 4 and 5 outrank it. With `plaza 3m by 3m`,
+  `slabs 1m` and a routine that goes 2 m forward, the front row has to start 2.5 m back. From 2 slabs
+  she'd end on the very edge, and with `slabs 1.8m`, beyond it. Assumed: such a distance stays where
+  it is, in metres, and the report says why. **With no plaza that's common,** since the floor has
+  nothing to spare, so only a distance that's already on a line gets a count. The alternatives are
+  to report a larger floor, to let a start use up the margin, or to give slabs and a remainder.
 
 ## Rules that must always hold
 1. A phrase's summary and wrong joins, for each half, say just what I'd find by dancing it a move at
@@ -13,8 +17,9 @@ These were decided without the owner.
 3. A join that steps with the foot bearing the weight is rejected, and no other join is. After a
    `stand`, either foot may be used.
 4. The floor that's reported includes every position of every dancer, in both halves, all through
-   the routine.
-5. I'm told that a routine fits the plaza when it does, and only then.
+   the routine, from the start that's given.
+5. I'm told that a routine fits the plaza when it does, and only then. It does from the start that's
+   given.
 6. I'm told that the aisle is wide enough just when it is, all through the routine. It has to be at
    least twice the margin.
 7. A long song is checked as quickly as a short one, since repeats are never stepped through. That
@@ -33,7 +38,8 @@ These were decided without the owner.
 - A routine with a wrong join, in either half, still gets its floor and its aisle, but no "Looped"
   line.
 - A phrase is in halves if it has any `split`, directly or through a name, even if its splits cancel.
-- A routine in halves is refused, at its name, if no row has two dancers.
+- A routine in halves is refused, at its name, if no row has two dancers. A phrase with a `split`
+  that no routine uses isn't refused, and still gets its two lines in the table.
 - An aisle is too narrow after the first move that leaves it so, or after beat 0 if it starts so.
   The length that it must start at is the least that serves the whole routine, danced once.
 - If both halves of a looped routine would stumble, the left half is the one that's named.
@@ -54,5 +60,10 @@ These were decided without the owner.
   right, or to the back.
 - A looped routine in unison that drifts gets a start of its own, which centres all the times that
   fit.
+- With `slabs`, each of a start's two distances then moves, by itself, to the nearest line from which
+  every dancer and her margin stay on the plaza, or on the floor if there's no plaza. So one that's
+  halfway takes the larger count if only that leaves room. If no line does, it stays in metres, and
+  the routine still fits.
+- A start on the edge is `0 slabs (0 m)`. A count of slabs has no commas, like the length beside it.
 - Counting stops at ten trillion beats or metres, which the looped lap of a routine in unison has to
   be within too, and parts nest at most 1,000 deep. Beyond those, the file is refused.
