@@ -3,6 +3,7 @@
 import ./dancing
 import ./moves { Count, Direction, Length, Move, TooLarge }
 import ./score { Phrase }
+import ./slabs { Leeway, Slab }
 
 // Width runs along the rows, and depth from the front row to the back.
 pub data Rectangle { width: Length, depth: Length }
@@ -15,6 +16,7 @@ pub data Formation {
   spacing: Rectangle = Rectangle { width: 150, depth: 150 },  // between neighbours, and rows
   margin: Length = 50,  // kept clear on every side of a dancer, for her arms and her free foot
   aisle: Length? = none,  // between the halves, for a routine that has them
+  slab: Slab? = none,  // the rows start on the lines between such slabs, where there's room
 }
 
 pub fn Formation.aisle_at_start(self) -> Length { @aisle else @spacing.width }
@@ -106,24 +108,31 @@ pub fn Fit.of(routine: Phrase, formation: Formation, plaza: Rectangle?) -> Fit {
   claim succeeds == has_a_floor(formation, routine.dance)
   claim if succeeds { measures(result, formation, plaza, routine.dance) }
 
-  needed(routine, formation).fit_to(plaza)
+  needed(routine, formation).fit_to(plaza, formation.slab)
 }
 
-pub fn Floor.fit_to(self, plaza: Rectangle?) -> Fit {
+pub fn Floor.fit_to(self, plaza: Rectangle?, slab: Slab?) -> Fit {
   area = plaza else return Fit { least: self, on_plaza: :no_plaza }
   if not @area.fits_in(area) { return Fit { least: self, on_plaza: :too_big(area) } }
 
-  Fit { least: self, on_plaza: :fits(@centred_on(area)) }
+  Fit { least: self, on_plaza: :fits(@placed_on(area, slab)) }
 }
 
-pub fn Floor.centred_on(self, plaza: Rectangle) -> Floor {
+pub fn Floor.placed_on(self, plaza: Rectangle, slab: Slab?) -> Floor {
   require @area.fits_in(plaza)
 
   Floor {
     area: plaza,
-    from_left: @from_left + (plaza.width - @area.width) / 2,
-    from_front: @from_front + (plaza.depth - @area.depth) / 2,
+    from_left: start_distance(@from_left, plaza.width - @area.width, slab),
+    from_front: start_distance(@from_front, plaza.depth - @area.depth, slab),
   }
+}
+
+// Centres one of a start's distances in the ground that's to spare, and then moves it to a line.
+fn start_distance(least: Length, spare: Length, slab: Slab?) -> Length {
+  centred = least + spare / 2
+  side = slab else return centred
+  slabs.move_to_line(centred, Leeway { least, most: least + spare }, side)
 }
 
 // Returns the smallest floor that holds everyone all through the routine.

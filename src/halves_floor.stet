@@ -117,7 +117,7 @@ pub fn fit(routine: Halves, formation: Formation, plaza: Rectangle?) -> Fit {
 
   least = needed(routine, formation)
   proof centring_holds_everyone(least, formation, routine.left.dance, routine.right.dance)
-  least.fit_to(plaza)
+  least.fit_to(plaza, formation.slab)
 }
 
 // Returns the smallest floor that holds both halves all through the routine.

@@ -166,7 +166,8 @@ fn room_to_drift(routine: Phrase, once: Fit, formation: Formation, plaza: Rectan
   proof drift_adds_up(routine.dance, most)
   proof floor.edges_decide(formation, routine.dance)
   proof floor.edges_decide(formation, repeated(routine.dance, most))
-  Room { times: most, start: stretched(once.least, drift, most - 1).centred_on(area) }
+  least = stretched(once.least, drift, most - 1)
+  Room { times: most, start: least.placed_on(area, formation.slab) }
 }
 
 // The floor of a drifting routine grows by its drift with each encore, on the side that it drifts

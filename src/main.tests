@@ -182,6 +182,13 @@ test "a routine in halves is refused if its right half is empty" with scenarios 
   })
 }
 
+test "a slab with a side of zero is refused" with scenarios {
+  with_tool(() => {
+    expect run_command("-", input: "plaza 10m by 10m\nslabs 0cm\nroutine bow = step L, stand\n")
+      == refused("line 2, column 7: a slab must be at least 1 cm")
+  })
+}
+
 test "a file with no routine doesn't pass" with scenarios {
   with_tool(() => {
     expect run_command("-", input: each("", "a = hold")) == refused(

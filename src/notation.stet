@@ -4,6 +4,7 @@ import ./floor { Formation, Rectangle, Rows }
 import ./moves { Action, Beats, Count, Direction, Distance, Foot, Length, Move, Travel }
 import ./reader { Reader }
 import ./score { Part, Shape }
+import ./slabs { Slab }
 import ./tokens { Mistake }
 
 pub data Definition { name: Text, body: Part, is_routine: Bool }
@@ -16,7 +17,7 @@ pub data Sheet {
   phrases: Map<Text, Definition> = Map(),
 }
 
-type Setting = plaza | rows | spacing | margin | aisle | stride
+type Setting = plaza | rows | spacing | margin | aisle | stride | slabs
 
 const keywords: List<Text> = [
   "step", "touch", "turn", "stand", "hold", "mirror", "split", "repeat", "routine",
@@ -54,6 +55,7 @@ fn read_setting(edit input: Reader, setting: Setting, edit sheet: Sheet) {
     :margin => sheet.formation.margin = input.length()
     :aisle => sheet.formation.aisle = input.length()
     :stride => sheet.stride = input.length()
+    :slabs => sheet.formation.slab = read_slab(edit input)
   }
 
   if not input.eat(:end_of_line) { fail input.expected("the end of the line") }
@@ -69,6 +71,11 @@ fn read_rows(edit input: Reader) -> Rows {
   var rows: List<Count> = [input.count()]
   while input.eat(:comma) { rows.push(input.count()) }
   rows
+}
+
+fn read_slab(edit input: Reader) -> Slab {
+  place = input.peek().place
+  Slab.of(input.length()) else fail Mistake { place, message: "a slab must be at least 1 cm" }
 }
 
 fn read_definition(edit input: Reader, edit sheet: Sheet) {

@@ -75,6 +75,14 @@ test "a setting is given once, before the phrases that it would change" {
   expect mistake("routine rows = hold") == "1:9: expected a name for a phrase, but found \"rows\""
 }
 
+test "slabs are given once, before the phrases, and are at least a centimetre" {
+  expect parse("slabs 1cm").formation == Formation { slab: 1 }
+  expect parse("Slabs 0.6m").formation == Formation { slab: 60 }
+  expect mistake("slabs {each("0cm", "0.00m", "0m by 0m")}") == "1:7: a slab must be at least 1 cm"
+  expect mistake("slabs 1m\nslabs 1m") == "2:1: \"slabs\" is given twice"
+  expect mistake("a = hold\nslabs 1m") == "2:1: \"slabs\" has to come before the first phrase"
+}
+
 test "a stray character is named, and is never echoed if it's a control" {
   expect mistake("a ; b") == "1:3: \";\" can't be used here"
   expect mistake("a \u{1b}") == "1:3: the character U+001B can't be used here"
@@ -122,7 +130,7 @@ test "once a word is a mistake, nothing that follows it changes what's reported"
 
 test "no keyword or setting can be a name, in either case" {
   word = each(
-    "step touch turn stand hold mirror split repeat routine plaza rows spacing margin aisle stride STEP Rows".words()
+    "step touch turn stand hold mirror split repeat routine plaza rows spacing margin aisle stride slabs STEP Rows".words()
       .list()
   )
   expect mistake("routine {word} = hold")

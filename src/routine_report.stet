@@ -3,26 +3,27 @@ import ./aisle { Aisle }
 import ./findings { Routine }
 import ./floor { Fit, Floor, Formation, Rectangle }
 import ./looping { Outcome, OutcomeInHalves, Room }
-import ./moves { Foot }
+import ./moves { Foot, Length }
+import ./slabs { Slab }
 import ./wording { metres }
 
 pub fn write(name: Str, routine: Routine, formation: Formation) -> Text {
   in_halves = if routine.style is :in_halves(_, _) { ", in halves" } else { "" }
   "Routine {name}, for {rows(formation)}{in_halves}\n"
     + floor_line(routine.fit.least.area, formation.margin)
-    + plaza_lines(routine.fit)
+    + plaza_lines(routine.fit, formation.slab)
     + match routine.style {
-      :in_unison(outcome) => outcome.map(found => looped(found)) else ""
+      :in_unison(outcome) => outcome.map(found => looped(found, formation.slab)) else ""
       :in_halves(width, outcome) =>
         aisle_line(width) + (outcome.map(found => looped_in_halves(found)) else "")
     }
 }
 
-fn plaza_lines(fit: Fit) -> Text {
+fn plaza_lines(fit: Fit, slab: Slab?) -> Text {
   match fit.on_plaza {
-    :no_plaza => start_lines("Start", fit.least, "floor")
+    :no_plaza => start_lines("Start", fit.least, "floor", slab)
     :fits(start) =>
-      line("Plaza", "fits in {size(start.area)}") + start_lines("Start", start, "plaza")
+      line("Plaza", "fits in {size(start.area)}") + start_lines("Start", start, "plaza", slab)
     :too_big(plaza) => shortfall(fit.least.area, plaza)
   }
 }
@@ -37,14 +38,16 @@ fn aisle_line(width: Aisle) -> Text {
 }
 
 // This is advice, and doesn't decide whether the routine passes, since it may be danced just once.
-fn looped(outcome: Outcome) -> Text {
+fn looped(outcome: Outcome, slab: Slab?) -> Text {
   match outcome {
     :stumbles(foot) => stumble_line("it", foot)
     :ends_where_it_began => home_line()
-    :laps(times, fit) =>
-      line("Looped", "joins up, and is back where it began every {times} times") + lap_lines(fit)
-    :drifts(travel, room) =>
-      line("Looped", "joins up, but drifts {wording.travel(travel)} each time") + room_lines(room)
+    :laps(times, fit) => line("Looped", "joins up, and is back where it began every {times} times")
+      + lap_lines(fit, slab)
+    :drifts(travel, room) => line(
+      "Looped",
+      "joins up, but drifts {wording.travel(travel)} each time",
+    ) + room_lines(room, slab)
   }
 }
 
@@ -68,19 +71,19 @@ fn home_line() -> Text {
   line("Looped", "joins up, and ends where it began, so it needs no more floor")
 }
 
-fn lap_lines(lap: Fit) -> Text {
+fn lap_lines(lap: Fit, slab: Slab?) -> Text {
   needs = "any number of times needs {size(lap.least.area)}"
   match lap.on_plaza {
-    :no_plaza => line("", needs) + start_lines("", lap.least, "floor")
-    :fits(start) => line("", "{needs}, which fits") + start_lines("", start, "plaza")
+    :no_plaza => line("", needs) + start_lines("", lap.least, "floor", slab)
+    :fits(start) => line("", "{needs}, which fits") + start_lines("", start, "plaza", slab)
     :too_big(_) => line("", "{needs}, which doesn't fit")
   }
 }
 
-fn room_lines(room: Room?) -> Text {
+fn room_lines(room: Room?, slab: Slab?) -> Text {
   Room { times, start } = room else return ""
   line("", "the plaza has room for {times.with_noun("time", "times")}, from this start:")
-    + start_lines("", start, "plaza")
+    + start_lines("", start, "plaza", slab)
 }
 
 fn line(label: Str, text: Str) -> Text { "  {label.pad_end(8)}{text}\n" }
@@ -97,9 +100,17 @@ fn floor_line(area: Rectangle, margin: Int) -> Text {
   line("Floor", "{size(area)} ({covered}), with {metres(margin)} clear around each dancer")
 }
 
-fn start_lines(label: Str, start: Floor, noun: Str) -> Text {
-  line(label, "front row {metres(start.from_front)} from the {noun}'s front edge")
-    + line("", "longest row's left end {metres(start.from_left)} from its left edge")
+fn start_lines(label: Str, start: Floor, noun: Str, slab: Slab?) -> Text {
+  line(label, "front row " + from_edge(start.from_front, "the {noun}'s front edge", slab))
+    + line("", "longest row's left end " + from_edge(start.from_left, "its left edge", slab))
+}
+
+fn from_edge(distance: Length, edge: Str, slab: Slab?) -> Text {
+  match slab {
+    none => "{metres(distance)} from {edge}"
+    some(side) if distance % side == 0 => "{wording.in_slabs(distance, side)} from {edge}"
+    some(_) => "{metres(distance)} from {edge}, as no line between slabs leaves room"
+  }
 }
 
 fn shortfall(area: Rectangle, plaza: Rectangle) -> Text {

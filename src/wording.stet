@@ -1,11 +1,19 @@
 // Puts measurements into words.
 import ./moves { Direction, Foot, Length, Travel }
+import ./slabs { Slab }
 
 type Hundredths = Decimal(2)
 
 pub fn beats(hundredths: Int) -> Text { decimal(hundredths) }
 
 pub fn metres(centimetres: Int) -> Text { "{decimal(centimetres)} m" }
+
+pub fn in_slabs(distance: Length, slab: Slab) -> Text {
+  proved require distance % slab == 0
+
+  count = distance / slab
+  "{count} {if count == 1 { "slab" } else { "slabs" }} ({metres(distance)})"
+}
 
 pub fn rectangle(width: Int, depth: Int) -> Text { "{metres(width)} by {metres(depth)}" }
 
@@ -33,6 +41,9 @@ fn decimal(hundredths: Int) -> Text { Hundredths.units(hundredths).text().withou
 
 expect travel(Travel { right: -105, forward: 1000 }) == "10 m forward, 1.05 m left"
 expect travel(Travel {}) == "none"
+expect in_slabs(0, 60) == "0 slabs (0 m)"
+expect in_slabs(60, 60) == "1 slab (0.6 m)"
+expect in_slabs(1250, 1) == "1250 slabs (12.5 m)"
 expect beats(50) == "0.5"
 expect square_metres(101, 200) == "3 m²"
 expect square_metres(73, 137) == "2 m²"  // That's one square centimetre over.
