@@ -14,6 +14,7 @@ data Group {
   behind: Int = 150,
   margin: Int = 50,
   aisle: Int? = none,
+  slab: Int? = none,
 }
 
 // Where a walk ends, and the farthest that it goes each way. `facing` counts quarters to the right.
@@ -131,19 +132,33 @@ fn faults(name: Str, phrase: Piece, line: Int, column: Int) -> Text {
   text
 }
 
-fn start(least: Needs, plaza: Area?) -> Text {
-  ground = plaza else least.area
-  front = least.from_front + (ground.depth - least.area.depth) / 2
-  left = least.from_left + (ground.width - least.area.width) / 2
-  "front row {decimal(front)} m from the {if plaza is none { "floor" } else { "plaza" }}'s front edge\n"
-    + "longest row's left end {decimal(left)} m from its left edge\n"
+// Tries every line from which the floor would stay on the ground.
+fn from_edge(least: Int, spare: Int, edge: Str, slab: Int?) -> Text {
+  centred = least + spare / 2
+  size = slab else return "{decimal(centred)} m from {edge}"
+  var counts = List<Int>()
+  for count in 0..=least + spare {
+    if least <= count * size <= least + spare { counts.push(count) }
+  }
+
+  best = counts.min_by(count => ((count * size - centred).abs(), count))
+    else return "{decimal(centred)} m from {edge}, as no line between slabs leaves room"
+  "{best} slab{if best == 1 { "" } else { "s" }} ({decimal(best * size)} m) from {edge}"
 }
 
-fn on_plaza(least: Needs, plaza: Area?) -> Text {
-  ground = plaza else return "Start {start(least, none)}"
+fn start(least: Needs, plaza: Area?, slab: Int?) -> Text {
+  ground = plaza else least.area
+  edge = "the {if plaza is none { "floor" } else { "plaza" }}'s front edge"
+  front = from_edge(least.from_front, ground.depth - least.area.depth, edge, slab)
+  left = from_edge(least.from_left, ground.width - least.area.width, "its left edge", slab)
+  "front row {front}\nlongest row's left end {left}\n"
+}
+
+fn on_plaza(least: Needs, plaza: Area?, slab: Int?) -> Text {
+  ground = plaza else return "Start {start(least, none, slab)}"
   area = least.area
   if area.fits(ground) {
-    return "Plaza fits in {ground.text()}\nStart {start(least, ground)}"
+    return "Plaza fits in {ground.text()}\nStart {start(least, ground, slab)}"
   }
 
   var excess = List<Text>()
@@ -175,9 +190,9 @@ fn looped(moves: [Plain], group: Group, plaza: Area?) -> Text {
 
   least = needs(repeated(moves, 9), group)
   text = "Looped joins up, and is back where it began every {times} times\nany number of times needs {least.area.text()}"
-  ground = plaza else return "{text}\n{start(least, none)}"
+  ground = plaza else return "{text}\n{start(least, none, group.slab)}"
   if least.area.fits(ground) {
-    "{text}, which fits\n{start(least, ground)}"
+    "{text}, which fits\n{start(least, ground, group.slab)}"
   } else {
     "{text}, which doesn't fit\n"
   }
@@ -191,7 +206,7 @@ fn drifting(moves: [Plain], group: Group, plaza: Area?) -> Text {
   if times == 0 { return text }
 
   "{text}the plaza has room for {times} time{if times > 1 { "s" } else { "" }}, from this start:\n"
-    + start(needs(repeated(moves, times), group), ground)
+    + start(needs(repeated(moves, times), group), ground, group.slab)
 }
 
 // The aisle's width at the start, and after each move.
@@ -234,7 +249,7 @@ fn section(name: Str, routine: Piece, group: Group, plaza: Area?) -> Text {
   "\nRoutine {name}, for {if group.rows.size == 1 { "a row" } else { "rows" }} of {rows}"
     + (if routine.has_split { ", in halves\n" } else { "\n" })
     + "Floor {least.area.text()} ({covered} m²), with {decimal(group.margin)} m clear around each dancer\n"
-    + on_plaza(least, plaza)
+    + on_plaza(least, plaza, group.slab)
     + if routine.has_split {
       aisle(moves, group) + looped_in_halves(moves)
     } else {
@@ -299,9 +314,15 @@ fn some_plaza(edit author: Author, group: Group, edit file: Text) -> Area? {
   plaza
 }
 
+fn some_slab(edit author: Author, edit file: Text) -> Int {
+  size = author.pick([1, 2, 25, 45, 60, 100, 700])
+  file.add("slabs {author.length(size)}\n")
+  size
+}
+
 data Case { file: Text, report: Text, passes: Bool }
 
-fn some_case(seed: u64, may_split: Bool = false) -> Case {
+fn some_case(seed: u64, may_split: Bool = false, has_slabs: Bool = false) -> Case {
   var author = Author { rng: random.new(seed), stride: 50, is_careful: true, may_split }, file = ""
   author.stride = author.pick([50, 75])
   for _ in 0..author.pick([1, 2, 4]) {
@@ -313,6 +334,7 @@ fn some_case(seed: u64, may_split: Bool = false) -> Case {
   var group = some_group(edit author, edit file)
   if may_split { group.aisle = some_aisle(edit author, group, edit file) }
   plaza = some_plaza(edit author, group, edit file)
+  if has_slabs { group.slab = some_slab(edit author, edit file) }
   surely_a_routine = author.rng.below(author.phrases.size)
   var rows = "phrase beats travel turn ground free foot joins\n"
   var joins = ""
@@ -408,6 +430,35 @@ test "the first 300 samples with halves agree, and have every kind of finding am
   expect reports.count("NARROW") - reports.count("NARROW after beat 0:") >= 20
 }
 
+test "every word of a report with slabs agrees with trying each line" (seed: u64, may_split: Bool) {
+  compare(some_case(seed, may_split, has_slabs: true))
+}
+
+test "the first 300 samples with slabs agree, and have every kind of start among them" {
+  var reports = ""
+  for seed in 0..300 {
+    sample = some_case(u64(seed), may_split: seed % 3 == 0, has_slabs: true)
+    compare(sample)
+    reports.add(sample.report)
+  }
+
+  kinds = [
+    " 0 slabs (",
+    " 1 slab (",
+    " 2 slabs (",
+    "m) from the plaza's",
+    "m) from the floor's",
+    "plaza's front edge, as no line",
+    "floor's front edge, as no line",
+    "left edge, as no line",
+    "m) from its left edge\nAisle",
+    "leaves room\nAisle",
+    "which fits",
+    "from this start",
+  ]
+  expect kinds.filter(kind => not reports.contains(kind)) == []
+}
+
 // How many times running this line of a report says that the plaza has room for, if it does.
 fn times_promised(line: Str) -> Int? {
   if line.contains("fits in") { return 1 }
@@ -417,14 +468,22 @@ fn times_promised(line: Str) -> Int? {
 
 type Metres = Decimal(2)
 
-fn centimetres_after(label: Str, line: Str) -> Int? {
-  (try Metres.read((try line.cut_text(label).1).cut(' ').0)).units
+// Where there's a count of slabs, it goes by that, and not by the length beside it.
+fn centimetres_after(label: Str, line: Str, slab: Int?) -> Int? {
+  words = (try line.cut_text(label).1).words().list()
+  if words[1] == "m" { return (try Metres.read(words[0])).units }
+  (try words[0].to_int()) * (try slab)
 }
 
 // This follows the report as the leader would, and doesn't ask how a start ought to be chosen.
 test "wherever there's said to be room, the start that's given keeps everyone on the plaza" (
   seed: u64,
 ) {
+  follow_the_starts(seed, has_slabs: false)
+  follow_the_starts(seed, has_slabs: true)
+}
+
+fn follow_the_starts(seed: u64, has_slabs: Bool) {
   var author = Author { rng: random.new(seed), stride: 50, is_careful: true }, file = ""
   routine = author.sequence(2)
   group = some_group(edit author, edit file)
@@ -435,14 +494,15 @@ test "wherever there's said to be room, the start that's given keeps everyone on
   }
 
   file.add("plaza {author.length(plaza.width)} by {author.length(plaza.depth)}\n")
+  slab = if has_slabs { some(some_slab(edit author, edit file)) } else { none }
   found = report.check("{file}routine a = {routine.text}")
   lines = found.text.lines()
   expect lines.any(line => times_promised(line) is not none)
   for at, line in lines {
     times = times_promised(line) else continue
     start = lines[at + 1..].first_items(2).join("\n")
-    from_front = centimetres_after("front row ", start) else panic("no start follows: {line}")
-    from_left = centimetres_after("left end ", start) else panic("no start follows: {line}")
+    from_front = centimetres_after("front row ", start, slab) else panic("no start follows: {line}")
+    from_left = centimetres_after("left end ", start, slab) else panic("no start follows: {line}")
     song = needs(repeated(routine.moves, times), group)
     expect 0 <= from_front - song.from_front <= plaza.depth - song.area.depth
     expect 0 <= from_left - song.from_left <= plaza.width - song.area.width
