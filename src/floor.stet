@@ -81,12 +81,25 @@ pub spec fn is_least(floor: Floor, formation: Formation, dance: [Move]) -> Bool 
 }
 
 // Opposite sides have the same ground to spare, to within a centimetre.
-pub spec fn is_centred(start: Floor, least: Floor) -> Bool {
+spec fn is_centred(start: Floor, least: Floor) -> Bool {
   left = start.from_left - least.from_left
   front = start.from_front - least.from_front
   right = start.area.width - least.area.width - left
   back = start.area.depth - least.area.depth - front
   -1 <= right - left <= 1 and -1 <= back - front <= 1
+}
+
+// The start is centred. With slabs, each distance then moves to the nearest line that keeps the
+// least floor on the plaza, if there is one.
+pub spec fn is_placed(start: Floor, least: Floor, slab: Slab?) -> Bool {
+  side = slab else return is_centred(start, least)
+  is_moved(start.from_left, least.from_left, start.area.width - least.area.width, side)
+    and is_moved(start.from_front, least.from_front, start.area.depth - least.area.depth, side)
+}
+
+spec fn is_moved(distance: Length, least: Length, spare: Int, slab: Slab) -> Bool {
+  most = Length.of(least + spare) else return false
+  slabs.is_nearest_line(distance, (least + most) / 2, Leeway { least, most }, slab)
 }
 
 // All that `fit` says is true of this group, dancing these moves.
@@ -95,7 +108,7 @@ pub spec fn measures(fit: Fit, formation: Formation, plaza: Rectangle?, dance: [
     :no_plaza => plaza is none
     :fits(start) => plaza == start.area
       and holds_everyone(start, formation, dance)
-      and is_centred(start, fit.least)
+      and is_placed(start, fit.least, formation.slab)
     :too_big(area) => plaza == area and not can_fit(area, formation, dance)
   }
 }
@@ -130,6 +143,9 @@ pub fn Floor.placed_on(self, plaza: Rectangle, slab: Slab?) -> Floor {
 
 // Centres one of a start's distances in the ground that's to spare, and then moves it to a line.
 fn start_distance(least: Length, spare: Length, slab: Slab?) -> Length {
+  claim least <= result <= least + spare
+  claim if slab is some(size) { is_moved(result, least, spare, size) }
+
   centred = least + spare / 2
   side = slab else return centred
   slabs.move_to_line(centred, Leeway { least, most: least + spare }, side)

@@ -99,7 +99,7 @@ pub spec fn measures(
     :no_plaza => plaza is none
     :fits(start) => plaza == start.area
       and holds_everyone(start, formation, left, right)
-      and floor.is_centred(start, fit.least)
+      and floor.is_placed(start, fit.least, formation.slab)
     :too_big(area) => plaza == area and not can_fit(area, formation, left, right)
   }
 }
