@@ -133,6 +133,7 @@ pub fn Floor.fit_to(self, plaza: Rectangle?, slab: Slab?) -> Fit {
 
 pub fn Floor.placed_on(self, plaza: Rectangle, slab: Slab?) -> Floor {
   require @area.fits_in(plaza)
+  claim is_placed(result, self, slab)
 
   Floor {
     area: plaza,
@@ -206,6 +207,18 @@ pub proof fn spread_decides(area: Rectangle, formation: Formation, dance: [Move]
   }
 }
 
+// The floor that just holds a dance, unless it's too large to count.
+pub spec fn spread(formation: Formation, dance: [Move]) -> Floor? {
+  Floor {
+    area: Rectangle {
+      width: try Length.of(width_needed(formation, dance)),
+      depth: try Length.of(depth_needed(formation, dance)),
+    },
+    from_left: try Length.of(formation.margin + dancing.reach(dance, :left)),
+    from_front: try Length.of(formation.margin + dancing.reach(dance, :forward)),
+  }
+}
+
 pub spec fn width_needed(formation: Formation, dance: [Move]) -> Int {
   (longest_row(formation.rows) - 1) * formation.spacing.width
     + 2 * formation.margin
@@ -229,6 +242,30 @@ pub proof fn least_is_the_spread(least: Floor, formation: Formation, dance: [Mov
   spread_decides(least.area, formation, dance)
   area = Rectangle { width: width_needed(formation, dance), depth: depth_needed(formation, dance) }
   spread_decides(area, formation, dance)
+}
+
+// A distance is off the lines only if no start on a line would keep everyone on the same ground.
+pub proof fn no_line_is_missed(
+  start: Floor,
+  least: Floor,
+  other: Floor,
+  formation: Formation,
+  dance: [Move],
+) {
+  require is_least(least, formation, dance), is_placed(start, least, formation.slab)
+  require other.area == start.area, holds_everyone(other, formation, dance)
+
+  claim is_on_lines_like(start, other, formation.slab)
+
+  edges_decide(formation, dance)
+  least_is_the_spread(least, formation, dance)
+}
+
+// Each of the start's distances is on a line if the other's is.
+pub spec fn is_on_lines_like(start: Floor, other: Floor, slab: Slab?) -> Bool {
+  side = slab else return true
+  (slabs.is_line(start.from_left, side) or not slabs.is_line(other.from_left, side))
+    and (slabs.is_line(start.from_front, side) or not slabs.is_line(other.from_front, side))
 }
 
 // A floor that holds one dance holds any other that goes no farther.

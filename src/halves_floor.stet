@@ -242,3 +242,27 @@ proof fn centring_holds_everyone(least: Floor, formation: Formation, left: [Move
     }
   }
 }
+
+// A distance is off the lines only if no start on a line would keep everyone on the same ground.
+pub proof fn no_line_is_missed(
+  start: Floor,
+  least: Floor,
+  other: Floor,
+  formation: Formation,
+  left: [Move],
+  right: [Move],
+) {
+  require is_least(least, formation, left, right), floor.is_placed(start, least, formation.slab)
+  require other.area == start.area, holds_everyone(other, formation, left, right)
+
+  claim floor.is_on_lines_like(start, other, formation.slab)
+
+  // What the two floors have in common holds everyone too, so it's all of the least one.
+  edges_decide(formation, :left, left, 0, formation.rows.size - 1)
+  from_left = min(least.from_left, other.from_left)
+  from_front = min(least.from_front, other.from_front)
+  to_right = min(least.area.width - least.from_left, other.area.width - other.from_left)
+  to_back = min(least.area.depth - least.from_front, other.area.depth - other.from_front)
+  area = Rectangle { width: from_left + to_right, depth: from_front + to_back }
+  prove holds_everyone(Floor { area, from_left, from_front }, formation, left, right)
+}

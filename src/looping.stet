@@ -50,6 +50,8 @@ spec fn is_all_the_room(
     and if room is some(found) {
       found.start.area == area
         and floor.holds_everyone(found.start, formation, repeated(dance, found.times))
+        and floor.spread(formation, repeated(dance, found.times)) is some(least)
+        and floor.is_placed(found.start, least, formation.slab)
     }
 }
 
@@ -167,6 +169,10 @@ fn room_to_drift(routine: Phrase, once: Fit, formation: Formation, plaza: Rectan
   proof floor.edges_decide(formation, routine.dance)
   proof floor.edges_decide(formation, repeated(routine.dance, most))
   least = stretched(once.least, drift, most - 1)
+  prove floor.spread(formation, repeated(routine.dance, most)) == least by {
+    floor.least_is_the_spread(once.least, formation, routine.dance)
+  }
+
   Room { times: most, start: least.placed_on(area, formation.slab) }
 }
 

@@ -11,16 +11,19 @@ fn Leeway.has(self, distance: Int) -> Bool { @least <= distance <= @most }
 // Of the lines within the leeway, `distance` is the nearest to `wanted`, and the smaller of two
 // that are as near. If there's no such line, it's `wanted` itself.
 pub spec fn is_nearest_line(distance: Int, wanted: Int, leeway: Leeway, slab: Slab) -> Bool {
-  moved = (distance - wanted).abs()
   leeway.least <= distance <= leeway.most
-    and (distance % slab == 0 or distance == wanted)
+    and (is_line(distance, slab) or distance == wanted)
     and every line in leeway.least..=leeway.most {
-      if line % slab == 0 {
-        distance % slab == 0
-          and moved <= (line - wanted).abs()
-          and if moved == (line - wanted).abs() { distance <= line }
+      if is_line(line, slab) {
+        is_line(distance, slab) and not is_better(line, distance, wanted)
       }
     }
+}
+
+pub spec fn is_line(distance: Int, slab: Slab) -> Bool { distance % slab == 0 }
+
+spec fn is_better(line: Int, other: Int, wanted: Int) -> Bool {
+  ((line - wanted).abs(), line) < ((other - wanted).abs(), other)
 }
 
 // Returns `wanted` if no line is within the leeway.
