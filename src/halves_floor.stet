@@ -204,30 +204,6 @@ proof fn edges_decide(formation: Formation, half: Half, dance: [Move], first: In
     if holds_the_edges(ground, formation, half, dance, first, last) {
       holds_half(ground, formation, half, dance)
     }
-  } by {
-    edges_hold_the_rest(ground, formation, half, dance, first, last)
-  }
-}
-
-proof fn edges_hold_the_rest(
-  ground: Floor,
-  formation: Formation,
-  half: Half,
-  dance: [Move],
-  first: Int,
-  last: Int,
-) {
-  require spans(formation, half, first, last),
-    holds_the_edges(ground, formation, half, dance, first, last)
-
-  claim holds_half(ground, formation, half, dance)
-
-  prove every made in 0..=dance.size {
-    every row, row_size in formation.rows {
-      every place in 0..dancers_in(half, row_size) {
-        is_on_floor(ground, formation, half, row, place, dance[..made])
-      }
-    }
   }
 }
 
