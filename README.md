@@ -66,6 +66,7 @@ Settings come first, and each may be left out. Lengths are in `m` or `cm`.
 | `margin 50cm` | kept clear around each dancer, for her arms and free foot | 50cm |
 | `aisle 2m` | between the halves at the start. A routine in unison ignores it | the spacing between neighbours |
 | `stride 50cm` | the length of a step that doesn't give one | 50cm |
+| `slabs 60cm` | the side of one paving slab, at least 1 cm | starts are in metres |
 
 Then write each phrase as `NAME = part, part, ...`. Put `routine` before each one that's a whole
 dance, to have its floor checked. Directions are the dancer's own, as she's facing at that moment.
@@ -129,6 +130,25 @@ wrong for both is listed once, with the left half's foot. "Looped" says whether 
 and end as they began. If they end some other way, write the loop with `repeat` to check its floor
 and its aisle.
 
+## Counting slabs
+With `slabs`, each of a start's two distances moves to the nearest line between slabs, or to the
+smaller count if it's halfway. Count from the plaza's front and left edges, or the floor's if there's
+no plaza. That goes for every start, including those under "Looped". With `slabs 60cm` in the first
+example:
+
+    Start   front row 10 slabs (6 m) from the plaza's front edge
+            longest row's left end 11 slabs (6.6 m) from its left edge
+
+**A start never moves to a line that would take a dancer, or her margin, off the ground.** From
+halfway, it takes the larger count if only that leaves room. If no line does, that distance stays
+where it was, in metres, and the routine still fits:
+
+    Start   front row 2.5 m from the plaza's front edge, as no line between slabs leaves room
+            longest row's left end 2 slabs (2 m) from its left edge
+
+A floor has nothing to spare, so with no `plaza`, only a distance that's already on a line gets a
+count. Give the plaza's size to let the start move.
+
 ## What's proved
 The proofs start from the phrases and settings as they were read, and end at the findings that the
 report puts into words (src/findings.stet). They hold however long the song is. src/dancing.stet
@@ -149,7 +169,11 @@ defines dancing a move at a time, and src/written.stet what a written phrase mea
   of one from the other half. Otherwise the beat is the first at which it's too narrow, and the
   length is the least that serves the whole routine.
 - **The plaza.** A routine is found to fit if there's somewhere that it can start, and only then.
-  The starting place is centred to within a centimetre, and everyone stays on the plaza from it.
+  Everyone stays on the plaza from the starting place, with slabs or without. Without them, it's
+  centred to within a centimetre.
+- **Slabs.** On a plaza, each distance of every start is the line nearest to the centred start that
+  keeps the floor on the plaza, and the smaller of two that are as near. It's left centred and off
+  the lines only if no line would keep everyone on the plaza.
 - **Looped.** A routine is found to join up when looped just if it does. If one in unison comes
   home, that's after the number of times that's given and no sooner, and the lap's floor and starting
   place hold all the rows for any number of times. If it drifts, the number of times that fit is
@@ -172,9 +196,9 @@ defines dancing a move at a time, and src/written.stet what a written phrase mea
 - **The command line:** that the file you name is the one that's read, and that the check's exit
   code is the one that the command ends with.
 - **Wording the findings,** along with the little arithmetic that's done there: the "ground" column,
-  square metres, how much too wide or deep a routine is, whether it would fit the other way, the
-  order of the wrong joins, and that one that's wrong for both halves of a phrase in halves is
-  listed once.
+  square metres, a distance as a count of slabs, how much too wide or deep a routine is, whether it
+  would fit the other way, the order of the wrong joins, and that one that's wrong for both halves
+  of a phrase in halves is listed once.
 - **Speed,** on long files, and on songs that repeats or names make trillions of beats long. That
   includes finding where an aisle gets too narrow. Each routine with such an aisle has its own
   search, which may look through all that's written above it, so a file with thousands of those can
