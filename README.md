@@ -151,48 +151,53 @@ count. Give the plaza's size to let the start move.
 
 ## What's proved
 The proofs start from the phrases and settings as they were read, and end at the findings that the
-report puts into words (src/findings.stet). They hold however long the song is. src/dancing.stet
-defines dancing a move at a time, and src/written.stet what a written phrase means.
+report puts into words (src/findings.stet). They hold however long the song is. They look at where
+each dancer is at the start and after every move. In between, she's taken to move in a straight
+line, at a steady pace. src/dancing.stet defines dancing a move at a time, and src/written.stet what
+a written phrase means.
 - **Summaries.** A phrase's summary, for each half, says just what you'd find by writing it out and
   dancing each move. Mirroring or splitting twice gives back exactly the same summary, and a split
-  and a mirror may come in either order. A phrase is found to be in halves just if it has a `split`.
-- **Wrong joins.** For each half, a phrase's list has just the wrong joins that are written in it,
-  each with its part, beat and foot. If that half dances up to a listed beat, the next foot that it
-  uses does bear the weight. Inside a `mirror` or a `split`, the foot is named as it is before that
-  swap, so the dancers may use the other one. A phrase that a half can't dance has one listed for
-  that half, or names a phrase that it can't dance.
+  and a mirror may come in either order. A phrase is found to be in halves just if it has a `split`,
+  directly or through a name.
+- **Wrong joins.** A phrase lists just the wrong joins that are written in it, each with its half,
+  place, beat and foot. If that half dances up to that beat, the next foot that it uses does bear
+  the weight. If a half can't dance a phrase, a wrong join is listed there, or the phrase names
+  another that it can't dance. Inside a `mirror` or a `split`, the foot is named as it is before
+  that swap, so the dancers may use the other one.
 - **The floor.** Every routine gets one, for the file's own rows, in unison or in halves. It holds
-  every dancer and her margin, at the start and after every move, and no narrower or shallower floor
-  would. Between those positions she's taken to move in a straight line, at a steady pace.
-- **The aisle.** It's found to be wide enough just if it's at least twice the margin, at the start
-  and after every move. Then its narrowest width is exact, and no dancer's margin ever overlaps that
-  of one from the other half. Otherwise the beat is the first at which it's too narrow, and the
-  length is the least that serves the whole routine.
-- **The plaza.** A routine is found to fit if there's somewhere that it can start, and only then.
-  Everyone stays on the plaza from the starting place, with slabs or without. Without them, it's
-  centred to within a centimetre.
-- **Slabs.** On a plaza, each distance of every start is the line nearest to the centred start that
-  keeps the floor on the plaza, and the smaller of two that are as near. It's left centred and off
-  the lines only if no line would keep everyone on the plaza.
-- **Looped.** A routine is found to join up when looped just if it does. If one in unison comes
-  home, that's after the number of times that's given and no sooner, and the lap's floor and starting
-  place hold all the rows for any number of times. If it drifts, the number of times that fit is
-  exact, and everyone stays on the plaza through them all from the start that's given with it. For
-  one in halves, the half that's named does stumble on that foot, and it's the left if both do. If
-  neither does, it's found to end where it began just if both halves end on their spots, facing
-  front.
+  every dancer and her margin, and no narrower or shallower floor would. Nothing checks that your
+  spacing keeps neighbours out of each other's margins.
+- **The aisle.** It's found to be wide enough just if it's always at least twice the margin. Then
+  its narrowest width is exact, and no dancer's margin ever overlaps that of one from the other
+  half. Otherwise the beat is the first at which it's too narrow, and the width that it must start
+  at is the least that serves the whole routine.
+- **The plaza.** A routine is found to fit just if some start keeps every dancer and her margin on
+  the plaza, with the rows running along its width. The start that's given does so, with slabs or
+  without. Without them, it centres the floor to within a centimetre.
+- **Slabs.** On a plaza, each of a start's two distances moves from its centred place to the nearest
+  line that keeps every dancer and her margin on the plaza. Of two that are as near, it takes the
+  smaller count. If there's no such line, it stays centred.
+- **Looped,** for a routine with no wrong join. It's found to join up with itself just if it does.
+  - If one in unison gets back where it began, that's after the number of times that's given, and
+    no sooner. The floor and the start that are given for looping hold everyone for any number of
+    times.
+  - If it drifts, the number of times that fit the plaza is exact. Everyone stays on the plaza
+    through them all, from the start that's given with that number.
+  - In halves, the half that's named does stumble on that foot, and it's the left if both do. If
+    neither does, it's found to end where it began just if both halves end on their spots, facing
+    front.
 - **The verdict.** A file passes just when no half uses the foot that bears the weight in any phrase,
   every routine fits the plaza, if there is one, and every aisle is wide enough. A file that's
   understood is refused just if it has no routine, is too large to count, or has a routine in halves
-  and no row of two.
+  and no row with two dancers or more.
 - **The exit code.** A check ends with 0 for a pass and 1 for a failure, and gives those only after
   it has printed the whole report. It ends with 2 just when there's no report, and with 3 just when
-  printing failed. Any file that can be read as UTF-8 does get checked.
+  printing failed. That leaves out a check that's cut off by a closed pipe or a crash.
 
 ## What's only tested
-- **Reading the file:** the moves and settings that the text stands for, the line and column of each
-  part, and which mistake is reported. So are the place and the reason that are given when a file is
-  refused.
+- **Reading the file:** that a correctly written file is understood, the moves and settings that its
+  text stands for, the line and column of each part, and which mistake is reported. So are the place
+  and the reason that are given when a file is refused.
 - **The command line:** that the file you name is the one that's read, and that the check's exit
   code is the one that the command ends with.
 - **Wording the findings,** along with the little arithmetic that's done there: the "ground" column,
