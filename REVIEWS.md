@@ -35,3 +35,44 @@ None of these breaks README.md or NOTES.md, but each could hurt the leader. A `/
 
 The slow search for narrow aisles that README.md names is real, but needs an unlikely file: a chain
 of 1,000 such routines took 0.03 s, 10,000 took 3 s, and 30,000 took 38 s.
+
+## 2027-01-06, at eb7b1c8
+**No bug was found.** This review looked where the one above didn't.
+
+### What was tried
+All of it was run through the built program.
+- **Layout.** 5,000 random files were each retyped with comments, continued lines, all eight kinds of
+  line end, mixed case and full-width text. Each report was the same, and every wrong join's line
+  and column moved with its part.
+- **The tickets' promise of "today's report".** The 3,446 of those files without `slabs` matched a
+  build from before slabs (cae62f1). 1,792 that had none of the words for halves either matched one
+  from before halves (47fcda0).
+- **Following the report's advice,** by changing the file and checking it again: the least aisle and
+  a centimetre less (304 files), a drift's number of times and one more (491), a lap danced a
+  million times (842), and a plaza that was turned, or enlarged by its shortfall (1,462).
+- **Numbers and names.** `1.m`, `1,5m`, `1。5m`, `1m 50cm` and long runs of zeros were each read
+  rightly or refused. 92,853 Chinese characters all worked as distinct names, and a comment can hold
+  any character but a line end.
+- **The command.** Odd file names, including one not in UTF-8, two files, a folder, a terminal, a
+  closed input, input sent a byte at a time, a reader that stalls for 12 s, and a file replaced as
+  the command starts.
+- **Size in halves.** A million moves (880 MB), 100,000 phrases that each double the last, and 1,000
+  narrow aisles in songs of trillions of beats each took under a second. So did a name of a million
+  characters.
+
+### For the owner to decide
+Questions 1 to 4 are still open. None of these breaks a ticket, README.md or NOTES.md either.
+
+5. **The aisle that's advised may not fit the plaza.**
+   `plaza 6m by 6m / rows 4 / routine a = split step R right 1m` fails for its aisle, and says both
+   "fits in 6 m by 6 m" and "it must start at 3 m or more". With `aisle 3m` it's 1 m too wide. A
+   leader who widens the aisle on the ground, without checking again, isn't warned. Should the
+   report say when no aisle would serve?
+6. **A wrong join's beat can be long before the stumble.**
+   `wait = hold for 8 beats, step L / routine a = step L, wait` says "after beat 1" and "What comes
+   next needs the left foot". That's where the phrases join, but a pause comes next, and the wrong
+   step is after beat 9. Should it give that beat too?
+7. **With `margin 0m`, the halves may collide and pass.**
+   `rows 2 / margin 0m / aisle 1m / routine a = split step R right` puts two dancers on one spot, and
+   exits with 0, saying "0 m at its narrowest". That's the ticket's rule, but a leader might drop the
+   margin just to use the plaza's very edge. Should an aisle of zero always fail?
