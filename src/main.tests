@@ -189,6 +189,15 @@ test "a slab with a side of zero is refused" with scenarios {
   })
 }
 
+test "a dance isn't passed over if the space after routine is missed" with scenarios {
+  with_tool(() => {
+    input = "plaza 5m by 5m\nRoutine茉莉花 = step L forward 100m\nroutine bow = hold\n"
+    expect run_command("-", input: input) == refused(
+      "line 2, column 1: \"Routine茉莉花\" isn't marked as a routine, so put a space after \"routine\", or choose another name"
+    )
+  })
+}
+
 test "a file with no routine doesn't pass" with scenarios {
   with_tool(() => {
     expect run_command("-", input: each("", "a = hold")) == refused(

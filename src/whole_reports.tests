@@ -238,3 +238,29 @@ test "the aisle gets too narrow a hundred billion beats into a song" {
     """
   expect report.check(input) == Report { text, has_passed: false }
 }
+
+test "a routine's name may begin with routine, and one row needs no depth" {
+  input = """
+    plaza 5m by 5m
+    rows 3
+    spacing 1m by 20cm
+    my-routine = step L, stand
+    routine routine2 = my-routine
+    """
+  text = """
+    phrase      beats  travel  turn  ground      free foot          joins
+    my-routine      2  none    none  0 m by 0 m  left, then either  ok
+    routine2        2  none    none  0 m by 0 m  left, then either  ok
+
+    Every join is on the free foot.
+
+    Routine routine2, for a row of 3
+      Floor   3 m by 1 m (3 m²), with 0.5 m clear around each dancer
+      Plaza   fits in 5 m by 5 m
+      Start   front row 2.5 m from the plaza's front edge
+              longest row's left end 1.5 m from its left edge
+      Looped  joins up, and ends where it began, so it needs no more floor
+
+    """
+  expect report.check(input) == Report { text, has_passed: true }
+}
