@@ -508,3 +508,25 @@ fn follow_the_starts(seed: u64, has_slabs: Bool) {
     expect 0 <= from_left - song.from_left <= plaza.width - song.area.width
   }
 }
+
+// Taking out a space moves the columns after it, so this leaves out the lines that give one.
+fn without_places(text: Str) -> List<Str> {
+  text.lines().filter(line => not line.starts_with("WRONG FOOT"))
+}
+
+test "a file with any one space missed is refused, or gets the same findings" (
+  seed: u64,
+  may_split: Bool,
+  in_capitals: Bool,
+) {
+  written = some_case(seed, may_split, has_slabs: true).file
+  file = if in_capitals { written.upper_ascii() } else { written }
+  meant = report.check(file)
+  for at, byte in file.bytes {
+    if byte != ' ' { continue }
+    typed = "{file[..at]}{file[at + 1..]}"
+    found = report.check(typed) catch _ { continue }
+    expect (typed, without_places(found.text), found.has_passed)
+      == (typed, without_places(meant.text), meant.has_passed)
+  }
+}
