@@ -69,7 +69,9 @@ Settings come first, and each may be left out. Lengths are in `m` or `cm`.
 | `slabs 60cm` | the side of one paving slab, at least 1 cm | starts are in metres |
 
 Then write each phrase as `NAME = part, part, ...`. Put `routine` before each one that's a whole
-dance, to have its floor checked. Directions are the dancer's own, as she's facing at that moment.
+dance, to have its floor checked. No other phrase's name may begin with `routine`, in any case, so a
+missed space, as in `routine茉莉花`, is refused. Directions are the dancer's own, as she's facing at
+that moment.
 
 | Part | Meaning | Beats |
 |-|-|-|
@@ -211,7 +213,7 @@ a written phrase means.
 
 For reading and wording, src/report_model.tests compares every word of generated files' reports with
 those of a slow model, which walks every dancer through the song. Mistakes are tested by examples,
-and by damaging a file at each word.
+by damaging a file at each word, and by taking each space out of generated files.
 
 ## What's checked as it runs
 Numbers that are too large to count, and parts that nest too deeply, are refused with a message. It

@@ -85,7 +85,15 @@ fn read_definition(edit input: Reader, edit sheet: Sheet) {
     fail input.expected("a name for a phrase")
   }
 
+  // With the space missed, a whole dance would be read as a plain phrase, and go unchecked.
   key = unicode.name_key(name.text)
+  if not is_routine and key.starts_with("routine") {
+    fail Mistake {
+      place: name.place,
+      message: "\"{name.text}\" isn't marked as a routine, so put a space after \"routine\", or choose another name",
+    }
+  }
+
   if sheet.phrases.has(key) {
     fail Mistake { place: name.place, message: "there's already a phrase called \"{name.text}\"" }
   }

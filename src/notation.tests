@@ -137,6 +137,15 @@ test "no keyword or setting can be a name, in either case" {
     == "1:9: expected a name for a phrase, but found \"{word}\""
 }
 
+test "only a routine's name may begin with routine, however that's typed" {
+  name = each("routine茉莉花", "ROUTINE2", "Routine-a", "routines", "ｒｏｕｔｉｎｅ舞")
+  refusal = mistake("a = hold\n  {name} = step nowhere")
+  expect refusal.starts_with("2:3: ") and refusal.contains("put a space after \"routine\"")
+  expect mistake("routine {name} = hold\nb = {name}") == "no mistake"
+  expect mistake("{each("my-routine", "routin", "routin\u{e9}", "routine\u{301}")} = hold")
+    == "no mistake"
+}
+
 test "a name ignores case, both where it's defined and where it's used" {
   expect parts("a = hold\n{each("Été", "été")} = hold\nb = {each("ÉTÉ", "e\u{301}te\u{301}")}")
     == [:named(1)]
