@@ -1,5 +1,6 @@
 // Everything that's found out about a file, and its verdict. The report only puts these into words.
 import ./aisle { Aisle }
+import ./apart
 import ./course { Course }
 import ./dancing
 import ./floor { Fit, Formation, Rectangle }
@@ -72,6 +73,21 @@ spec fn has_room(formation: Formation, plaza: Rectangle?, dance: Dance) -> Bool 
     and if plaza is some(area) {
       halves_floor.can_fit(area, formation, dance.left, dance.right)
     }
+}
+
+// In a file that passes, no two dancers are ever closer than the least gap, at the start of a
+// routine or after any of its moves.
+pub proof fn nobody_comes_too_close(sheet: Sheet, at: Int, made: Int) {
+  spec dance = phrase_at(sheet, at)
+
+  require passes(sheet), 0 <= at < sheet.phrases.size, sheet.phrases.values()[at].is_routine
+  require 0 <= made <= dance.left.size, made <= dance.right.size
+
+  claim if not dance.is_in_halves { apart.in_unison(sheet.formation, dance.left[..made]) }
+  claim if dance.is_in_halves {
+    apart.within(:left, sheet.formation, dance.left[..made])
+      and apart.within(:right, sheet.formation, dance.right[..made])
+  }
 }
 
 // The file has a routine, nothing in it is too large to count, and there's a right half for any

@@ -32,8 +32,19 @@ pub data Fit { least: Floor, on_plaza: OnPlaza }
 
 pub spec fn longest_row(rows: Rows) -> Int { rows.max() else 0 }
 
+// How far a dancer is to the right of where the longest row's left end started, after these moves.
+// It's doubled, since centring a row can take half a centimetre.
+pub spec fn twice_across(formation: Formation, row: Int, place: Int, so_far: [Move]) -> Int {
+  indent = longest_row(formation.rows) - (formation.rows.get(row) else 0)
+  2 * dancing.pose_after(so_far).right + (indent + 2 * place) * formation.spacing.width
+}
+
+// How far a dancer is behind where the front row started, after these moves.
+pub spec fn behind(formation: Formation, row: Int, so_far: [Move]) -> Int {
+  row * formation.spacing.depth - dancing.pose_after(so_far).forward
+}
+
 // After these moves, the dancer at this place in this row is on the floor, and so is her margin.
-// Distances across are doubled, since centring a row can take half a centimetre.
 pub spec fn is_on_floor(
   floor: Floor,
   formation: Formation,
@@ -41,12 +52,10 @@ pub spec fn is_on_floor(
   place: Int,
   so_far: [Move],
 ) -> Bool {
-  pose = dancing.pose_after(so_far)
-  indent = longest_row(formation.rows) - (formation.rows.get(row) else 0)
-  across = 2 * (floor.from_left + pose.right) + (indent + 2 * place) * formation.spacing.width
-  behind = floor.from_front - pose.forward + row * formation.spacing.depth
+  across = 2 * floor.from_left + twice_across(formation, row, place, so_far)
+  from_front = floor.from_front + behind(formation, row, so_far)
   2 * formation.margin <= across <= 2 * (floor.area.width - formation.margin)
-    and formation.margin <= behind <= floor.area.depth - formation.margin
+    and formation.margin <= from_front <= floor.area.depth - formation.margin
 }
 
 // Every dancer is on the floor at the start, and after each move.

@@ -41,7 +41,7 @@ spec fn is_on_floor(
   so_far: [Move],
 ) -> Bool {
   from_left = ground.from_left + across(formation, half, place, so_far)
-  behind = ground.from_front - dancing.pose_after(so_far).forward + row * formation.spacing.depth
+  behind = ground.from_front + floor.behind(formation, row, so_far)
   formation.margin <= from_left <= ground.area.width - formation.margin
     and formation.margin <= behind <= ground.area.depth - formation.margin
 }
