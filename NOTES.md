@@ -24,8 +24,8 @@ These were decided without the owner.
    least twice the margin.
 7. A long song is checked as quickly as a short one, since repeats are never stepped through. That
    includes finding where the aisle gets too narrow.
-8. A file passes only if every phrase joins up for both halves, every routine fits and every aisle
-   is wide enough, and it always does then.
+8. A file passes only if every phrase joins up for both halves, every routine fits and has enough
+   spacing, and every aisle is wide enough, and it always does then.
 
 ## Other rules
 - A wrong join is listed once, in the phrase where it's written, and at the beat where it first

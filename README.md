@@ -2,15 +2,15 @@
 
 Checks plaza dance routines. It reduces each phrase to its beats, travel, turn, ground and free
 foot, and combines those summaries without stepping through the song. It tells you where a join
-needs the wrong foot, how much of the plaza your rows need, and whether the group's halves keep
-clear of each other.
+needs the wrong foot, how much of the plaza your rows need, and whether the dancers keep clear of
+each other.
 
     stet build -o tmp/plaza
     tmp/plaza examples/evening.dance     # or - to read standard input
 
-It exits with 0 if all is well, 1 for a wrong foot, a routine that doesn't fit or too narrow an
-aisle, 2 if the file can't be read or understood, and 3 if the report couldn't be written. If a pipe
-closes early, as with `| head`, it exits with 141 and gives no verdict.
+It exits with 0 if all is well, 1 for a wrong foot, a routine that doesn't fit, too close a spacing
+or too narrow an aisle, 2 if the file can't be read or understood, and 3 if the report couldn't be
+written. If a pipe closes early, as with `| head`, it exits with 141 and gives no verdict.
 
 ## An example
 This is examples/evening.dance:
@@ -91,6 +91,18 @@ To change a move's beats, end it with `for 2 beats` or `for 0.5 beats`. A line g
 or inside brackets, and `#` begins a comment. Names may be in Chinese, and full-width punctuation
 works too. Save the file as UTF-8.
 
+## Keeping apart
+The *least gap* is twice the margin, and never under 1 cm. A routine whose spacing is less than that
+fails the file, even with no plaza. With `rows 8, 8` and `spacing 15cm by 20cm`:
+
+    Spacing TOO CLOSE between neighbours and between rows: it must be 1 m or more
+
+Neighbours count only if some row has two dancers or more, or three or more for a routine in halves.
+
+**Rows count whenever there are two or more, even if they're staggered.** They're only measured
+front to back, so they can be too close even if each dancer stands behind a gap, and nobody would
+touch.
+
 ## Dancing in halves
 A phrase is *in halves* if it has any `split`, directly or through a name. `split` nests like
 `mirror`, which swaps each dancer's own left and right. So two splits cancel, and `mirror split vine`
@@ -167,8 +179,9 @@ a written phrase means.
   another that it can't dance. Inside a `mirror` or a `split`, the foot is named as it is before
   that swap, so the dancers may use the other one.
 - **The floor.** Every routine gets one, for the file's own rows, in unison or in halves. It holds
-  every dancer and her margin, and no narrower or shallower floor would. Nothing checks that your
-  spacing keeps neighbours out of each other's margins.
+  every dancer and her margin, and no narrower or shallower floor would.
+- **The spacing.** It's found to be too close between neighbours, or between rows, just when they
+  count and it's less than the least gap.
 - **The aisle.** It's found to be wide enough just if it's always at least twice the margin. Then
   its narrowest width is exact, and no dancer's margin ever overlaps that of one from the other
   half. Otherwise the beat is the first at which it's too narrow, and the width that it must start
@@ -189,9 +202,9 @@ a written phrase means.
     neither does, it's found to end where it began just if both halves end on their spots, facing
     front.
 - **The verdict.** A file passes just when no half uses the foot that bears the weight in any phrase,
-  every routine fits the plaza, if there is one, and every aisle is wide enough. A file that's
-  understood is refused just if it has no routine, is too large to count, or has a routine in halves
-  and no row with two dancers or more.
+  every routine has enough spacing and fits the plaza, if there is one, and every aisle is wide
+  enough. A file that's understood is refused just if it has no routine, is too large to count, or
+  has a routine in halves and no row with two dancers or more.
 - **The exit code.** A check ends with 0 for a pass and 1 for a failure, and gives those only after
   it has printed the whole report. It ends with 2 just when there's no report, and with 3 just when
   printing failed. That leaves out a check that's cut off by a closed pipe or a crash.

@@ -10,10 +10,11 @@ import ./looping { Outcome, OutcomeInHalves }
 import ./moves { Half, Move, TooLarge }
 import ./notation { Sheet }
 import ./score { Part, Phrase, Place, Score, TooLargeAt }
+import ./spacing { Crowding }
 import ./written
 
 // `position` is its place among the phrases.
-pub data Routine { position: Size, fit: Fit, style: Style }
+pub data Routine { position: Size, fit: Fit, crowding: Crowding, style: Style }
 
 // A routine isn't looped if it has a wrong join.
 pub type Style = in_unison(looped: Outcome?) | in_halves(aisle: Aisle, looped: OutcomeInHalves?)
@@ -63,8 +64,10 @@ spec fn is_danceable(dance: Dance) -> Bool {
   dancing.is_danceable(dance.left) and dancing.is_danceable(dance.right)
 }
 
-// The routine can fit the plaza if there is one, and any aisle stays wide enough.
+// The spacing is enough, the routine can fit the plaza if there is one, and any aisle stays wide
+// enough.
 spec fn has_room(formation: Formation, plaza: Rectangle?, dance: Dance) -> Bool {
+  if not spacing.is_enough(formation, dance.is_in_halves) { return false }
   if not dance.is_in_halves {
     return if plaza is some(area) { floor.can_fit(area, formation, dance.left) }
   }
@@ -117,7 +120,7 @@ spec fn is_true_of(
   plaza: Rectangle?,
   dance: Dance,
 ) -> Bool {
-  match routine.style {
+  spacing.measures(routine.crowding, formation, dance.is_in_halves) and match routine.style {
     :in_unison(looped) => not dance.is_in_halves
       and dance.left == dance.right
       and floor.measures(routine.fit, formation, plaza, dance.left)
@@ -215,7 +218,9 @@ pub fn Findings.of(sheet: Sheet) -> Findings {
 }
 
 fn Routine.has_room(self) -> Bool {
-  @fit.on_plaza is not :too_big(_) and @style is not :in_halves(:too_narrow(_, _), _)
+  @crowding.is_clear()
+    and @fit.on_plaza is not :too_big(_)
+    and @style is not :in_halves(:too_narrow(_, _), _)
 }
 
 fn measure_in_unison(
@@ -233,9 +238,17 @@ fn measure_in_unison(
   claim if succeeds { result.has_room() == has_room(formation, plaza, dance) }
 
   fit = Fit.of(phrase, formation, plaza)
-  if not phrase.summary.joins_up { return Routine { position, fit, style: :in_unison(none) } }
+  crowding = Crowding.of(formation, is_in_halves: false)
+  if not phrase.summary.joins_up {
+    return Routine { position, fit, crowding, style: :in_unison(none) }
+  }
 
-  Routine { position, fit, style: :in_unison(looping.outcome(phrase, fit, formation, plaza)) }
+  Routine {
+    position,
+    fit,
+    crowding,
+    style: :in_unison(looping.outcome(phrase, fit, formation, plaza)),
+  }
 }
 
 fn measure_in_halves(
@@ -254,6 +267,7 @@ fn measure_in_halves(
 
   both = phrase.halves
   fit = halves_floor.fit(both, formation, plaza)
+  crowding = Crowding.of(formation, is_in_halves: true)
   looped = if both.joins_up() { some(looping.outcome_in_halves(both)) } else { none }
-  Routine { position, fit, style: :in_halves(Aisle.of(phrase, formation), looped) }
+  Routine { position, fit, crowding, style: :in_halves(Aisle.of(phrase, formation), looped) }
 }

@@ -21,6 +21,9 @@ pub data Formation {
 
 pub fn Formation.aisle_at_start(self) -> Length { @aisle else @spacing.width }
 
+// The closest that two dancers may be. Even with no margin, they can't share a spot.
+pub fn Formation.least_gap(self) -> Int { max(2 * @margin, 1) }
+
 // An area, and where the group starts in it: the longest row's left end is so far from the left
 // edge, and the front row so far from the front edge.
 pub data Floor { area: Rectangle, from_left: Length, from_front: Length }

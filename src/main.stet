@@ -1,7 +1,7 @@
 // plaza FILE
 //
-// Exits with 0 if the routines pass, with 1 for a wrong foot, too little ground or too narrow an
-// aisle, with 2 if the file can't be read or understood, and with 3 if the report was lost.
+// Exits with 0 if the routines pass, with 1 for a wrong foot, too little ground or dancers who come
+// too close, with 2 if the file can't be read or understood, and with 3 if the report was lost.
 import cli
 import io
 import system

@@ -120,6 +120,18 @@ test "an aisle that's a centimetre too narrow exits with 1, even with no plaza" 
   })
 }
 
+test "spacing that's a centimetre too close exits with 1, even with no plaza" with scenarios {
+  with_tool(() => {
+    (margin, gap) = each((50, 100), (1, 2), (0, 1))
+    (across, behind) = each((gap, gap), (gap - 1, gap), (gap, gap - 1))
+    settings = "rows 3, 2\nmargin {margin}cm\naisle 2m\nspacing {across}cm by {behind}cm"
+    found = run_command("-", input: "{settings}\nroutine a = {each("", "split")} hold")
+    expect found.exit_code == if across == behind { 0 } else { 1 }
+    expect found.stdout.contains("TOO CLOSE between neighbours:") == (across < gap)
+    expect found.stdout.contains("TOO CLOSE between rows:") == (behind < gap)
+  })
+}
+
 test "one fault fails the file, whether it comes first, in the middle or last" with scenarios {
   with_tool(() => {
     var lines: List<Text> = ["routine a = hold", "routine b = hold"]

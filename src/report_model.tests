@@ -68,6 +68,28 @@ fn needs(moves: [Plain], group: Group, in_halves: Bool = false) -> Needs {
   }
 }
 
+fn Group.least_gap(self) -> Int {
+  if @margin == 0 { 1 } else { 2 * @margin }
+}
+
+// What's too close, in the report's words.
+fn too_close(group: Group, in_halves: Bool) -> List<Text> {
+  var between = List<Text>()
+  side_by_side = group.rows.map(dancers => if in_halves { (dancers + 1) / 2 } else { dancers })
+  if side_by_side.any(dancers => dancers > 1) and group.across < group.least_gap() {
+    between.push("between neighbours")
+  }
+
+  if group.rows.size > 1 and group.behind < group.least_gap() { between.push("between rows") }
+  between
+}
+
+fn spacing(group: Group, in_halves: Bool) -> Text {
+  between = too_close(group, in_halves)
+  if between.is_empty() { return "" }
+  "Spacing TOO CLOSE {between.join(" and ")}: it must be {decimal(group.least_gap())} m or more\n"
+}
+
 fn Area.fits(self, plaza: Area) -> Bool { @width <= plaza.width and @depth <= plaza.depth }
 
 fn Area.text(self) -> Text { "{decimal(@width)} m by {decimal(@depth)} m" }
@@ -249,6 +271,7 @@ fn section(name: Str, routine: Piece, group: Group, plaza: Area?) -> Text {
   "\nRoutine {name}, for {if group.rows.size == 1 { "a row" } else { "rows" }} of {rows}"
     + (if routine.has_split { ", in halves\n" } else { "\n" })
     + "Floor {least.area.text()} ({covered} m²), with {decimal(group.margin)} m clear around each dancer\n"
+    + spacing(group, routine.has_split)
     + on_plaza(least, plaza, group.slab)
     + if routine.has_split {
       aisle(moves, group) + looped_in_halves(moves)
@@ -271,8 +294,8 @@ fn some_group(edit author: Author, edit file: Text) -> Group {
   }
 
   if author.rng.below(2) > 0 {
-    group.across = author.pick([0, 102, 200])
-    group.behind = author.pick([0, 75, 200])
+    group.across = author.pick([0, 1, 66, 99, 100, 102, 200])
+    group.behind = author.pick([0, 1, 66, 75, 99, 100, 200])
     file.add("spacing {author.length(group.across)} by {author.length(group.behind)}\n")
   }
 
@@ -351,6 +374,7 @@ fn some_case(seed: u64, may_split: Bool = false, has_slabs: Bool = false) -> Cas
     if not is_routine { continue }
 
     sections.add(section(name, phrase, group, plaza))
+    if not too_close(group, phrase.has_split).is_empty() { passes = false }
     if plaza is some(ground)
         and not needs(phrase.moves, group, phrase.has_split).area.fits(ground) {
       passes = false
@@ -386,10 +410,31 @@ test "the first 300 samples agree, and have every kind of finding among them" {
   }
 
   kinds = [
-    "Every join is", "What comes next", "Going round again", "either", " around ", "Plaza fits",
-    "0.01 m too wide", "0.01 m too deep", "too wide and", "the other way", "floor's front edge",
-    "doesn't join", "no more floor", "every 2 times", "every 4 times", "which fits",
-    "which doesn't fit", "room for 1 time,", "room for 2 times", "either, then", "then either",
+    "Every join is",
+    "What comes next",
+    "Going round again",
+    "either",
+    " around ",
+    "Plaza fits",
+    "0.01 m too wide",
+    "0.01 m too deep",
+    "too wide and",
+    "the other way",
+    "floor's front edge",
+    "doesn't join",
+    "no more floor",
+    "every 2 times",
+    "every 4 times",
+    "which fits",
+    "which doesn't fit",
+    "room for 1 time,",
+    "room for 2 times",
+    "either, then",
+    "then either",
+    "CLOSE between neighbours:",
+    "CLOSE between rows:",
+    "and between rows:",
+    "be 0.01 m or more",
   ]
   expect kinds.filter(kind => not reports.contains(kind)) == []
 }
@@ -423,6 +468,8 @@ test "the first 300 samples with halves agree, and have every kind of finding am
     "0.01 m too wide",
     "0.01 m too deep",
     "drifts",
+    "CLOSE between neighbours:",
+    "CLOSE between rows:",
   ]
   expect kinds.filter(kind => not reports.contains(kind)) == []
 

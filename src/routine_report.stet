@@ -5,18 +5,31 @@ import ./floor { Fit, Floor, Formation, Rectangle }
 import ./looping { Outcome, OutcomeInHalves, Room }
 import ./moves { Foot, Length }
 import ./slabs { Slab }
+import ./spacing { Crowding }
 import ./wording { metres }
 
 pub fn write(name: Str, routine: Routine, formation: Formation) -> Text {
   in_halves = if routine.style is :in_halves(_, _) { ", in halves" } else { "" }
   "Routine {name}, for {rows(formation)}{in_halves}\n"
     + floor_line(routine.fit.least.area, formation.margin)
+    + spacing_line(routine.crowding, formation.least_gap())
     + plaza_lines(routine.fit, formation.slab)
     + match routine.style {
       :in_unison(outcome) => outcome.map(found => looped(found, formation.slab)) else ""
       :in_halves(width, outcome) =>
         aisle_line(width) + (outcome.map(found => looped_in_halves(found)) else "")
     }
+}
+
+fn spacing_line(crowding: Crowding, least_gap: Int) -> Text {
+  between: Str = match (crowding.between_neighbours, crowding.between_rows) {
+    (true, true) => "neighbours and between rows"
+    (true, false) => "neighbours"
+    (false, true) => "rows"
+    (false, false) => return ""
+  }
+
+  line("Spacing", "TOO CLOSE between {between}: it must be {metres(least_gap)} or more")
 }
 
 fn plaza_lines(fit: Fit, slab: Slab?) -> Text {
