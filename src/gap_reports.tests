@@ -60,3 +60,38 @@ test "two in a row are neighbours in unison, but not in halves" {
     """
   expect report.check(input) == Report { text, has_passed: false }
 }
+
+test "with no margin, the halves still may not meet on one spot" {
+  input = """
+    rows 3, 2
+    margin 0m
+    spacing 1cm by 0cm
+    aisle 1m
+    routine meet = split (step R right, step L left)
+    """
+  text = """
+    phrase             beats  travel  turn  ground        free foot          joins
+    meet (left half)       2  none    none  0.5 m by 0 m  right, then right  ok
+    meet (right half)      2  none    none  0.5 m by 0 m  left, then left    ok
+
+    Every join is on the free foot.
+
+    Routine meet, for rows of 3, 2, in halves
+      Floor   1.01 m by 0 m (0 m²), with 0 m clear around each dancer
+      Spacing TOO CLOSE between rows: it must be 0.01 m or more
+      Start   front row 0 m from the floor's front edge
+              longest row's left end 0 m from its left edge
+      Aisle   TOO NARROW after beat 1: it must start at 1.01 m or more
+      Looped  joins up, and ends where it began, so it needs no more floor
+
+    """
+  expect report.check(input) == Report { text, has_passed: false }
+}
+
+test "with no margin, a centimetre of aisle is enough" {
+  routine = "routine a = split step R right"
+  met = report.check("rows 2\nmargin 0m\naisle 1m\n{routine}")
+  expect not met.has_passed
+  expect met.text.contains("  Aisle   TOO NARROW after beat 1: it must start at 1.01 m or more\n")
+  expect report.check("rows 2\nmargin 0m\naisle 1.01m\n{routine}").has_passed
+}
