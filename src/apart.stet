@@ -37,6 +37,19 @@ pub spec fn within(half: Half, formation: Formation, so_far: [Move]) -> Bool {
   }
 }
 
+// Everyone in the right half is at least the least gap to the right of everyone in the left half,
+// whatever rows they're in. So they can't have passed each other on the way there.
+pub spec fn across_the_aisle(formation: Formation, left: [Move], right: [Move]) -> Bool {
+  every one: Dancer {
+    every other: Dancer {
+      if is_in_half(one, :left, formation) and is_in_half(other, :right, formation) {
+        across(formation, :right, other.place, right) - across(formation, :left, one.place, left)
+          >= least_gap(formation)
+      }
+    }
+  }
+}
+
 spec fn is_in_rows(dancer: Dancer, formation: Formation) -> Bool {
   0 <= dancer.place < (formation.rows.get(dancer.row) else 0)
 }

@@ -90,6 +90,7 @@ pub proof fn nobody_comes_too_close(sheet: Sheet, at: Int, made: Int) {
   claim if dance.is_in_halves {
     apart.within(:left, sheet.formation, dance.left[..made])
       and apart.within(:right, sheet.formation, dance.right[..made])
+      and apart.across_the_aisle(sheet.formation, dance.left[..made], dance.right[..made])
   }
 }
 
