@@ -20,12 +20,13 @@ These were decided without the owner.
    the routine, from the start that's given.
 5. I'm told that a routine fits the plaza when it does, and only then. It does from the start that's
    given.
-6. I'm told that the aisle is wide enough just when it is, all through the routine. It has to be at
-   least twice the margin.
+6. I'm told that the aisle is wide enough just when it is, all through the routine. It needs the least
+   gap, which is twice the margin, and never under 1 cm.
 7. A long song is checked as quickly as a short one, since repeats are never stepped through. That
    includes finding where the aisle gets too narrow.
 8. A file passes only if every phrase joins up for both halves, every routine fits and has enough
    spacing, and every aisle is wide enough, and it always does then.
+9. In a file that passes, no two dancers ever come closer than the least gap.
 
 ## Other rules
 - A wrong join is listed once, in the phrase where it's written, and at the beat where it first

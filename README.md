@@ -132,7 +132,7 @@ Each half gets a line in the table, and the floor covers them both:
 Each row divides in two, and an odd dancer goes to the left half, so some row has to have two
 dancers. Rows aren't centred. Each half's innermost dancers line up front to back, and the aisle is
 the distance across from the left half's line to the right half's, which is negative if they cross.
-If it's ever less than twice the margin, the file fails, even with no plaza. With `aisle 3m` above:
+If it's ever less than the least gap, the file fails, even with no plaza. With `aisle 3m` above:
 
     Aisle   TOO NARROW after beat 3: it must start at 4 m or more
 
@@ -182,10 +182,12 @@ a written phrase means.
   every dancer and her margin, and no narrower or shallower floor would.
 - **The spacing.** It's found to be too close between neighbours, or between rows, just when they
   count and it's less than the least gap.
-- **The aisle.** It's found to be wide enough just if it's always at least twice the margin. Then
+- **The aisle.** It's found to be wide enough just if it's never less than the least gap. Then
   its narrowest width is exact, and no dancer's margin ever overlaps that of one from the other
   half. Otherwise the beat is the first at which it's too narrow, and the width that it must start
   at is the least that serves the whole routine.
+- **Keeping apart.** In a file that passes, no two dancers are ever closer than the least gap in any
+  routine, danced once as it's written.
 - **The plaza.** A routine is found to fit just if some start keeps every dancer and her margin on
   the plaza, with the rows running along its width. The start that's given does so, with slabs or
   without. Without them, it centres the floor to within a centimetre.

@@ -1,4 +1,5 @@
 // Checks that the halves keep clear of each other, all through a routine.
+import ./apart
 import ./course { Course }
 import ./dancing
 import ./floor { Formation }
@@ -21,13 +22,13 @@ spec fn stays_at_least(least: Int, start: Int, left: [Move], right: [Move]) -> B
 }
 
 pub spec fn is_wide_enough(formation: Formation, left: [Move], right: [Move]) -> Bool {
-  stays_at_least(2 * formation.margin, starting_aisle(formation), left, right)
+  stays_at_least(apart.least_gap(formation), starting_aisle(formation), left, right)
 }
 
 // All that `aisle` says is true of this group, when its halves dance these moves.
 pub spec fn measures(aisle: Aisle, formation: Formation, left: [Move], right: [Move]) -> Bool {
   start = starting_aisle(formation)
-  least = 2 * formation.margin
+  least = apart.least_gap(formation)
   (aisle is :wide_enough(_, _)) == is_wide_enough(formation, left, right) and match aisle {
     :wide_enough(at_start, narrowest) => at_start == start
       and stays_at_least(narrowest, start, left, right)
@@ -75,7 +76,7 @@ pub fn Aisle.of(routine: Course, formation: Formation) -> Aisle {
   claim measures(result, formation, routine.left(), routine.right())
 
   start = formation.aisle_at_start()
-  least = 2 * formation.margin
+  least = formation.least_gap()
   closing = routine.reach(inward)
   proof closing_decides(routine.left(), routine.right(), start - closing + 1, start)
   if start - closing >= least { return :wide_enough(start, start - closing) }

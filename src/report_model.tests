@@ -243,9 +243,9 @@ fn narrowest(moves: [Plain], at_start: Int) -> Int {
 
 fn aisle(moves: [Plain], group: Group) -> Text {
   at_start = group.aisle else group.across
-  made = widths(moves, at_start).find_where(width => width < 2 * group.margin)
+  made = widths(moves, at_start).find_where(width => width < group.least_gap())
     else return "Aisle {decimal(at_start)} m at the start, {decimal(narrowest(moves, at_start))} m at its narrowest\n"
-  needed = 2 * group.margin - narrowest(moves, 0)
+  needed = group.least_gap() - narrowest(moves, 0)
   "Aisle TOO NARROW after beat {decimal(beats(moves[..made]))}: it must start at {decimal(needed)} m or more\n"
 }
 
@@ -313,7 +313,7 @@ fn some_aisle(edit author: Author, group: Group, edit file: Text) -> Int? {
   if author.rng.below(4) == 0 { return none }
 
   at = author.rng.below(author.phrases.size)
-  needed = 2 * group.margin - narrowest(author.phrases[at].moves, 0)
+  needed = group.least_gap() - narrowest(author.phrases[at].moves, 0)
   width = max(needed + author.pick([-100, -25, -1, 0, 1, 200]), 0)
   file.add("aisle {author.length(width)}\n")
   width
@@ -381,7 +381,7 @@ fn some_case(seed: u64, may_split: Bool = false, has_slabs: Bool = false) -> Cas
     }
 
     if phrase.has_split
-        and narrowest(phrase.moves, group.aisle else group.across) < 2 * group.margin {
+        and narrowest(phrase.moves, group.aisle else group.across) < group.least_gap() {
       passes = false
     }
   }
