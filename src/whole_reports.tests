@@ -264,3 +264,45 @@ test "a routine's name may begin with routine, and one row needs no depth" {
     """
   expect report.check(input) == Report { text, has_passed: true }
 }
+
+test "a wrong join names the foot that is used, after every mirror and split around it" {
+  input = """
+    rows 2
+    one = mirror (step L, step L)
+    two = mirror mirror repeat 2 step L
+    three = mirror (step R, split step L)
+    four = split (step R, split step L)
+    five = split (step L, step L)
+    routine show = mirror one
+    """
+  text = """
+    phrase              beats  travel  turn  ground      free foot          joins
+    one                     2  none    none  0 m by 0 m  right, then left   WRONG
+    two                     2  none    none  0 m by 0 m  left, then right   WRONG
+    three (left half)       2  none    none  0 m by 0 m  left, then left    ok
+    three (right half)      2  none    none  0 m by 0 m  left, then right   WRONG
+    four (left half)        2  none    none  0 m by 0 m  right, then right  ok
+    four (right half)       2  none    none  0 m by 0 m  left, then right   WRONG
+    five (left half)        2  none    none  0 m by 0 m  left, then right   WRONG
+    five (right half)       2  none    none  0 m by 0 m  right, then left   WRONG
+    show                    2  none    none  0 m by 0 m  left, then right   WRONG
+
+    WRONG FOOT in one, after beat 1 (line 2, column 23).
+      What comes next needs the right foot, which bears the weight.
+    WRONG FOOT in two, after beat 1 (line 3, column 21).
+      Going round again needs the left foot, which bears the weight.
+    WRONG FOOT in three (right half), after beat 1 (line 4, column 25).
+      What comes next needs the left foot, which bears the weight.
+    WRONG FOOT in four (right half), after beat 1 (line 5, column 23).
+      What comes next needs the left foot, which bears the weight.
+    WRONG FOOT in five, after beat 1 (line 6, column 23).
+      What comes next needs the left foot, which bears the weight.
+
+    Routine show, for a row of 2
+      Floor   2.5 m by 1 m (3 m²), with 0.5 m clear around each dancer
+      Start   front row 0.5 m from the floor's front edge
+              longest row's left end 0.5 m from its left edge
+
+    """
+  expect report.check(input) == Report { text, has_passed: false }
+}
