@@ -92,12 +92,13 @@ pub fn Score.of(bodies: [Part]) -> Score {
     }
   }
 
-  // Nobody is sent to a beat where nothing is wrong.
+  // Nobody is sent to a beat where nothing is wrong, or told of a foot that isn't bearing the
+  // weight there.
   claim if succeeds {
     every half: Half {
       every at, joins in result.wrong_joins {
         every clash in as_clashes(joins, half) {
-          written_laws.stumbles_after(result.phrases[at].of(half).dance, clash.beats)
+          written_laws.stumbles_after(result.phrases[at].of(half).dance, clash.beats, clash.foot)
         }
       }
     }

@@ -1,26 +1,31 @@
 // Checks written.clashes_in against the dance itself, so that a slip in that definition can't send
-// the leader to a beat where nothing is wrong, or leave her with nothing to look for.
-import ./dancing { beats, clashes, is_danceable }
+// the leader to a beat where nothing is wrong, name the other foot, or leave her with nothing to
+// look for.
+import ./dancing { beats, first_foot_used, is_danceable, weight_after }
 import ./dancing_laws
-import ./moves { Half, Move }
+import ./moves { Foot, Half, Move }
 import ./score { Part }
 import ./written { clashes_among, clashes_in, moves_of }
 
-// After so many beats of this dance, the next foot that's used bears the weight.
-pub spec fn stumbles_after(dance: [Move], count: Int) -> Bool {
-  any made in 0..=dance.size { stumbles_at(dance, made, count) }
+// After so many beats of this dance, this foot bears the weight, and is the next to be used.
+pub spec fn stumbles_after(dance: [Move], count: Int, foot: Foot) -> Bool {
+  any made in 0..=dance.size { stumbles_at(dance, made, count, foot) }
 }
 
-spec fn stumbles_at(dance: [Move], made: Int, count: Int) -> Bool {
+spec fn stumbles_at(dance: [Move], made: Int, count: Int, foot: Foot) -> Bool {
   0 <= made <= dance.size
     and beats(dance[..made]) == count
-    and clashes(dance[..made], dance[made..])
+    and clashes_on(foot, dance[..made], dance[made..])
 }
 
-// Whoever dances the part up to a wrong join's beat does find herself on the wrong foot.
+spec fn clashes_on(foot: Foot, first: [Move], next: [Move]) -> Bool {
+  weight_after(first) == foot and first_foot_used(next) == foot
+}
+
+// Whoever dances the part up to a wrong join's beat does find herself on the foot that it names.
 pub proof fn every_clash_is_real(part: Part, earlier: [[Move]], half: Half, start: Int) {
   claim every clash in clashes_in(part, earlier, half, start) {
-    stumbles_after(moves_of(part, earlier, half), clash.beats - start)
+    stumbles_after(moves_of(part, earlier, half), clash.beats - start, clash.foot)
   }
 
   match part.shape {
@@ -29,9 +34,13 @@ pub proof fn every_clash_is_real(part: Part, earlier: [[Move]], half: Half, star
     :mirror(inner) | :split(inner) => {
       every_clash_is_real(inner, earlier, half, start)
       prove every clash in clashes_in(inner, earlier, half, start) {
-        stumbles_after(moves_of(part, earlier, half), clash.beats - start)
+        stumbles_after(
+          dancing.mirrored(moves_of(inner, earlier, half)),
+          clash.beats - start,
+          dancing.opposite(clash.foot),
+        )
       } by {
-        stumble_in_mirror(moves_of(inner, earlier, half), clash.beats - start)
+        stumble_in_mirror(moves_of(inner, earlier, half), clash.beats - start, clash.foot)
       }
     }
     :repeat(times, inner) => {
@@ -39,7 +48,8 @@ pub proof fn every_clash_is_real(part: Part, earlier: [[Move]], half: Half, star
       rest = dancing.repeated(once, times - 1)
       every_clash_is_real(inner, earlier, half, start)
       dancing_laws.repeats_add_up(once, 1, times - 1)
-      stumbles_of_join(once, rest)
+      stumbles_of_join(once, rest, :left)
+      stumbles_of_join(once, rest, :right)
       if times > 1 {
         dancing_laws.feet_of_join(once, dancing.repeated(once, times - 2))
       }
@@ -49,7 +59,11 @@ pub proof fn every_clash_is_real(part: Part, earlier: [[Move]], half: Half, star
 
 proof fn real_in_sequence(parts: [Part], earlier: [[Move]], half: Half, start: Int) {
   claim every clash in clashes_among(parts, earlier, half, start) {
-    stumbles_after(parts.flat_map(part => moves_of(part, earlier, half)), clash.beats - start)
+    stumbles_after(
+      parts.flat_map(part => moves_of(part, earlier, half)),
+      clash.beats - start,
+      clash.foot,
+    )
   }
 
   if parts.size > 0 {
@@ -57,49 +71,56 @@ proof fn real_in_sequence(parts: [Part], earlier: [[Move]], half: Half, start: I
     before = parts[..parts.size - 1].flat_map(part => moves_of(part, earlier, half))
     real_in_sequence(parts[..parts.size - 1], earlier, half, start)
     every_clash_is_real(last, earlier, half, start + beats(before))
-    stumbles_of_join(before, moves_of(last, earlier, half))
+    stumbles_of_join(before, moves_of(last, earlier, half), :left)
+    stumbles_of_join(before, moves_of(last, earlier, half), :right)
   }
 }
 
-proof fn stumbles_of_join(first: [Move], next: [Move]) {
+proof fn stumbles_of_join(first: [Move], next: [Move], foot: Foot) {
   spec whole = first + next
   claim every made in 0..=first.size {
-    if clashes(first[..made], first[made..]) { stumbles_after(whole, beats(first[..made])) }
-  }
-
-  claim every made in 0..=next.size {
-    if clashes(next[..made], next[made..]) {
-      stumbles_after(whole, beats(first) + beats(next[..made]))
+    if clashes_on(foot, first[..made], first[made..]) {
+      stumbles_after(whole, beats(first[..made]), foot)
     }
   }
 
-  claim if clashes(first, next) { stumbles_after(whole, beats(first)) }
+  claim every made in 0..=next.size {
+    if clashes_on(foot, next[..made], next[made..]) {
+      stumbles_after(whole, beats(first) + beats(next[..made]), foot)
+    }
+  }
+
+  claim if clashes_on(foot, first, next) { stumbles_after(whole, beats(first), foot) }
 
   prove every made in 0..=first.size {
-    if clashes(first[..made], first[made..]) { stumbles_at(whole, made, beats(first[..made])) }
+    if clashes_on(foot, first[..made], first[made..]) {
+      stumbles_at(whole, made, beats(first[..made]), foot)
+    }
   } by {
     dancing_laws.feet_of_join(first[made..], next)
   }
 
   prove every made in 0..=next.size {
-    if clashes(next[..made], next[made..]) {
-      stumbles_at(whole, first.size + made, beats(first) + beats(next[..made]))
+    if clashes_on(foot, next[..made], next[made..]) {
+      stumbles_at(whole, first.size + made, beats(first) + beats(next[..made]), foot)
     }
   } by {
     dancing_laws.feet_of_join(first, next[..made])
   }
 
-  prove if clashes(first, next) { stumbles_at(whole, first.size, beats(first)) }
+  prove if clashes_on(foot, first, next) { stumbles_at(whole, first.size, beats(first), foot) }
 }
 
-proof fn stumble_in_mirror(dance: [Move], count: Int) {
-  require stumbles_after(dance, count)
+proof fn stumble_in_mirror(dance: [Move], count: Int, foot: Foot) {
+  require stumbles_after(dance, count, foot)
 
   spec image = dancing.mirrored(dance)
-  claim stumbles_after(image, count)
+  claim stumbles_after(image, count, dancing.opposite(foot))
 
   prove every made in 0..=dance.size {
-    if stumbles_at(dance, made, count) { stumbles_at(image, made, count) }
+    if stumbles_at(dance, made, count, foot) {
+      stumbles_at(image, made, count, dancing.opposite(foot))
+    }
   } by {
     dancing_laws.mirror_image(dance[..made])
     dancing_laws.mirror_image(dance[made..])
