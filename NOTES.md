@@ -27,13 +27,14 @@ These were decided without the owner.
 8. A file passes only if every phrase joins up for both halves, every routine fits and has enough
    spacing, and every aisle is wide enough, and it always does then.
 9. In a file that passes, no two dancers ever come closer than the least gap.
+10. The foot named in a wrong join is the one that really bears the weight, in dancing the phrase
+    where it's listed.
 
 ## Other rules
 - A wrong join is listed once, in the phrase where it's written, and at the beat where it first
   comes. Phrases that use that phrase are marked WRONG too, for the halves that stumble.
 - A join that's wrong for just one half names that half. One that's wrong for both is listed once,
-  with the left half's foot. Inside a `split` or a `mirror`, the foot is named as it is before that
-  swap.
+  with the left half's foot.
 - Wrong joins are listed phrase by phrase, and within a phrase in the order of their beats.
 - A wrong join in any phrase gives exit code 1, even if no routine uses that phrase.
 - A routine with a wrong join, in either half, still gets its floor and its aisle, but no "Looped"

@@ -55,6 +55,9 @@ With `vine` in place of `mirror vine`, the report has two wrong joins, of which 
     WRONG FOOT in wall, after beat 4 (line 10, column 14).
       What comes next needs the right foot, which bears the weight.
 
+That's the foot that the dancers use in that phrase, after every `mirror` and `split` around the
+join. The beat is where the parts meet, even if a pause follows.
+
 ## Writing routines
 Settings come first, and each may be left out. Lengths are in `m` or `cm`.
 
@@ -174,10 +177,9 @@ a written phrase means.
   and a mirror may come in either order. A phrase is found to be in halves just if it has a `split`,
   directly or through a name.
 - **Wrong joins.** A phrase lists just the wrong joins that are written in it, each with its half,
-  place, beat and foot. If that half dances up to that beat, the next foot that it uses does bear
-  the weight. If a half can't dance a phrase, a wrong join is listed there, or the phrase names
-  another that it can't dance. Inside a `mirror` or a `split`, the foot is named as it is before
-  that swap, so the dancers may use the other one.
+  place, beat and foot. If that half dances the phrase up to that beat, that foot does bear the
+  weight, and is the next that it uses. If a half can't dance a phrase, a wrong join is listed
+  there, or the phrase names another that it can't dance.
 - **The floor.** Every routine gets one, for the file's own rows, in unison or in halves. It holds
   every dancer and her margin, and no narrower or shallower floor would.
 - **The spacing.** It's found to be too close between neighbours, or between rows, just when they

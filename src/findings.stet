@@ -154,6 +154,7 @@ pub fn Findings.of(sheet: Sheet) -> Findings {
               written.dances(bodies(sheet)[..at], half),
               half,
               0,
+              false,
             )
           }
       }

@@ -190,15 +190,19 @@ fn Author.repeat(edit self, once: Piece) -> Piece {
 }
 
 fn mirrored(inner: Piece) -> Piece {
-  Piece { ..wrapped("mirror ", inner, ""), moves: inner.moves.map(move => image(move)) }
+  var whole = wrapped("mirror ", inner, "")
+  whole.moves = inner.moves.map(move => image(move))
+  whole.faults =
+    whole.faults.map(fault => Fault { ..fault, left: -fault.left, right: -fault.right })
+  whole
 }
 
 fn split(inner: Piece) -> Piece {
-  Piece {
-    ..wrapped("split ", inner, ""),
-    moves: inner.moves.map(move => Plain { ..move, is_split: not move.is_split }),
-    has_split: true,
-  }
+  var whole = wrapped("split ", inner, "")
+  whole.moves = inner.moves.map(move => Plain { ..move, is_split: not move.is_split })
+  whole.faults = whole.faults.map(fault => Fault { ..fault, right: -fault.right })
+  whole.has_split = true
+  whole
 }
 
 fn wrapped(before: Str, inner: Piece, after: Str) -> Piece {

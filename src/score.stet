@@ -27,8 +27,8 @@ pub type Phrase { pub readonly summary: Summary, pub readonly dance: ProofOnly<L
   claim describes(@summary, @dance)
 
 // `left` and `right` are the feet that those halves need, and have their weight on. There's none
-// for a half that gets through the join. A foot is named as it is there, before any mirror or split
-// around it. `beats` is how far into the phrase the join first comes.
+// for a half that gets through the join. A foot is the one that's used in dancing the whole phrase,
+// after every mirror and split around the join. `beats` is how far into the phrase it first comes.
 pub data WrongJoin { place: Place, beats: Int, left: Foot?, right: Foot?, is_repeat: Bool }
 
 pub data TooLargeAt { place: Place }
@@ -80,7 +80,7 @@ pub fn Score.of(bodies: [Part]) -> Score {
     every half: Half {
       every at, joins in result.wrong_joins {
         as_clashes(joins, half)
-          == written.clashes_in(bodies[at], written.dances(bodies[..at], half), half, 0)
+          == written.clashes_in(bodies[at], written.dances(bodies[..at], half), half, 0, false)
       }
     }
   }
@@ -128,21 +128,34 @@ pub fn Score.of(bodies: [Part]) -> Score {
     invariant dances_of(phrases, :right) == written.dances(bodies[..at], :right)
     invariant splits_of(phrases) == written.in_halves(bodies[..at])
 
-    proof written_laws.every_clash_is_real(body, dances_of(phrases, :left), :left, 0)
-    proof written_laws.every_clash_is_real(body, dances_of(phrases, :right), :right, 0)
-    proof written_laws.no_stumble_is_missed(body, dances_of(phrases, :left), :left, 0)
-    proof written_laws.no_stumble_is_missed(body, dances_of(phrases, :right), :right, 0)
+    proof written_laws.every_clash_is_real(body, dances_of(phrases, :left), :left, 0, false)
+    proof written_laws.every_clash_is_real(body, dances_of(phrases, :right), :right, 0, false)
+    proof written_laws.no_stumble_is_missed(body, dances_of(phrases, :left), :left, 0, false)
+    proof written_laws.no_stumble_is_missed(body, dances_of(phrases, :right), :right, 0, false)
     var wrong = List<WrongJoin>()
-    phrases.push(summarize(body, phrases, 0, edit wrong))
+    phrases.push(summarize(body, phrases, 0, Swaps {}, edit wrong))
     wrong_joins.push(wrong)
   }
 
   Score { phrases, wrong_joins }
 }
 
+// Whether the mirrors and splits around a part swap each half's feet.
+data Swaps { left: Bool = false, right: Bool = false }
+
+fn Swaps.mirrored(self) -> Swaps { Swaps { left: not @left, right: not @right } }
+
+fn Swaps.split(self) -> Swaps { Swaps { ..self, right: not @right } }
+
 // Summarizes a part that begins `start` beats into its phrase, and lists the wrong joins that are
 // written in it. Those inside a phrase that it names aren't listed again.
-fn summarize(part: Part, earlier: [Halves], start: Int, edit wrong: List<WrongJoin>) -> Halves {
+fn summarize(
+  part: Part,
+  earlier: [Halves],
+  start: Int,
+  swaps: Swaps,
+  edit wrong: List<WrongJoin>,
+) -> Halves {
   spec lefts = dances_of(earlier, :left)
   spec rights = dances_of(earlier, :right)
   claim succeeds
@@ -155,15 +168,18 @@ fn summarize(part: Part, earlier: [Halves], start: Int, edit wrong: List<WrongJo
 
   claim if succeeds {
     as_clashes(wrong, :left)
-      == as_clashes(old wrong, :left) + written.clashes_in(part, lefts, :left, start)
+      == as_clashes(old wrong, :left) + written.clashes_in(part, lefts, :left, start, swaps.left)
   }
 
   claim if succeeds {
     as_clashes(wrong, :right)
-      == as_clashes(old wrong, :right) + written.clashes_in(part, rights, :right, start)
+      == as_clashes(old wrong, :right)
+        + written.clashes_in(part, rights, :right, start, swaps.right)
   }
 
-  claim if succeeds and not result.has_split { count_uneven(wrong) == count_uneven(old wrong) }
+  claim if succeeds and not result.has_split and swaps.left == swaps.right {
+    count_uneven(wrong) == count_uneven(old wrong)
+  }
 
   // Nothing is listed for a part that can be danced.
   claim if succeeds and result.joins_up() { wrong.size == old wrong.size }
@@ -186,14 +202,17 @@ fn summarize(part: Part, earlier: [Halves], start: Int, edit wrong: List<WrongJo
         invariant done.right.dance
           == parts[..at].flat_map(each_part => written.moves_of(each_part, rights, :right))
         invariant as_clashes(wrong, :left)
-          == as_clashes(old wrong, :left) + written.clashes_among(parts[..at], lefts, :left, start)
+          == as_clashes(old wrong, :left)
+            + written.clashes_among(parts[..at], lefts, :left, start, swaps.left)
         invariant as_clashes(wrong, :right)
           == as_clashes(old wrong, :right)
-            + written.clashes_among(parts[..at], rights, :right, start)
-        invariant done.has_split or count_uneven(wrong) == count_uneven(old wrong)
+            + written.clashes_among(parts[..at], rights, :right, start, swaps.right)
+        invariant done.has_split
+          or swaps.left != swaps.right
+          or count_uneven(wrong) == count_uneven(old wrong)
 
-        next = summarize(next_part, earlier, start + done.beats(), edit wrong)
-        if wrong_join(done, next, next_part.place, start, is_repeat: false) is some(join) {
+        next = summarize(next_part, earlier, start + done.beats(), swaps, edit wrong)
+        if wrong_join(done, next, next_part.place, start, swaps, is_repeat: false) is some(join) {
           wrong.push(join)
         }
 
@@ -204,11 +223,12 @@ fn summarize(part: Part, earlier: [Halves], start: Int, edit wrong: List<WrongJo
 
       done
     }
-    :mirror(inner) => summarize(inner, earlier, start, edit wrong).mirrored()
-    :split(inner) => summarize(inner, earlier, start, edit wrong).split()
+    :mirror(inner) => summarize(inner, earlier, start, swaps.mirrored(), edit wrong).mirrored()
+    :split(inner) => summarize(inner, earlier, start, swaps.split(), edit wrong).split()
     :repeat(times, inner) => {
-      once = summarize(inner, earlier, start, edit wrong)
-      if times > 1 and wrong_join(once, once, part.place, start, is_repeat: true) is some(join) {
+      once = summarize(inner, earlier, start, swaps, edit wrong)
+      if times > 1
+          and wrong_join(once, once, part.place, start, swaps, is_repeat: true) is some(join) {
         wrong.push(join)
       }
 
@@ -224,13 +244,20 @@ fn wrong_join(
   next: Halves,
   place: Place,
   start: Int,
+  swaps: Swaps,
   is_repeat: Bool,
 ) -> WrongJoin? {
   left = first.left.summary.wrong_foot(next.left.summary)
   right = first.right.summary.wrong_foot(next.right.summary)
   if left is none and right is none { return none }
 
-  WrongJoin { place, beats: start + first.beats(), left, right, is_repeat }
+  WrongJoin {
+    place,
+    beats: start + first.beats(),
+    left: if swaps.left { left?.other() } else { left },
+    right: if swaps.right { right?.other() } else { right },
+    is_repeat,
+  }
 }
 
 // If a sequence can be counted, so can all that's danced up to the end of one of its parts.

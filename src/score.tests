@@ -8,7 +8,7 @@ fn step(column: Int, foot: Foot) -> Part {
 
 fn wrong_joins(part: Part, earlier: [Halves] = []) -> List<WrongJoin> {
   var wrong = List<WrongJoin>()
-  _ = summarize(part, earlier, 0, edit wrong)
+  _ = summarize(part, earlier, 0, Swaps {}, edit wrong)
   wrong
 }
 
@@ -27,11 +27,11 @@ test "a repeat that can't follow itself is listed once, and a single time is fin
   expect wrong_joins(at(1, :repeat(1, step(2, :left)))) == []
 }
 
-test "a wrong join in a mirror or a repeat counts the beats before it, and keeps its foot" {
+test "a wrong join in a mirror or a repeat counts the beats before it, and a mirror swaps its foot" {
   limp = at(3, :sequence([step(4, :right), step(5, :right), step(6, :left)]))
-  shape = each(Shape.mirror(limp), :repeat(3, limp))
+  (shape, foot) = each((Shape.mirror(limp), Foot.left), (:repeat(3, limp), :right))
   pause = at(1, :move(Move { action: :hold, beats: 250 }))
-  expect wrong_joins(at(1, :sequence([pause, at(2, shape)]))) == [wrong_at(5, 350, :right)]
+  expect wrong_joins(at(1, :sequence([pause, at(2, shape)]))) == [wrong_at(5, 350, foot)]
 }
 
 test "a join can be wrong for just one half, or for each on its own foot" {
@@ -46,7 +46,7 @@ test "a join can be wrong for just one half, or for each on its own foot" {
 
 test "a phrase's wrong join isn't listed again where it's named" {
   var wrong = List<WrongJoin>()
-  limp = summarize(at(1, :repeat(2, step(2, :left))), [], 0, edit wrong)
+  limp = summarize(at(1, :repeat(2, step(2, :left))), [], 0, Swaps {}, edit wrong)
   expect wrong_joins(at(1, :sequence([at(1, :named(0)), at(2, :mirror(at(3, :named(0))))])), [limp])
     == []
 }

@@ -71,30 +71,44 @@ pub spec fn are_countable(bodies: [Part]) -> Bool {
 // A score.WrongJoin as one half finds it, with no limit on its beats.
 pub spec data Clash { place: Place, beats: Int, foot: Foot, is_repeat: Bool }
 
-// The wrong joins that are written in a part, which begins `start` beats into its phrase. A named
-// phrase keeps its own, and a repeat has only those of its first time round and of going round
-// again.
-pub spec fn clashes_in(part: Part, earlier: [[Move]], half: Half, start: Int) -> [Clash] {
+// The wrong joins that are written in a part, which begins `start` beats into its phrase.
+// `is_swapped` says whether the mirrors and splits around it there swap this half's feet. A named
+// phrase keeps its own joins, and a repeat has only those of its first time round and of going
+// round again.
+pub spec fn clashes_in(
+  part: Part,
+  earlier: [[Move]],
+  half: Half,
+  start: Int,
+  is_swapped: Bool,
+) -> [Clash] {
   match part.shape {
     :move(_) | :named(_) => []
-    :sequence(parts) => clashes_among(parts, earlier, half, start)
-    :mirror(inner) | :split(inner) => clashes_in(inner, earlier, half, start)
+    :sequence(parts) => clashes_among(parts, earlier, half, start, is_swapped)
+    :mirror(inner) => clashes_in(inner, earlier, half, start, not is_swapped)
+    :split(inner) => clashes_in(inner, earlier, half, start, is_swapped != (half == :right))
     :repeat(times, inner) => {
       once = moves_of(inner, earlier, half)
-      clashes_in(inner, earlier, half, start)
-        + if times > 1 { clash_at(part.place, once, once, start, true) } else { [] }
+      clashes_in(inner, earlier, half, start, is_swapped)
+        + if times > 1 { clash_at(part.place, once, once, start, is_swapped, true) } else { [] }
     }
   }
 }
 
-pub spec fn clashes_among(parts: [Part], earlier: [[Move]], half: Half, start: Int) -> [Clash] {
+pub spec fn clashes_among(
+  parts: [Part],
+  earlier: [[Move]],
+  half: Half,
+  start: Int,
+  is_swapped: Bool,
+) -> [Clash] {
   if parts.size == 0 { return [] }
   last = parts[parts.size - 1]
   others = parts[..parts.size - 1]
   before = others.flat_map(part => moves_of(part, earlier, half))
-  clashes_among(others, earlier, half, start)
-    + clashes_in(last, earlier, half, start + dancing.beats(before))
-    + clash_at(last.place, before, moves_of(last, earlier, half), start, false)
+  clashes_among(others, earlier, half, start, is_swapped)
+    + clashes_in(last, earlier, half, start + dancing.beats(before), is_swapped)
+    + clash_at(last.place, before, moves_of(last, earlier, half), start, is_swapped, false)
 }
 
 // The join of `first` to `next`, if it's wrong.
@@ -103,9 +117,21 @@ spec fn clash_at(
   first: [Move],
   next: [Move],
   start: Int,
+  is_swapped: Bool,
   is_repeat: Bool,
 ) -> [Clash] {
   foot = dancing.first_foot_used(next) else return []
   if dancing.weight_after(first) != foot { return [] }
-  [Clash { place, beats: start + dancing.beats(first), foot, is_repeat }]
+  [
+    Clash {
+      place,
+      beats: start + dancing.beats(first),
+      foot: swapped_if(is_swapped, foot),
+      is_repeat,
+    },
+  ]
+}
+
+pub spec fn swapped_if(is_swapped: Bool, foot: Foot) -> Foot {
+  if is_swapped { dancing.opposite(foot) } else { foot }
 }

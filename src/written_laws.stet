@@ -5,7 +5,7 @@ import ./dancing { beats, first_foot_used, is_danceable, weight_after }
 import ./dancing_laws
 import ./moves { Foot, Half, Move }
 import ./score { Part }
-import ./written { clashes_among, clashes_in, moves_of }
+import ./written { clashes_among, clashes_in, moves_of, swapped_if }
 
 // After so many beats of this dance, this foot bears the weight, and is the next to be used.
 pub spec fn stumbles_after(dance: [Move], count: Int, foot: Foot) -> Bool {
@@ -22,31 +22,47 @@ spec fn clashes_on(foot: Foot, first: [Move], next: [Move]) -> Bool {
   weight_after(first) == foot and first_foot_used(next) == foot
 }
 
-// Whoever dances the part up to a wrong join's beat does find herself on the foot that it names.
-pub proof fn every_clash_is_real(part: Part, earlier: [[Move]], half: Half, start: Int) {
-  claim every clash in clashes_in(part, earlier, half, start) {
-    stumbles_after(moves_of(part, earlier, half), clash.beats - start, clash.foot)
+// Whoever dances the part up to a wrong join's beat does find herself on the foot that it names,
+// or on the other if what's around the part swaps them.
+pub proof fn every_clash_is_real(
+  part: Part,
+  earlier: [[Move]],
+  half: Half,
+  start: Int,
+  is_swapped: Bool,
+) {
+  claim every clash in clashes_in(part, earlier, half, start, is_swapped) {
+    stumbles_after(
+      moves_of(part, earlier, half),
+      clash.beats - start,
+      swapped_if(is_swapped, clash.foot),
+    )
   }
 
   match part.shape {
     :move(_) | :named(_) => {}
-    :sequence(parts) => real_in_sequence(parts, earlier, half, start)
+    :sequence(parts) => real_in_sequence(parts, earlier, half, start, is_swapped)
+    :split(inner) if half == :left => every_clash_is_real(inner, earlier, half, start, is_swapped)
     :mirror(inner) | :split(inner) => {
-      every_clash_is_real(inner, earlier, half, start)
-      prove every clash in clashes_in(inner, earlier, half, start) {
+      every_clash_is_real(inner, earlier, half, start, not is_swapped)
+      prove every clash in clashes_in(inner, earlier, half, start, not is_swapped) {
         stumbles_after(
-          dancing.mirrored(moves_of(inner, earlier, half)),
+          moves_of(part, earlier, half),
           clash.beats - start,
-          dancing.opposite(clash.foot),
+          swapped_if(is_swapped, clash.foot),
         )
       } by {
-        stumble_in_mirror(moves_of(inner, earlier, half), clash.beats - start, clash.foot)
+        stumble_in_mirror(
+          moves_of(inner, earlier, half),
+          clash.beats - start,
+          swapped_if(not is_swapped, clash.foot),
+        )
       }
     }
     :repeat(times, inner) => {
       once = moves_of(inner, earlier, half)
       rest = dancing.repeated(once, times - 1)
-      every_clash_is_real(inner, earlier, half, start)
+      every_clash_is_real(inner, earlier, half, start, is_swapped)
       dancing_laws.repeats_add_up(once, 1, times - 1)
       stumbles_of_join(once, rest, :left)
       stumbles_of_join(once, rest, :right)
@@ -57,20 +73,26 @@ pub proof fn every_clash_is_real(part: Part, earlier: [[Move]], half: Half, star
   }
 }
 
-proof fn real_in_sequence(parts: [Part], earlier: [[Move]], half: Half, start: Int) {
-  claim every clash in clashes_among(parts, earlier, half, start) {
+proof fn real_in_sequence(
+  parts: [Part],
+  earlier: [[Move]],
+  half: Half,
+  start: Int,
+  is_swapped: Bool,
+) {
+  claim every clash in clashes_among(parts, earlier, half, start, is_swapped) {
     stumbles_after(
       parts.flat_map(part => moves_of(part, earlier, half)),
       clash.beats - start,
-      clash.foot,
+      swapped_if(is_swapped, clash.foot),
     )
   }
 
   if parts.size > 0 {
     last = parts[parts.size - 1]
     before = parts[..parts.size - 1].flat_map(part => moves_of(part, earlier, half))
-    real_in_sequence(parts[..parts.size - 1], earlier, half, start)
-    every_clash_is_real(last, earlier, half, start + beats(before))
+    real_in_sequence(parts[..parts.size - 1], earlier, half, start, is_swapped)
+    every_clash_is_real(last, earlier, half, start + beats(before), is_swapped)
     stumbles_of_join(before, moves_of(last, earlier, half), :left)
     stumbles_of_join(before, moves_of(last, earlier, half), :right)
   }
@@ -139,28 +161,41 @@ pub spec fn borrows_a_stumble(part: Part, earlier: [[Move]], half: Half) -> Bool
 
 // If a part can't be danced, it has a wrong join of its own, or names a phrase that can't be
 // danced.
-pub proof fn no_stumble_is_missed(part: Part, earlier: [[Move]], half: Half, start: Int) {
-  claim if clashes_in(part, earlier, half, start).size == 0
+pub proof fn no_stumble_is_missed(
+  part: Part,
+  earlier: [[Move]],
+  half: Half,
+  start: Int,
+  is_swapped: Bool,
+) {
+  claim if clashes_in(part, earlier, half, start, is_swapped).size == 0
       and not borrows_a_stumble(part, earlier, half) {
     is_danceable(moves_of(part, earlier, half))
   }
 
   match part.shape {
     :move(_) | :named(_) => {}
-    :sequence(parts) => none_missed_in_sequence(parts, earlier, half, start)
+    :sequence(parts) => none_missed_in_sequence(parts, earlier, half, start, is_swapped)
+    :split(inner) if half == :left => no_stumble_is_missed(inner, earlier, half, start, is_swapped)
     :mirror(inner) | :split(inner) => {
-      no_stumble_is_missed(inner, earlier, half, start)
+      no_stumble_is_missed(inner, earlier, half, start, not is_swapped)
       dancing_laws.mirror_image(moves_of(inner, earlier, half))
     }
     :repeat(times, inner) => {
-      no_stumble_is_missed(inner, earlier, half, start)
+      no_stumble_is_missed(inner, earlier, half, start, is_swapped)
       dancing_laws.feet_of_repeat(moves_of(inner, earlier, half), times)
     }
   }
 }
 
-proof fn none_missed_in_sequence(parts: [Part], earlier: [[Move]], half: Half, start: Int) {
-  claim if clashes_among(parts, earlier, half, start).size == 0
+proof fn none_missed_in_sequence(
+  parts: [Part],
+  earlier: [[Move]],
+  half: Half,
+  start: Int,
+  is_swapped: Bool,
+) {
+  claim if clashes_among(parts, earlier, half, start, is_swapped).size == 0
       and not parts.any(part => borrows_a_stumble(part, earlier, half)) {
     is_danceable(parts.flat_map(part => moves_of(part, earlier, half)))
   }
@@ -168,8 +203,8 @@ proof fn none_missed_in_sequence(parts: [Part], earlier: [[Move]], half: Half, s
   if parts.size > 0 {
     last = parts[parts.size - 1]
     before = parts[..parts.size - 1].flat_map(part => moves_of(part, earlier, half))
-    none_missed_in_sequence(parts[..parts.size - 1], earlier, half, start)
-    no_stumble_is_missed(last, earlier, half, start + beats(before))
+    none_missed_in_sequence(parts[..parts.size - 1], earlier, half, start, is_swapped)
+    no_stumble_is_missed(last, earlier, half, start + beats(before), is_swapped)
     dancing_laws.feet_of_join(before, moves_of(last, earlier, half))
   }
 }
