@@ -95,3 +95,77 @@ test "with no margin, a centimetre of aisle is enough" {
   expect met.text.contains("  Aisle   TOO NARROW after beat 1: it must start at 1.01 m or more\n")
   expect report.check("rows 2\nmargin 0m\naisle 1.01m\n{routine}").has_passed
 }
+
+test "an aisle that would take the routine off the plaza comes with a warning" {
+  input = """
+    plaza 6m by 6m
+    rows 4
+    routine meet = split step R right 1m
+    routine near = split step R right 50cm
+    """
+  text = """
+    phrase             beats  travel       turn  ground        free foot         joins
+    meet (left half)       1  1 m right    none  1 m by 0 m    right, then left  ok
+    meet (right half)      1  1 m left     none  1 m by 0 m    left, then right  ok
+    near (left half)       1  0.5 m right  none  0.5 m by 0 m  right, then left  ok
+    near (right half)      1  0.5 m left   none  0.5 m by 0 m  left, then right  ok
+
+    Every join is on the free foot.
+
+    Routine meet, for a row of 4, in halves
+      Floor   5.5 m by 1 m (6 m²), with 0.5 m clear around each dancer
+      Plaza   fits in 6 m by 6 m
+      Start   front row 3 m from the plaza's front edge
+              longest row's left end 0.75 m from its left edge
+      Aisle   TOO NARROW after beat 1: it must start at 3 m or more
+              With that aisle, it would be 1 m too wide for the plaza.
+      Looped  doesn't join: the left half starts with the right foot, and ends with the weight on it
+
+    Routine near, for a row of 4, in halves
+      Floor   5.5 m by 1 m (6 m²), with 0.5 m clear around each dancer
+      Plaza   fits in 6 m by 6 m
+      Start   front row 3 m from the plaza's front edge
+              longest row's left end 0.75 m from its left edge
+      Aisle   TOO NARROW after beat 1: it must start at 2 m or more
+      Looped  doesn't join: the left half starts with the right foot, and ends with the weight on it
+
+    """
+  expect report.check(input) == Report { text, has_passed: false }
+}
+
+test "halves that cross are measured afresh with the advised aisle, even if they do not fit now" {
+  input = """
+    plaza 6m by 6m
+    rows 2
+    aisle 1m
+    routine cross = split (step R right 3m, step L left 3m)
+    routine far = split (step R right 4m, step L left 4m)
+    """
+  text = """
+    phrase              beats  travel  turn  ground      free foot          joins
+    cross (left half)       2  none    none  3 m by 0 m  right, then right  ok
+    cross (right half)      2  none    none  3 m by 0 m  left, then left    ok
+    far (left half)         2  none    none  4 m by 0 m  right, then right  ok
+    far (right half)        2  none    none  4 m by 0 m  left, then left    ok
+
+    Every join is on the free foot.
+
+    Routine cross, for a row of 2, in halves
+      Floor   6 m by 1 m (6 m²), with 0.5 m clear around each dancer
+      Plaza   fits in 6 m by 6 m
+      Start   front row 3 m from the plaza's front edge
+              longest row's left end 2.5 m from its left edge
+      Aisle   TOO NARROW after beat 1: it must start at 7 m or more
+              With that aisle, it would be 2 m too wide for the plaza.
+      Looped  joins up, and ends where it began, so it needs no more floor
+
+    Routine far, for a row of 2, in halves
+      Floor   8 m by 1 m (8 m²), with 0.5 m clear around each dancer
+      Plaza   DOESN'T FIT in 6 m by 6 m: 2 m too wide
+      Aisle   TOO NARROW after beat 1: it must start at 9 m or more
+              With that aisle, it would be 4 m too wide for the plaza.
+      Looped  joins up, and ends where it began, so it needs no more floor
+
+    """
+  expect report.check(input) == Report { text, has_passed: false }
+}

@@ -64,6 +64,7 @@ test "halves that turn together can run out of aisle on a later wall" {
       Start   front row 3 m from the plaza's front edge
               longest row's left end 2.75 m from its left edge
       Aisle   TOO NARROW after beat 50: it must start at 4 m or more
+              With that aisle, it would be 1 m too wide for the plaza.
       Looped  joins up, and ends where it began, so it needs no more floor
 
     """
