@@ -577,3 +577,29 @@ test "a file with any one space missed is refused, or gets the same findings" (
       == (typed, without_places(meant.text), meant.has_passed)
   }
 }
+
+// The length that comes just before these words, if they're there.
+fn centimetres_before(words: Str, text: Str) -> Int? {
+  (before, some(_)) = text.cut_text(" m {words}") else return none
+  (try Metres.read(try before.words().last())).units
+}
+
+fn routine_sections(file: Str) -> List<Text> {
+  report.check(file).text.split_text("\nRoutine ").map(text => Text(text))[1..]
+}
+
+// This follows the report as the leader would, and doesn't ask how a floor ought to be measured.
+test "with the aisle that's advised, a routine is too wide by just what the report warned of" (
+  seed: u64,
+  has_slabs: Bool,
+) {
+  file = some_case(seed, may_split: true, has_slabs).file
+  without_aisle = file.lines().filter(line => not line.starts_with("aisle")).join("\n")
+  for at, first in routine_sections(file) {
+    advised = centimetres_after("it must start at ", first, none) else continue
+    again = routine_sections("aisle {advised}cm\n{without_aisle}")[at]
+    expect not again.contains("TOO NARROW")
+    expect (file, centimetres_before("too wide for the plaza", first))
+      == (file, centimetres_before("too wide", again))
+  }
+}
