@@ -29,6 +29,8 @@ These were decided without the owner.
 9. In a file that passes, no two dancers ever come closer than the least gap.
 10. The foot named in a wrong join is the one that really bears the weight, in dancing the phrase
     where it's listed.
+11. If I set the advised aisle and check again, the routine is too wide just if I was warned, and by
+    that much.
 
 ## Other rules
 - A wrong join is listed once, in the phrase where it's written, and at the beat where it first
@@ -44,6 +46,8 @@ These were decided without the owner.
   that no routine uses isn't refused, and still gets its two lines in the table.
 - An aisle is too narrow after the first move that leaves it so, or after beat 0 if it starts so.
   The length that it must start at is the least that serves the whole routine, danced once.
+- The warning that an advised aisle is too wide for the plaza is given even if that aisle, or its
+  floor, is too large to count. A file that then gives that aisle is refused.
 - If both halves of a looped routine would stumble, the left half is the one that's named.
 - A phrase that begins or ends with a `stand` has `either` as that free foot. One that has no step,
   touch or stand has just `either`, and leaves the weight where it was.

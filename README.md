@@ -139,6 +139,14 @@ If it's ever less than the least gap, the file fails, even with no plaza. With `
 
     Aisle   TOO NARROW after beat 3: it must start at 4 m or more
 
+A wider aisle can need a wider floor. If the plaza is too narrow for that, the report says so. With
+`plaza 9m by 3m` as well:
+
+    Aisle   TOO NARROW after beat 3: it must start at 4 m or more
+            With that aisle, it would be 0.5 m too wide for the plaza.
+
+That's with the spacing as it's written, so check again if you change that too.
+
 **The halves can't pass between each other's rows.** The aisle is only measured across, so it's too
 narrow then even if one half is well in front of the other, and nobody would touch.
 
@@ -187,7 +195,8 @@ a written phrase means.
 - **The aisle.** It's found to be wide enough just if it's never less than the least gap. Then
   its narrowest width is exact, and no dancer's margin ever overlaps that of one from the other
   half. Otherwise the beat is the first at which it's too narrow, and the width that it must start
-  at is the least that serves the whole routine.
+  at is the least that serves the whole routine. If the file gave that aisle, and could still be
+  counted, the floor would be wider than the plaza just if you're warned, and by that much.
 - **Keeping apart.** In a file that passes, no two dancers are ever closer than the least gap in any
   routine, danced once as it's written.
 - **The plaza.** A routine is found to fit just if some start keeps every dancer and her margin on
@@ -220,9 +229,9 @@ a written phrase means.
 - **The command line:** that the file you name is the one that's read, and that the check's exit
   code is the one that the command ends with.
 - **Wording the findings,** along with the little arithmetic that's done there: the "ground" column,
-  square metres, a distance as a count of slabs, how much too wide or deep a routine is, whether it
-  would fit the other way, the order of the wrong joins, and that one that's wrong for both halves
-  of a phrase in halves is listed once.
+  square metres, a distance as a count of slabs, how much too wide or deep the "Plaza" line says a
+  routine is, whether it would fit the other way, the order of the wrong joins, and that one that's
+  wrong for both halves of a phrase in halves is listed once, with the left half's foot.
 - **Speed,** on long files, and on songs that repeats or names make trillions of beats long. That
   includes finding where an aisle gets too narrow. Each routine with such an aisle has its own
   search, which may look through all that's written above it, so a file with thousands of those can

@@ -2,13 +2,16 @@
 import ./apart
 import ./course { Course }
 import ./dancing
-import ./floor { Formation }
+import ./floor { Formation, Rectangle }
 import ./halves_floor { across, starting_aisle }
 import ./moves { Move, Sides }
 import ./together
 
-// `needed` is the least width that it could start at.
-pub type Aisle = wide_enough(start: Int, narrowest: Int) | too_narrow(beats: Int, needed: Int)
+// `needed` is the least width that it could start at, and `excess` is how much too wide for the
+// plaza the routine would be then, if it would.
+pub type Aisle =
+  | wide_enough(start: Int, narrowest: Int)
+  | too_narrow(beats: Int, needed: Int, excess: Int?)
 
 // The width of an aisle that starts so wide, once each half has made so many moves.
 spec fn width_after(start: Int, left: [Move], right: [Move], made: Int) -> Int {
@@ -26,16 +29,23 @@ pub spec fn is_wide_enough(formation: Formation, left: [Move], right: [Move]) ->
 }
 
 // All that `aisle` says is true of this group, when its halves dance these moves.
-pub spec fn measures(aisle: Aisle, formation: Formation, left: [Move], right: [Move]) -> Bool {
+pub spec fn measures(
+  aisle: Aisle,
+  formation: Formation,
+  plaza: Rectangle?,
+  left: [Move],
+  right: [Move],
+) -> Bool {
   start = starting_aisle(formation)
   least = apart.least_gap(formation)
   (aisle is :wide_enough(_, _)) == is_wide_enough(formation, left, right) and match aisle {
     :wide_enough(at_start, narrowest) => at_start == start
       and stays_at_least(narrowest, start, left, right)
       and not stays_at_least(narrowest + 1, start, left, right)
-    :too_narrow(beats, needed) => stays_at_least(least, needed, left, right)
+    :too_narrow(beats, needed, excess) => stays_at_least(least, needed, left, right)
       and not stays_at_least(least, needed - 1, left, right)
       and falls_below_after(beats, least, start, left, right)
+      and halves_floor.is_excess_with(excess, needed, formation, plaza, left, right)
   }
 }
 
@@ -56,13 +66,14 @@ spec fn is_first_below(least: Int, start: Int, left: [Move], right: [Move], made
 pub proof fn halves_never_collide(
   aisle: Aisle,
   formation: Formation,
+  plaza: Rectangle?,
   left: [Move],
   right: [Move],
   made: Int,
   left_place: Int,
   right_place: Int,
 ) {
-  require measures(aisle, formation, left, right), aisle is :wide_enough(_, _)
+  require measures(aisle, formation, plaza, left, right), aisle is :wide_enough(_, _)
   require 0 <= made <= left.size, left.size == right.size, left_place >= 0, right_place >= 0
 
   claim across(formation, :left, left_place, left[..made]) + formation.margin
@@ -72,8 +83,9 @@ pub proof fn halves_never_collide(
 // Each half closes the aisle by going toward the other.
 const inward = Sides { left: :right, right: :left }
 
-pub fn Aisle.of(routine: Course, formation: Formation) -> Aisle {
-  claim measures(result, formation, routine.left(), routine.right())
+pub fn Aisle.of(routine: Course, formation: Formation, plaza: Rectangle?) -> Aisle {
+  proved require halves_floor.has_two_halves(formation)
+  claim measures(result, formation, plaza, routine.left(), routine.right())
 
   start = formation.aisle_at_start()
   least = formation.least_gap()
@@ -84,7 +96,8 @@ pub fn Aisle.of(routine: Course, formation: Formation) -> Aisle {
   proof closing_decides(routine.left(), routine.right(), least, least + closing - 1)
   proof first_move_is_found(routine.left(), routine.right(), least, start, routine.left().size)
   beats = if start < least { 0 } else { routine.beats_until(inward, start - least) }
-  :too_narrow(beats, least + closing)
+  needed = least + closing
+  :too_narrow(beats, needed, halves_floor.excess_with(needed, routine.halves, formation, plaza))
 }
 
 // Whether an aisle is wide enough depends only on the most that the halves close in.

@@ -128,7 +128,7 @@ spec fn is_true_of(
       and (looped is not none) == is_danceable(dance)
       and if looped is some(outcome) { looping.foretells(outcome, formation, plaza, dance.left) }
     :in_halves(width, looped) => dance.is_in_halves
-      and aisle.measures(width, formation, dance.left, dance.right)
+      and aisle.measures(width, formation, plaza, dance.left, dance.right)
       and halves_floor.measures(routine.fit, formation, plaza, dance.left, dance.right)
       and (looped is not none) == is_danceable(dance)
       and if looped is some(outcome) { looping.foretells_halves(outcome, dance.left, dance.right) }
@@ -222,7 +222,7 @@ pub fn Findings.of(sheet: Sheet) -> Findings {
 fn Routine.has_room(self) -> Bool {
   @crowding.is_clear()
     and @fit.on_plaza is not :too_big(_)
-    and @style is not :in_halves(:too_narrow(_, _), _)
+    and @style is not :in_halves(:too_narrow(_, _, _), _)
 }
 
 fn measure_in_unison(
@@ -271,5 +271,5 @@ fn measure_in_halves(
   fit = halves_floor.fit(both, formation, plaza)
   crowding = Crowding.of(formation, is_in_halves: true)
   looped = if both.joins_up() { some(looping.outcome_in_halves(both)) } else { none }
-  Routine { position, fit, crowding, style: :in_halves(Aisle.of(phrase, formation), looped) }
+  Routine { position, fit, crowding, style: :in_halves(Aisle.of(phrase, formation, plaza), looped) }
 }

@@ -169,3 +169,41 @@ test "halves that cross are measured afresh with the advised aisle, even if they
     """
   expect report.check(input) == Report { text, has_passed: false }
 }
+
+// What the report says after it advises an aisle.
+fn after_advice(file: Str) -> Text {
+  found = report.check(file)
+  expect not found.has_passed
+  (_, some(rest)) = found.text.cut_text(" or more\n") else panic("no aisle is advised")
+  rest.lines()[0].trim()
+}
+
+test "the warning goes by the plaza's width alone" {
+  routine = "rows 4\nroutine a = split step R right 1m"
+  depth = each("1cm", "6m", "9m")
+  expect after_advice("plaza 7m by {depth}\n{routine}").starts_with("Looped")
+  expect after_advice("plaza 6.99m by {depth}\n{routine}")
+    == "With that aisle, it would be 0.01 m too wide for the plaza."
+}
+
+test "halves that cross in turn can need less width with the advised aisle" {
+  file = """
+    plaza 5.5m by 1m
+    rows 2
+    aisle 0m
+    left-in = step R right 10cm, stand, split step R right 10cm, stand
+    left-out = step L left 10cm, stand, split step L left 10cm, stand
+    right-in = step L left 10cm, stand, split step R right 10cm, stand
+    routine a = repeat 15 left-in, repeat 15 left-out, repeat 15 right-in
+    """
+  expect report.check(file).text.contains("DOESN'T FIT in 5.5 m by 1 m: 1.5 m too wide")
+  expect after_advice(file).starts_with("Looped")
+  expect report.check(file.replace("aisle 0m", "aisle 4m")).has_passed
+}
+
+test "the warning is given even if the advised aisle is too wide to count" {
+  most = "10000000000000m"
+  routine = "routine a = split step R right 5000000000000m"
+  expect after_advice("plaza {most} by 1m\nrows 2\nmargin 0m\naisle 0m\n{routine}")
+    == "With that aisle, it would be 0.01 m too wide for the plaza."
+}

@@ -3,7 +3,7 @@
 import ./dancing
 import ./floor { Fit, Floor, Formation, Rectangle, length }
 import ./halves { Halves }
-import ./moves { Half, Move }
+import ./moves { Half, Length, Move }
 
 // An odd dancer goes to the left half.
 pub spec fn dancers_in(half: Half, row_size: Int) -> Int {
@@ -132,32 +132,95 @@ fn needed(routine: Halves, formation: Formation) -> Floor {
   // A row of one has nobody in the right half, so that half may not reach the front or the back.
   first_row = formation.rows.find_where(row_size => row_size >= 2) else fail EmptyHalf {}
   last_row = formation.rows.find_last_where(row_size => row_size >= 2) else fail EmptyHalf {}
-  longest = formation.rows.max() else panic("there's at least one row")
   spacing = formation.spacing
   proof edges_decide(formation, :left, routine.left.dance, 0, formation.rows.size - 1)
   proof edges_decide(formation, :right, routine.right.dance, first_row, last_row)
 
-  // These are measured from the longest row's left end, and from the front row.
-  left_line = i128((longest - 1) / 2) * spacing.width
-  right_line = left_line + formation.aisle_at_start()
-  right_end = right_line + i128(longest / 2 - 1) * spacing.width
+  // These are measured from the front row.
   right_front = i128(first_row) * spacing.depth
   right_back = i128(last_row) * spacing.depth
   left_back = i128(formation.rows.size - 1) * spacing.depth
 
-  // The halves may cross, so either can be the one that goes farthest toward any side.
   left = routine.left.summary.ground
   right = routine.right.summary.ground
-  from_left = length(formation.margin + max(i128(left.left), right.left - right_line))
+  span = Span.of(routine, formation, formation.aisle_at_start())
   from_front = length(formation.margin + max(i128(left.forward), right.forward - right_front))
-  to_right = max(left_line + left.right, right_end + right.right)
   to_back = max(left_back + left.back, right_back + right.back)
   area = Rectangle {
-    width: length(from_left + to_right + formation.margin),
+    width: length(span.width),
     depth: length(from_front + to_back + formation.margin),
   }
 
-  Floor { area, from_left, from_front }
+  Floor { area, from_left: length(span.from_left), from_front }
+}
+
+// A floor's measurements along the rows, which may be too large to count.
+data Span { width: i128, from_left: i128 }
+
+fn Span.of(routine: Halves, formation: Formation, aisle: Int) -> Span {
+  // These are measured from the longest row's left end.
+  longest = formation.rows.max() else panic("there's at least one row")
+  left_line = i128((longest - 1) / 2) * formation.spacing.width
+  right_line = left_line + aisle
+  right_end = right_line + i128(longest / 2 - 1) * formation.spacing.width
+
+  // The halves may cross, so either can be the one that goes farthest toward a side.
+  left = routine.left.summary.ground
+  right = routine.right.summary.ground
+  from_left = formation.margin + max(i128(left.left), right.left - right_line)
+  to_right = max(left_line + left.right, right_end + right.right)
+  Span { width: from_left + to_right + formation.margin, from_left }
+}
+
+// If the file gave this aisle, its floor would be `excess` wider than the plaza. There's none if it
+// would be no wider, or there's no plaza.
+pub spec fn is_excess_with(
+  excess: Int?,
+  aisle: Int,
+  formation: Formation,
+  plaza: Rectangle?,
+  left: [Move],
+  right: [Move],
+) -> Bool {
+  area = plaza else return excess is none
+  setting = Length.of(aisle) else return true
+  every least: Floor {
+    if is_least(least, Formation { ..formation, aisle: setting }, left, right) {
+      if least.area.width > area.width {
+        excess == least.area.width - area.width
+      } else {
+        excess is none
+      }
+    }
+  }
+}
+
+// Returns how much too wide for the plaza a routine would be with another aisle, if it would.
+pub fn excess_with(aisle: Int, routine: Halves, formation: Formation, plaza: Rectangle?) -> Int? {
+  proved require has_two_halves(formation)
+  claim is_excess_with(result, aisle, formation, plaza, routine.left.dance, routine.right.dance)
+
+  area = try plaza
+  excess = Span.of(routine, formation, aisle).width - area.width
+  if Length.of(aisle) is some(setting) {
+    proof span_is_least(routine, Formation { ..formation, aisle: setting })
+  }
+
+  if excess > 0 { Int(excess) } else { none }
+}
+
+proof fn span_is_least(routine: Halves, formation: Formation) {
+  require has_two_halves(formation)
+
+  claim every least: Floor {
+    if is_least(least, formation, routine.left.dance, routine.right.dance) {
+      least.area.width == Span.of(routine, formation, formation.aisle_at_start()).width
+    }
+  }
+
+  prove if needed(routine, formation) returns found {
+    found.area.width == Span.of(routine, formation, formation.aisle_at_start()).width
+  }
 }
 
 // The outermost dancers of a half are on the floor when they're farthest out. The half has dancers

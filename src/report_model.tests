@@ -241,12 +241,16 @@ fn narrowest(moves: [Plain], at_start: Int) -> Int {
   widths(moves, at_start).min() else panic("there's a width at the start")
 }
 
-fn aisle(moves: [Plain], group: Group) -> Text {
+fn aisle(moves: [Plain], group: Group, plaza: Area?) -> Text {
   at_start = group.aisle else group.across
   made = widths(moves, at_start).find_where(width => width < group.least_gap())
     else return "Aisle {decimal(at_start)} m at the start, {decimal(narrowest(moves, at_start))} m at its narrowest\n"
   needed = group.least_gap() - narrowest(moves, 0)
-  "Aisle TOO NARROW after beat {decimal(beats(moves[..made]))}: it must start at {decimal(needed)} m or more\n"
+  text = "Aisle TOO NARROW after beat {decimal(beats(moves[..made]))}: it must start at {decimal(needed)} m or more\n"
+  ground = plaza else return text
+  width = needs(moves, Group { ..group, aisle: needed }, in_halves: true).area.width
+  if width <= ground.width { return text }
+  "{text}With that aisle, it would be {decimal(width - ground.width)} m too wide for the plaza.\n"
 }
 
 fn looped_in_halves(moves: [Plain]) -> Text {
@@ -274,7 +278,7 @@ fn section(name: Str, routine: Piece, group: Group, plaza: Area?) -> Text {
     + spacing(group, routine.has_split)
     + on_plaza(least, plaza, group.slab)
     + if routine.has_split {
-      aisle(moves, group) + looped_in_halves(moves)
+      aisle(moves, group, plaza) + looped_in_halves(moves)
     } else {
       looped(moves, group, plaza)
     }
@@ -459,6 +463,7 @@ test "the first 300 samples with halves agree, and have every kind of finding am
     "at its narrowest",
     "NARROW after beat 0:",
     "NARROW after beat 1:",
+    "would be 0.01 m too wide",
 
     "the left half starts",
     "the right half starts",

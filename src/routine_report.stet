@@ -17,7 +17,7 @@ pub fn write(name: Str, routine: Routine, formation: Formation) -> Text {
     + match routine.style {
       :in_unison(outcome) => outcome.map(found => looped(found, formation.slab)) else ""
       :in_halves(width, outcome) =>
-        aisle_line(width) + (outcome.map(found => looped_in_halves(found)) else "")
+        aisle_lines(width) + (outcome.map(found => looped_in_halves(found)) else "")
     }
 }
 
@@ -41,13 +41,20 @@ fn plaza_lines(fit: Fit, slab: Slab?) -> Text {
   }
 }
 
-fn aisle_line(width: Aisle) -> Text {
-  line("Aisle", match width {
+fn aisle_lines(width: Aisle) -> Text {
+  match width {
     :wide_enough(start, narrowest) =>
-      "{metres(start)} at the start, {metres(narrowest)} at its narrowest"
-    :too_narrow(beats, needed) =>
-      "TOO NARROW after beat {wording.beats(beats)}: it must start at {metres(needed)} or more"
-  })
+      line("Aisle", "{metres(start)} at the start, {metres(narrowest)} at its narrowest")
+    :too_narrow(beats, needed, excess) => line(
+      "Aisle",
+      "TOO NARROW after beat {wording.beats(beats)}: it must start at {metres(needed)} or more",
+    ) + excess_line(excess)
+  }
+}
+
+fn excess_line(excess: Int?) -> Text {
+  amount = excess else return ""
+  line("", "With that aisle, it would be {metres(amount)} too wide for the plaza.")
 }
 
 // This is advice, and doesn't decide whether the routine passes, since it may be danced just once.
