@@ -1,14 +1,7 @@
 # Notes
 
 ## Open questions
-These were decided without the owner.
-- **What if the nearest line between slabs would take a dancer, or her margin, off the ground?** The
-  ticket moves every start to the nearest line, but rules 4 and 5 outrank it. With `plaza 3m by 3m`,
-  `slabs 1m` and a routine that goes 2 m forward, the front row has to start 2.5 m back. From 2 slabs
-  she'd end on the very edge, and with `slabs 1.8m`, beyond it. Assumed: such a distance stays where
-  it is, in metres, and the report says why. **With no plaza that's common,** since the floor has
-  nothing to spare, so only a distance that's already on a line gets a count. The alternatives are
-  to report a larger floor, to let a start use up the margin, or to give slabs and a remainder.
+None.
 
 ## Rules that must always hold
 1. A phrase's summary and wrong joins, for each half, say just what I'd find by dancing it a move at

@@ -1,4 +1,6 @@
 # Reviews
+The owner has answered all seven questions below. 3 and 6 stay as they were, and the others were
+mended. README.md and NOTES.md give today's rules.
 
 ## 2027-01-06, at 0b6e378
 **No bug was found.**
