@@ -13,8 +13,8 @@ None.
    the routine, from the start that's given.
 5. I'm told that a routine fits the plaza when it does, and only then. It does from the start that's
    given.
-6. I'm told that the aisle is wide enough just when it is, all through the routine. It needs the least
-   gap, which is twice the margin, and never under 1 cm.
+6. I'm told that the aisle is wide enough just when it is, all through the routine. It needs the
+   least gap, which is twice the margin, and never under 1 cm.
 7. A long song is checked as quickly as a short one, since repeats are never stepped through. That
    includes finding where the aisle gets too narrow.
 8. A file passes only if every phrase joins up for both halves, every routine fits and has enough

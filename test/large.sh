@@ -67,3 +67,16 @@ code=0
 "$PROGRAM" deep > out || code=$?
 [ "$code" = 1 ]
 grep -q 'TOO NARROW after beat 100001: it must start at 3 m or more' out
+
+# 100,000 wrong joins inside the deepest mirrors, an odd number of them, all name the other foot.
+awk 'BEGIN {
+  printf "routine image = "
+  for (i = 0; i < 997; i++) printf "mirror "
+  printf "((step L"
+  for (i = 0; i < 100000; i++) printf ", step L"
+  print "))"
+}' > image
+code=0
+"$PROGRAM" image > out || code=$?
+[ "$code" = 1 ]
+[ "$(grep -c 'needs the right foot' out)" = 100000 ]
