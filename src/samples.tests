@@ -1,27 +1,13 @@
-// Makes up routine files for report_model.tests. Each part comes with its moves written out, and
-// with its wrong joins, which are found by looking at those moves. None of the program's code is
-// used.
+// Makes up routine files, each with what it means to the model. Each part comes with its moves
+// written out, and with its wrong joins, which are found by looking at those moves. None of the
+// program's code is used.
 import random { Rng }
-
-// `foot` is -1 for the left, 1 for the right and 0 for neither. `turn` counts quarters to the
-// right. Lengths are in centimetres, and beats in hundredths. It's the left half's move, which the
-// right half mirrors if `is_split`.
-pub data Plain {
-  foot: Int = 0,
-  takes_weight: Bool = false,
-  is_stand: Bool = false,
-  right: Int = 0,
-  ahead: Int = 0,
-  turn: Int = 0,
-  beats: Int = 100,
-  is_split: Bool = false,
+import ./model {
+  Area, Entry, Fault, Group, Piece, Plain, Show, beats, clashes, decimal, fault_between, image,
+  narrowest, needs, repeated, right_half,
 }
 
-// `offset` and `beats` are from the start of the part that has this fault. `left` and `right` are
-// the feet that those halves stumble on, or 0.
-pub data Fault { offset: Int, beats: Int, left: Int, right: Int, is_repeat: Bool }
-
-pub data Piece { text: Text, moves: List<Plain>, faults: List<Fault> = [], has_split: Bool = false }
+pub data Sample { file: Text, show: Show }
 
 // A careful author mends each wrong join as she writes.
 pub data Author {
@@ -32,53 +18,100 @@ pub data Author {
   phrases: List<Piece> = [],
 }
 
-pub fn decimal(hundredths: Int) -> Text {
-  if hundredths % 100 == 0 { return "{hundredths / 100}" }
-  "{hundredths / 100}.{(hundredths % 100).zero_pad(2).trim_suffix("0")}"
+pub fn some_sample(seed: u64, may_split: Bool = false, has_slabs: Bool = false) -> Sample {
+  var author = Author { rng: random.new(seed), stride: 50, is_careful: true, may_split }, file = ""
+  author.stride = author.pick([50, 75])
+  for _ in 0..author.pick([1, 2, 4]) {
+    author.is_careful = author.rng.below(4) > 0
+    phrase = author.sequence(2)
+    author.phrases.push(phrase)
+  }
+
+  var group = some_group(edit author, edit file)
+  if may_split { group.aisle = some_aisle(edit author, group, edit file) }
+  plaza = some_plaza(edit author, group, edit file)
+  if has_slabs { group.slab = some_slab(edit author, edit file) }
+
+  var sample = Sample { file, show: Show { group, plaza, entries: [] } }
+  surely_a_routine = author.rng.below(author.phrases.size)
+  for at, phrase in copy author.phrases {
+    sample.add(phrase, is_routine: at == surely_a_routine or author.rng.below(2) == 0)
+  }
+
+  sample
 }
 
-pub fn repeated(moves: [Plain], times: Int) -> List<Plain> {
-  var all = List<Plain>()
-  for _ in 0..times { all.extend(moves) }
-  all
+// The phrases are called p0, p1 and so on.
+fn Sample.add(edit self, phrase: Piece, is_routine: Bool) {
+  name = "p{@show.entries.size}"
+  head = "{if is_routine { "routine " } else { "" }}{name} = "
+  @file.add("{head}{phrase.text}\n")
+  line = @file.lines().size
+  @show.entries.push(Entry { name, phrase, is_routine, line, column: head.size + 1 })
 }
 
-pub fn Plain.is_footwork(self) -> Bool { @foot != 0 or @is_stand }
+// Each setting is left out now and then.
+pub fn some_group(edit author: Author, edit file: Text) -> Group {
+  var group = Group {}
+  if author.may_split or author.rng.below(4) > 0 {
+    group.rows = List.filled_by(author.pick([1, 2, 3]), _ => author.pick([1, 2, 3]))
+    if author.may_split {
+      at = author.rng.below(group.rows.size)
+      group.rows[at] = author.pick([2, 3, 4, 5])
+    }
 
-// This and the next are 0 for a stand, as they are if there's no footwork.
-pub fn first_foot(moves: [Plain]) -> Int {
-  moves.first_where(move => move.is_footwork())?.foot else 0
+    file.add("rows {group.rows.map(dancers => "{dancers}").join(", ")}\n")
+  }
+
+  if author.rng.below(2) > 0 {
+    group.across = author.pick([0, 1, 66, 99, 100, 102, 200])
+    group.behind = author.pick([0, 1, 66, 75, 99, 100, 200])
+    file.add("spacing {author.length(group.across)} by {author.length(group.behind)}\n")
+  }
+
+  if author.rng.below(2) > 0 {
+    group.margin = author.pick([0, 33])
+    file.add("margin {author.length(group.margin)}\n")
+  }
+
+  if author.stride != 50 { file.add("stride {author.length(author.stride)}\n") }
+  group
 }
 
-pub fn bearing_foot(moves: [Plain]) -> Int {
-  last = moves.last_where(move => move.is_footwork()) else return 0
-  if last.takes_weight { last.foot } else { -last.foot }
+// The aisle is close to what one of the phrases needs, so that a centimetre can decide.
+fn some_aisle(edit author: Author, group: Group, edit file: Text) -> Int? {
+  if author.rng.below(4) == 0 { return none }
+
+  at = author.rng.below(author.phrases.size)
+  needed = group.least_gap() - narrowest(author.phrases[at].moves, 0)
+  width = max(needed + author.pick([-100, -25, -1, 0, 1, 200]), 0)
+  file.add("aisle {author.length(width)}\n")
+  width
 }
 
-pub fn clashes(first: [Plain], next: [Plain]) -> Bool {
-  first_foot(next) != 0 and first_foot(next) == bearing_foot(first)
+// The plaza is close to what one of the phrases needs, so that a centimetre can decide.
+fn some_plaza(edit author: Author, group: Group, edit file: Text) -> Area? {
+  if author.rng.below(5) == 0 { return none }
+
+  at = author.rng.below(author.phrases.size)
+  area = needs(author.phrases[at].moves, group, author.phrases[at].has_split).area
+  width = max(area.width + author.pick([-1, 0, 1, 151, 300]), 0)
+  depth = max(area.depth + author.pick([-1, 0, 1, 151, 300]), 0)
+  plaza = if author.rng.below(4) == 0 {
+    Area { width: depth, depth: width }
+  } else {
+    Area { width, depth }
+  }
+
+  file.add("plaza {author.length(plaza.width)} by {author.length(plaza.depth)}\n")
+  plaza
 }
 
-pub fn right_half(moves: [Plain]) -> List<Plain> {
-  moves.map(move => if move.is_split { image(move) } else { move })
+pub fn some_slab(edit author: Author, edit file: Text) -> Int {
+  size = author.pick([1, 2, 25, 45, 60, 100, 700])
+  file.add("slabs {author.length(size)}\n")
+  size
 }
-
-fn image(move: Plain) -> Plain {
-  Plain { ..move, foot: -move.foot, right: -move.right, turn: (4 - move.turn) % 4 }
-}
-
-fn wrong_foot(first: [Plain], next: [Plain]) -> Int {
-  if clashes(first, next) { first_foot(next) } else { 0 }
-}
-
-fn fault_between(first: [Plain], next: [Plain], offset: Int, is_repeat: Bool) -> Fault? {
-  left = wrong_foot(first, next)
-  right = wrong_foot(right_half(first), right_half(next))
-  if left == 0 and right == 0 { return none }
-  Fault { offset, beats: beats(first), left, right, is_repeat }
-}
-
-pub fn beats(moves: [Plain]) -> Int { moves.sum(move => move.beats) }
 
 pub fn Author.pick(edit self, choices: [Int]) -> Int { choices[@rng.below(choices.size)] }
 
