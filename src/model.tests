@@ -162,8 +162,9 @@ fn Area.fits(self, plaza: Area) -> Bool { @width <= plaza.width and @depth <= pl
 fn Area.text(self) -> Text { "{decimal(@width)} m by {decimal(@depth)} m" }
 
 fn stumbles(moves: [Plain]) -> Bool {
-  for at in 0..moves.size {
-    if clashes(moves[..at], moves[at..]) { return true }
+  footwork = moves.filter(move => move.is_footwork())
+  for at in 1..footwork.size {
+    if clashes([footwork[at - 1]], [footwork[at]]) { return true }
   }
 
   false

@@ -3,7 +3,7 @@
 import random
 import ./model { Area, needs, repeated }
 import ./report
-import ./samples { Author, Sample, some_group, some_sample, some_slab }
+import ./samples { Author, Links, Rows, Sample, some_group, some_sample, some_slab }
 
 // Padding is left to the examples in main.tests.
 fn compare(sample: Sample) {
@@ -15,6 +15,10 @@ fn compare(sample: Sample) {
 
 test "every word of a report agrees with walking each dancer" (seed: u64) {
   compare(some_sample(seed))
+}
+
+test "every word of a report on a long chain of names agrees too" (links: Links, rows: Rows) {
+  compare(samples.chain(links, rows))
 }
 
 test "the first 300 samples agree, and have every kind of finding among them" {

@@ -41,6 +41,63 @@ pub fn some_sample(seed: u64, may_split: Bool = false, has_slabs: Bool = false) 
   sample
 }
 
+type Small = Int where 1 <= it <= 5
+type Metres = Int where -2 <= it <= 2
+
+// Each link defines a phrase from the one before.
+pub type Link =
+  | step(is_left: Bool, right: Metres, ahead: Metres)
+  | touch(is_left: Bool)
+  | turn(is_left: Bool)
+  | mirror
+  | add_mirror
+  | repeat(Small)
+
+pub type Links = List<Link> where it.size <= 8
+pub type Rows = List<Small> where 1 <= it.size <= 3
+
+// A routine at the end of a chain of names, which can be far longer than an Author's.
+pub fn chain(links: Links, rows: Rows) -> Sample {
+  group = Group { rows: rows.map(dancers => Int(dancers)), across: 200, behind: 300, margin: 100 }
+  var sample = Sample {
+    file: "plaza 12m by 9m\nspacing 2m by 3m\nmargin 1m\nrows {rows.map(n => "{n}").join(", ")}\n",
+    show: Show { group, plaza: Area { width: 1200, depth: 900 }, entries: [] },
+  }
+
+  var phrase = Piece { text: "hold", moves: [Plain {}] }
+  sample.add(phrase, is_routine: false)
+  for at, link in links {
+    phrase = linked(named(at, phrase), link)
+    sample.add(phrase, is_routine: false)
+  }
+
+  sample.add(named(links.size, phrase), is_routine: true)
+  sample
+}
+
+fn linked(before: Piece, link: Link) -> Piece {
+  match link {
+    :step(is_left, right, ahead) => joined(before, Piece {
+      text: "step {letter(sign(is_left))} {if right < 0 { "left" } else { "right" }} {right.abs()}m "
+        + "{if ahead < 0 { "back" } else { "forward" }} {ahead.abs() * 100}cm",
+      moves: [
+        Plain { foot: sign(is_left), takes_weight: true, right: 100 * right, ahead: 100 * ahead },
+      ],
+    })
+    :touch(is_left) => joined(before, Piece {
+      text: "touch {letter(sign(is_left))}",
+      moves: [Plain { foot: sign(is_left) }],
+    })
+    :turn(is_left) => joined(before, Piece {
+      text: "turn {if is_left { "left" } else { "right" }} for 1 beat",
+      moves: [Plain { turn: if is_left { 3 } else { 1 } }],
+    })
+    :mirror => mirrored(before)
+    :add_mirror => wrapped("(", joined(before, mirrored(before)), ")")
+    :repeat(times) => repeat_of(before, times)
+  }
+}
+
 // The phrases are called p0, p1 and so on.
 fn Sample.add(edit self, phrase: Piece, is_routine: Bool) {
   name = "p{@show.entries.size}"
@@ -130,15 +187,7 @@ pub fn Author.sequence(edit self, depth: Int) -> Piece {
       whole.moves.push(Plain { is_stand: true })
     }
 
-    whole.text.add(", ")
-    if fault_between(whole.moves, next.moves, whole.text.size, false) is some(fault) {
-      whole.faults.push(fault)
-    }
-
-    whole.faults.append(shifted(next.faults, whole.text.size, beats(whole.moves)))
-    whole.has_split = whole.has_split or next.has_split
-    whole.text.add(next.text)
-    whole.moves.extend(next.moves)
+    whole = joined(whole, next)
   }
 
   whole
@@ -206,19 +255,42 @@ fn Author.timed(edit self, move: Piece) -> Piece {
 // Only short phrases are named, so that the song stays short enough to walk through.
 fn Author.name(edit self) -> Piece {
   at = @rng.below(@phrases.size + 1)
-  if @phrases.get(at) is some(phrase) and phrase.moves.size <= 12 {
-    return Piece { text: "p{at}", moves: phrase.moves, has_split: phrase.has_split }
-  }
+  if @phrases.get(at) is some(phrase) and phrase.moves.size <= 12 { return named(at, phrase) }
 
   @turn()
 }
 
 fn Author.repeat(edit self, once: Piece) -> Piece {
-  limp = fault_between(once.moves, once.moves, 0, true)
-  times = if @is_careful and limp is not none { 1 } else { @pick([1, 2, 3]) }
+  limps = fault_between(once.moves, once.moves, 0, is_repeat: true) is not none
+  repeat_of(once, if @is_careful and limps { 1 } else { @pick([1, 2, 3]) })
+}
+
+// A phrase's wrong joins stay where it's written.
+fn named(position: Int, phrase: Piece) -> Piece {
+  Piece { ..phrase, text: "p{position}", faults: [] }
+}
+
+fn joined(take first: Piece, next: Piece) -> Piece {
+  var whole = first
+  whole.text.add(", ")
+  if fault_between(whole.moves, next.moves, whole.text.size, is_repeat: false) is some(fault) {
+    whole.faults.push(fault)
+  }
+
+  whole.faults.append(shifted(next.faults, whole.text.size, beats(whole.moves)))
+  whole.has_split = whole.has_split or next.has_split
+  whole.text.add(next.text)
+  whole.moves.extend(next.moves)
+  whole
+}
+
+fn repeat_of(once: Piece, times: Int) -> Piece {
   var whole = wrapped("repeat {times} ", once, "")
   whole.moves = repeated(once.moves, times)
-  if times > 1 and limp is some(fault) { whole.faults.push(fault) }
+  if times > 1 and fault_between(once.moves, once.moves, 0, is_repeat: true) is some(fault) {
+    whole.faults.push(fault)
+  }
+
   whole
 }
 
@@ -248,6 +320,10 @@ fn wrapped(before: Str, inner: Piece, after: Str) -> Piece {
 
 fn shifted(faults: [Fault], offset: Int, count: Int) -> List<Fault> {
   faults.map(fault => Fault { ..fault, offset: fault.offset + offset, beats: fault.beats + count })
+}
+
+fn sign(is_left: Bool) -> Int {
+  if is_left { -1 } else { 1 }
 }
 
 fn letter(foot: Int) -> Str {
