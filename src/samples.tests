@@ -10,7 +10,7 @@ import ./model {
 pub data Sample { file: Text, show: Show }
 
 // A careful author mends each wrong join as she writes.
-pub data Author {
+data Author {
   rng: Rng,
   stride: Int,
   is_careful: Bool,
@@ -38,6 +38,25 @@ pub fn some_sample(seed: u64, may_split: Bool = false, has_slabs: Bool = false) 
     sample.add(phrase, is_routine: at == surely_a_routine or author.rng.below(2) == 0)
   }
 
+  sample
+}
+
+// One routine in unison, on a plaza that has room for it at least once.
+pub fn some_roomy_sample(seed: u64, has_slabs: Bool) -> Sample {
+  var author = Author { rng: random.new(seed), stride: 50, is_careful: true }, file = ""
+  routine = author.sequence(2)
+  var group = some_group(edit author, edit file)
+  once = needs(routine.moves, group).area
+  plaza = Area {
+    width: once.width + author.pick([0, 151, 700]),
+    depth: once.depth + author.pick([0, 151, 700]),
+  }
+
+  file.add("plaza {author.length(plaza.width)} by {author.length(plaza.depth)}\n")
+  if has_slabs { group.slab = some_slab(edit author, edit file) }
+
+  var sample = Sample { file, show: Show { group, plaza, entries: [] } }
+  sample.add(routine, is_routine: true)
   sample
 }
 
@@ -108,7 +127,7 @@ fn Sample.add(edit self, phrase: Piece, is_routine: Bool) {
 }
 
 // Each setting is left out now and then.
-pub fn some_group(edit author: Author, edit file: Text) -> Group {
+fn some_group(edit author: Author, edit file: Text) -> Group {
   var group = Group {}
   if author.may_split or author.rng.below(4) > 0 {
     group.rows = List.filled_by(author.pick([1, 2, 3]), _ => author.pick([1, 2, 3]))
@@ -164,20 +183,20 @@ fn some_plaza(edit author: Author, group: Group, edit file: Text) -> Area? {
   plaza
 }
 
-pub fn some_slab(edit author: Author, edit file: Text) -> Int {
+fn some_slab(edit author: Author, edit file: Text) -> Int {
   size = author.pick([1, 2, 25, 45, 60, 100, 700])
   file.add("slabs {author.length(size)}\n")
   size
 }
 
-pub fn Author.pick(edit self, choices: [Int]) -> Int { choices[@rng.below(choices.size)] }
+fn Author.pick(edit self, choices: [Int]) -> Int { choices[@rng.below(choices.size)] }
 
 // Lengths are written in both units.
-pub fn Author.length(edit self, centimetres: Int) -> Text {
+fn Author.length(edit self, centimetres: Int) -> Text {
   if @rng.below(2) == 0 { "{centimetres}cm" } else { "{decimal(centimetres)}m" }
 }
 
-pub fn Author.sequence(edit self, depth: Int) -> Piece {
+fn Author.sequence(edit self, depth: Int) -> Piece {
   var whole = @part(depth)
   for _ in 0..@rng.below(4) {
     var next = @part(depth)
