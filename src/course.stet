@@ -4,9 +4,10 @@ import ./dancing
 import ./dancing_laws
 import ./halves { Halves }
 import ./moves { Count, Direction, Half, Move, Sides }
-import ./score { Part, Phrase }
+import ./phrase { Phrase }
 import ./together
 import ./together_laws
+import ./tree { Part }
 import ./written
 
 // Whatever comes before a phrase may turn either half, so it keeps a reach for each pair of sides.

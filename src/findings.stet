@@ -9,8 +9,10 @@ import ./halves_floor { EmptyHalf }
 import ./looping { Outcome, OutcomeInHalves }
 import ./moves { Half, Move, TooLarge }
 import ./notation { Sheet }
-import ./score { Part, Phrase, Place, Score, TooLargeAt }
+import ./phrase { Phrase }
+import ./score { Score, TooLargeAt }
 import ./spacing { Crowding }
+import ./tree { Part, Place }
 import ./written
 
 // `position` is its place among the phrases.

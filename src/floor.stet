@@ -2,7 +2,7 @@
 // and turns on her own spot, so the rows keep their places on the floor's own grid.
 import ./dancing
 import ./moves { Count, Direction, Length, Move, TooLarge }
-import ./score { Phrase }
+import ./phrase { Phrase }
 import ./slabs { Leeway, Slab }
 
 // Width runs along the rows, and depth from the front row to the back.

@@ -2,7 +2,7 @@
 import ./dancing
 import ./dancing_laws
 import ./moves { Count, Half }
-import ./score { Phrase }
+import ./phrase { Phrase }
 
 // `has_split` stays true even where two splits cancel.
 pub type Halves {

@@ -4,7 +4,7 @@ import ./dancing_laws
 import ./floor { Fit, Floor, Formation, Rectangle }
 import ./halves { Halves }
 import ./moves { Count, Direction, Foot, Half, Move, Travel }
-import ./score { Phrase }
+import ./phrase { Phrase }
 import ./summary { Summary }
 
 pub type Outcome =

@@ -3,9 +3,9 @@ import unicode
 import ./floor { Formation, Rectangle, Rows }
 import ./moves { Action, Beats, Count, Direction, Distance, Foot, Length, Move, Travel }
 import ./reader { Reader }
-import ./score { Part, Shape }
 import ./slabs { Slab }
 import ./tokens { Mistake }
+import ./tree { Part, Shape }
 
 pub data Definition { name: Text, body: Part, is_routine: Bool }
 

@@ -4,9 +4,10 @@ import ./findings { EmptyHalfAt, Findings, NoRoutine }
 import ./moves { Half }
 import ./notation { Sheet }
 import ./routine_report
-import ./score { Place, Score, TooLargeAt, WrongJoin }
+import ./score { Score, TooLargeAt, WrongJoin }
 import ./summary { Summary }
 import ./tokens { Mistake }
+import ./tree { Place }
 import ./wording
 
 pub data Report { text: Text, has_passed: Bool }

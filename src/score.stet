@@ -1,30 +1,12 @@
-// Phrases as they're written, and the check that summarizes them and finds their wrong joins.
+// Summarizes each phrase in a file, and finds the wrong joins that are written in it.
 import ./dancing
 import ./dancing_laws
 import ./halves { Halves }
-import ./moves { Count, Foot, Half, Move }
-import ./summary { Summary, describes }
+import ./moves { Foot, Half, Move }
+import ./phrase { Phrase }
+import ./tree { Part, Place }
 import ./written { Clash }
 import ./written_laws
-
-// Both count from 1, and a column is a character.
-pub data Place { line: Int, column: Int }
-
-pub fn Place.text(self) -> Text { "line {@line}, column {@column}" }
-
-pub data Part { place: Place, shape: Shape }
-
-pub type Shape =
-  | move(Move)
-  | named(Size)  // the position of an earlier phrase
-  | sequence(List<Part>)
-  | mirror(Part)
-  | split(Part)  // the right half dances it mirrored
-  | repeat(Count, Part)
-
-// A summary, tied to the moves that it stands for. Those are never listed when the program runs.
-pub type Phrase { pub readonly summary: Summary, pub readonly dance: ProofOnly<List<Move>> }
-  claim describes(@summary, @dance)
 
 // `left` and `right` are the feet that those halves need, and have their weight on. There's none
 // for a half that gets through the join. A foot is the one that's used in dancing the whole phrase,
@@ -271,39 +253,4 @@ proof fn start_is_countable(parts: [Part], at: Int, earlier: [[Move]], half: Hal
 
   rest = parts[at + 1..].flat_map(part => written.moves_of(part, earlier, half))
   dancing_laws.start_is_countable(so_far, rest)
-}
-
-pub fn Phrase.empty() -> Phrase { Phrase { summary: Summary {}, dance: proof_only([]) } }
-
-pub fn Phrase.of(move: Move) -> Phrase {
-  Phrase { summary: Summary.of(move), dance: proof_only([move]) }
-}
-
-pub fn Phrase.then(self, next: Phrase) -> Phrase {
-  claim succeeds == dancing.is_countable(@dance + next.dance)
-
-  proof summary.joining_is_exact(@summary, next.summary, @dance, next.dance)
-  Phrase { summary: @summary.then(next.summary), dance: proof_only(@dance + next.dance) }
-}
-
-pub fn Phrase.mirrored(self) -> Phrase {
-  proof summary.mirroring_is_exact(@summary, @dance)
-  Phrase { summary: @summary.mirrored(), dance: proof_only(dancing.mirrored(@dance)) }
-}
-
-pub fn Phrase.repeated(self, times: Count) -> Phrase {
-  claim succeeds == dancing.is_countable(dancing.repeated(@dance, times))
-  claim if succeeds { result.dance == dancing.repeated(@dance, times) }
-
-  // A repeat joins up just when the phrase does, and can follow itself.
-  claim if succeeds {
-    result.summary.joins_up
-      == (@summary.joins_up and (times == 1 or @summary.wrong_foot(@summary) is none))
-  }
-
-  proof dancing_laws.feet_of_repeat(@dance, times)
-  Phrase {
-    summary: @summary.repeated(times, @dance),
-    dance: proof_only(dancing.repeated(@dance, times)),
-  }
 }

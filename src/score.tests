@@ -1,4 +1,5 @@
 import ./moves { Travel }
+import ./tree { Shape }
 
 fn at(column: Int, shape: Shape) -> Part { Part { place: Place { line: 1, column }, shape } }
 

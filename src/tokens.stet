@@ -1,6 +1,6 @@
 // Splits a routine's text into words, numbers and punctuation.
 import unicode
-import ./score { Place }
+import ./tree { Place }
 
 // A stray character is a token too, so that a mistake before it is the one that's reported.
 pub type Kind = word | number | comma | open | close | equals | stray | end_of_line | end_of_file

@@ -2,7 +2,7 @@
 // Like dancing.stet, none of this is built, and it calls none of the code that it judges.
 import ./dancing
 import ./moves { Foot, Half, Move }
-import ./score { Part, Place }
+import ./tree { Part, Place }
 
 // Every move that one half makes in a part, written out in full. `earlier` has that half's moves in
 // each phrase above it.

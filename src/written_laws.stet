@@ -4,7 +4,7 @@
 import ./dancing { beats, first_foot_used, is_danceable, weight_after }
 import ./dancing_laws
 import ./moves { Foot, Half, Move }
-import ./score { Part }
+import ./tree { Part }
 import ./written { clashes_among, clashes_in, moves_of, swapped_if }
 
 // After so many beats of this dance, this foot bears the weight, and is the next to be used.
