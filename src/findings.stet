@@ -151,12 +151,10 @@ pub fn Findings.of(sheet: Sheet) -> Findings {
       and every half: Half {
         score.dances_of(result.score.phrases, half) == written.dances(bodies(sheet), half)
           and every at, joins in result.score.wrong_joins {
-            score.as_clashes(joins, half) == written.clashes_in(
+            score.as_clashes(joins, half) == written.clashes_of(
               bodies(sheet)[at],
               written.dances(bodies(sheet)[..at], half),
               half,
-              0,
-              false,
             )
           }
       }

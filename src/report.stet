@@ -109,14 +109,16 @@ fn wrong_joins(names: [Text], checked: Score) -> Text {
 }
 
 fn wrong_join(name: Str, join: WrongJoin) -> Text {
-  (who, foot) = match (join.left, join.right) {
-    (some(needed), some(_)) => (Text(name), needed)
-    (some(needed), none) => (half_of(name, :left), needed)
-    (none, some(needed)) => (half_of(name, :right), needed)
-    (none, none) => panic("a wrong join is wrong for some half")
+  (who, foot) = match join.stumble {
+    :one_half(half, needed) => (half_of(name, half), needed)
+    :both_halves(left_foot, _) => (Text(name), left_foot)
   }
 
-  what = if join.is_repeat { "Going round again" } else { "What comes next" }
+  what = match join.kind {
+    :in_sequence => "What comes next"
+    :in_repeat => "Going round again"
+  }
+
   """
     WRONG FOOT in {who}, after beat {wording.beats(join.beats)} ({join.place.text()}).
       {what} needs the {foot.name} foot, which bears the weight.

@@ -4,14 +4,16 @@ import ./dancing_laws
 import ./halves { Halves }
 import ./moves { Foot, Half, Move }
 import ./phrase { Phrase }
-import ./tree { Part, Place }
+import ./tree { JoinKind, Part, Place }
 import ./written { Clash }
 import ./written_laws
 
-// `left` and `right` are the feet that those halves need, and have their weight on. There's none
-// for a half that gets through the join. A foot is the one that's used in dancing the whole phrase,
-// after every mirror and split around the join. `beats` is how far into the phrase it first comes.
-pub data WrongJoin { place: Place, beats: Int, left: Foot?, right: Foot?, is_repeat: Bool }
+// `beats` is how far into the phrase it first comes.
+pub data WrongJoin { place: Place, beats: Int, stumble: Stumble, kind: JoinKind }
+
+// Who stumbles at a join, with the foot that they need, and have their weight on. That's the foot
+// that's used in dancing the whole phrase, after every mirror and split around the join.
+pub type Stumble = one_half(Half, Foot) | both_halves(left: Foot, right: Foot)
 
 pub data TooLargeAt { place: Place }
 
@@ -27,13 +29,21 @@ pub spec fn as_clashes(joins: [WrongJoin], half: Half) -> [Clash] {
 }
 
 spec fn as_clash(join: WrongJoin, half: Half) -> [Clash] {
-  foot = (if half == :left { join.left } else { join.right }) else return []
-  [Clash { place: join.place, beats: join.beats, foot, is_repeat: join.is_repeat }]
+  foot = foot_of(join.stumble, half) else return []
+  [Clash { place: join.place, beats: join.beats, foot, kind: join.kind }]
+}
+
+// There's none for a half that gets through the join.
+spec fn foot_of(stumble: Stumble, half: Half) -> Foot? {
+  match stumble {
+    :one_half(who, foot) => if who == half { foot } else { none }
+    :both_halves(left_foot, right_foot) => if half == :left { left_foot } else { right_foot }
+  }
 }
 
 // How many of these joins aren't simply wrong for the whole group, on the same foot.
 pub spec fn count_uneven(joins: [WrongJoin]) -> Int {
-  joins.count(join => join.left is none or join.left != join.right)
+  joins.count(join => foot_of(join.stumble, :left) != foot_of(join.stumble, :right))
 }
 
 // Both lists have an item for each phrase.
@@ -62,7 +72,7 @@ pub fn Score.of(bodies: [Part]) -> Score {
     every half: Half {
       every at, joins in result.wrong_joins {
         as_clashes(joins, half)
-          == written.clashes_in(bodies[at], written.dances(bodies[..at], half), half, 0, false)
+          == written.clashes_of(bodies[at], written.dances(bodies[..at], half), half)
       }
     }
   }
@@ -110,12 +120,10 @@ pub fn Score.of(bodies: [Part]) -> Score {
     invariant dances_of(phrases, :right) == written.dances(bodies[..at], :right)
     invariant splits_of(phrases) == written.in_halves(bodies[..at])
 
-    proof written_laws.every_clash_is_real(body, dances_of(phrases, :left), :left, 0, false)
-    proof written_laws.every_clash_is_real(body, dances_of(phrases, :right), :right, 0, false)
-    proof written_laws.no_stumble_is_missed(body, dances_of(phrases, :left), :left, 0, false)
-    proof written_laws.no_stumble_is_missed(body, dances_of(phrases, :right), :right, 0, false)
+    proof written_laws.clashes_match_the_dance(body, dances_of(phrases, :left), :left)
+    proof written_laws.clashes_match_the_dance(body, dances_of(phrases, :right), :right)
     var wrong = List<WrongJoin>()
-    phrases.push(summarize(body, phrases, 0, Swaps {}, edit wrong))
+    phrases.push(summarize(body, phrases, start: 0, Swaps {}, edit wrong))
     wrong_joins.push(wrong)
   }
 
@@ -194,7 +202,7 @@ fn summarize(
           or count_uneven(wrong) == count_uneven(old wrong)
 
         next = summarize(next_part, earlier, start + done.beats(), swaps, edit wrong)
-        if wrong_join(done, next, next_part.place, start, swaps, is_repeat: false) is some(join) {
+        if wrong_join(done, next, next_part.place, start, swaps, :in_sequence) is some(join) {
           wrong.push(join)
         }
 
@@ -209,8 +217,7 @@ fn summarize(
     :split(inner) => summarize(inner, earlier, start, swaps.split(), edit wrong).split()
     :repeat(times, inner) => {
       once = summarize(inner, earlier, start, swaps, edit wrong)
-      if times > 1
-          and wrong_join(once, once, part.place, start, swaps, is_repeat: true) is some(join) {
+      if times > 1 and wrong_join(once, once, part.place, start, swaps, :in_repeat) is some(join) {
         wrong.push(join)
       }
 
@@ -227,19 +234,23 @@ fn wrong_join(
   place: Place,
   start: Int,
   swaps: Swaps,
-  is_repeat: Bool,
+  kind: JoinKind,
 ) -> WrongJoin? {
-  left = first.left.summary.wrong_foot(next.left.summary)
-  right = first.right.summary.wrong_foot(next.right.summary)
-  if left is none and right is none { return none }
-
-  WrongJoin {
-    place,
-    beats: start + first.beats(),
-    left: if swaps.left { left?.other() } else { left },
-    right: if swaps.right { right?.other() } else { right },
-    is_repeat,
+  left = wrong_foot(first.left, next.left, is_swapped: swaps.left)
+  right = wrong_foot(first.right, next.right, is_swapped: swaps.right)
+  stumble: Stumble = match (left, right) {
+    (none, none) => return none
+    (some(foot), none) => :one_half(:left, foot)
+    (none, some(foot)) => :one_half(:right, foot)
+    (some(left_foot), some(right_foot)) => :both_halves(left_foot, right_foot)
   }
+
+  WrongJoin { place, beats: start + first.beats(), stumble, kind }
+}
+
+fn wrong_foot(first: Phrase, next: Phrase, is_swapped: Bool) -> Foot? {
+  foot = try first.summary.wrong_foot(next.summary)
+  if is_swapped { foot.other() } else { foot }
 }
 
 // If a sequence can be counted, so can all that's danced up to the end of one of its parts.

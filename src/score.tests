@@ -9,12 +9,12 @@ fn step(column: Int, foot: Foot) -> Part {
 
 fn wrong_joins(part: Part, earlier: [Halves] = []) -> List<WrongJoin> {
   var wrong = List<WrongJoin>()
-  _ = summarize(part, earlier, 0, Swaps {}, edit wrong)
+  _ = summarize(part, earlier, start: 0, Swaps {}, edit wrong)
   wrong
 }
 
-fn wrong_at(column: Int, beats: Int, foot: Foot, is_repeat: Bool = false) -> WrongJoin {
-  WrongJoin { place: Place { line: 1, column }, beats, left: foot, right: foot, is_repeat }
+fn wrong_at(column: Int, beats: Int, foot: Foot, kind: JoinKind = :in_sequence) -> WrongJoin {
+  WrongJoin { place: Place { line: 1, column }, beats, stumble: :both_halves(foot, foot), kind }
 }
 
 test "each wrong join is listed, with its place and its beat" {
@@ -24,7 +24,7 @@ test "each wrong join is listed, with its place and its beat" {
 }
 
 test "a repeat that can't follow itself is listed once, and a single time is fine" {
-  expect wrong_joins(at(1, :repeat(9, step(2, :left)))) == [wrong_at(1, 100, :left, true)]
+  expect wrong_joins(at(1, :repeat(9, step(2, :left)))) == [wrong_at(1, 100, :left, :in_repeat)]
   expect wrong_joins(at(1, :repeat(1, step(2, :left)))) == []
 }
 
@@ -38,16 +38,16 @@ test "a wrong join in a mirror or a repeat counts the beats before it, and a mir
 test "a join can be wrong for just one half, or for each on its own foot" {
   left = at(3, :split(step(4, :left)))
   expect wrong_joins(at(1, :sequence([step(1, :right), left])))
-    == [WrongJoin { ..wrong_at(3, 100, :right), left: none }]
+    == [WrongJoin { ..wrong_at(3, 100, :right), stumble: :one_half(:right, :right) }]
   expect wrong_joins(at(1, :sequence([step(1, :left), left])))
-    == [WrongJoin { ..wrong_at(3, 100, :left), right: none }]
+    == [WrongJoin { ..wrong_at(3, 100, :left), stumble: :one_half(:left, :left) }]
   expect wrong_joins(at(1, :repeat(2, left)))
-    == [WrongJoin { ..wrong_at(1, 100, :left, true), right: :right }]
+    == [WrongJoin { ..wrong_at(1, 100, :left, :in_repeat), stumble: :both_halves(:left, :right) }]
 }
 
 test "a phrase's wrong join isn't listed again where it's named" {
   var wrong = List<WrongJoin>()
-  limp = summarize(at(1, :repeat(2, step(2, :left))), [], 0, Swaps {}, edit wrong)
+  limp = summarize(at(1, :repeat(2, step(2, :left))), [], start: 0, Swaps {}, edit wrong)
   expect wrong_joins(at(1, :sequence([at(1, :named(0)), at(2, :mirror(at(3, :named(0))))])), [limp])
     == []
 }

@@ -15,3 +15,6 @@ pub type Shape =
   | mirror(Part)
   | split(Part)  // the right half dances it mirrored
   | repeat(Count, Part)
+
+// Where two parts meet: in a sequence, or where a repeat goes round again.
+pub type JoinKind = in_sequence | in_repeat

@@ -2,7 +2,7 @@
 // Like dancing.stet, none of this is built, and it calls none of the code that it judges.
 import ./dancing
 import ./moves { Foot, Half, Move }
-import ./tree { Part, Place }
+import ./tree { JoinKind, Part, Place }
 
 // Every move that one half makes in a part, written out in full. `earlier` has that half's moves in
 // each phrase above it.
@@ -69,7 +69,13 @@ pub spec fn are_countable(bodies: [Part]) -> Bool {
 }
 
 // A score.WrongJoin as one half finds it, with no limit on its beats.
-pub spec data Clash { place: Place, beats: Int, foot: Foot, is_repeat: Bool }
+pub spec data Clash { place: Place, beats: Int, foot: Foot, kind: JoinKind }
+
+// The wrong joins that are written in a whole phrase, which has no beats before it and no mirror
+// around it.
+pub spec fn clashes_of(body: Part, earlier: [[Move]], half: Half) -> [Clash] {
+  clashes_in(body, earlier, half, start: 0, is_swapped: false)
+}
 
 // The wrong joins that are written in a part, which begins `start` beats into its phrase.
 // `is_swapped` says whether the mirrors and splits around it there swap this half's feet. A named
@@ -90,7 +96,11 @@ pub spec fn clashes_in(
     :repeat(times, inner) => {
       once = moves_of(inner, earlier, half)
       clashes_in(inner, earlier, half, start, is_swapped)
-        + if times > 1 { clash_at(part.place, once, once, start, is_swapped, true) } else { [] }
+        + if times > 1 {
+          clash_at(part.place, once, once, start, is_swapped, :in_repeat)
+        } else {
+          []
+        }
     }
   }
 }
@@ -108,7 +118,7 @@ pub spec fn clashes_among(
   before = others.flat_map(part => moves_of(part, earlier, half))
   clashes_among(others, earlier, half, start, is_swapped)
     + clashes_in(last, earlier, half, start + dancing.beats(before), is_swapped)
-    + clash_at(last.place, before, moves_of(last, earlier, half), start, is_swapped, false)
+    + clash_at(last.place, before, moves_of(last, earlier, half), start, is_swapped, :in_sequence)
 }
 
 // The join of `first` to `next`, if it's wrong.
@@ -118,18 +128,11 @@ spec fn clash_at(
   next: [Move],
   start: Int,
   is_swapped: Bool,
-  is_repeat: Bool,
+  kind: JoinKind,
 ) -> [Clash] {
   foot = dancing.first_foot_used(next) else return []
   if dancing.weight_after(first) != foot { return [] }
-  [
-    Clash {
-      place,
-      beats: start + dancing.beats(first),
-      foot: swapped_if(is_swapped, foot),
-      is_repeat,
-    },
-  ]
+  [Clash { place, beats: start + dancing.beats(first), foot: swapped_if(is_swapped, foot), kind }]
 }
 
 pub spec fn swapped_if(is_swapped: Bool, foot: Foot) -> Foot {

@@ -5,7 +5,7 @@ import ./dancing { beats, first_foot_used, is_danceable, weight_after }
 import ./dancing_laws
 import ./moves { Foot, Half, Move }
 import ./tree { Part }
-import ./written { clashes_among, clashes_in, moves_of, swapped_if }
+import ./written { clashes_among, clashes_in, clashes_of, moves_of, swapped_if }
 
 // After so many beats of this dance, this foot bears the weight, and is the next to be used.
 pub spec fn stumbles_after(dance: [Move], count: Int, foot: Foot) -> Bool {
@@ -22,9 +22,21 @@ spec fn clashes_on(foot: Foot, first: [Move], next: [Move]) -> Bool {
   weight_after(first) == foot and first_foot_used(next) == foot
 }
 
+// Each wrong join of a phrase is a real stumble. If it has none, it can be danced, unless it names
+// a phrase that can't.
+pub proof fn clashes_match_the_dance(body: Part, earlier: [[Move]], half: Half) {
+  spec dance = moves_of(body, earlier, half)
+  spec clashes = clashes_of(body, earlier, half)
+  claim every clash in clashes { stumbles_after(dance, clash.beats, clash.foot) }
+  claim is_danceable(dance) or clashes.size > 0 or borrows_a_stumble(body, earlier, half)
+
+  every_clash_is_real(body, earlier, half, start: 0, is_swapped: false)
+  no_stumble_is_missed(body, earlier, half, start: 0, is_swapped: false)
+}
+
 // Whoever dances the part up to a wrong join's beat does find herself on the foot that it names,
 // or on the other if what's around the part swaps them.
-pub proof fn every_clash_is_real(
+proof fn every_clash_is_real(
   part: Part,
   earlier: [[Move]],
   half: Half,
@@ -161,7 +173,7 @@ pub spec fn borrows_a_stumble(part: Part, earlier: [[Move]], half: Half) -> Bool
 
 // If a part can't be danced, it has a wrong join of its own, or names a phrase that can't be
 // danced.
-pub proof fn no_stumble_is_missed(
+proof fn no_stumble_is_missed(
   part: Part,
   earlier: [[Move]],
   half: Half,
