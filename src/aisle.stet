@@ -2,9 +2,10 @@
 import ./apart
 import ./course { Course }
 import ./dancing
-import ./floor { Formation, Rectangle }
-import ./halves_floor { across, starting_aisle }
+import ./formation { Formation, Rectangle }
+import ./halves_floor
 import ./moves { Move, Sides }
+import ./positions { across, starting_aisle }
 import ./together
 
 // `needed` is the least width that it could start at, and `excess` is how much too wide for the
@@ -84,7 +85,7 @@ pub proof fn halves_never_collide(
 const inward = Sides { left: :right, right: :left }
 
 pub fn Aisle.of(routine: Course, formation: Formation, plaza: Rectangle?) -> Aisle {
-  proved require halves_floor.has_two_halves(formation)
+  proved require positions.has_two_halves(formation)
   claim measures(result, formation, plaza, routine.left(), routine.right())
 
   start = formation.aisle_at_start()

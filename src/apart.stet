@@ -1,8 +1,8 @@
 // What it means for dancers to keep apart, at the places that the floor is measured for. Like
 // dancing.stet, none of this is built, and it calls none of the code that it judges.
-import ./floor { Formation, behind, twice_across }
-import ./halves_floor { across, dancers_in }
+import ./formation { Formation }
 import ./moves { Half, Move }
+import ./positions { across, behind, dancers_in, twice_across }
 
 // A place counts from the row's left end in unison, and outward from the aisle in halves.
 pub spec data Dancer { row: Int, place: Int }

@@ -3,13 +3,15 @@ import ./aisle { Aisle }
 import ./apart
 import ./course { Course }
 import ./dancing
-import ./floor { Fit, Formation, Rectangle }
+import ./floor { Fit }
+import ./formation { Formation, Rectangle }
 import ./halves { Halves }
 import ./halves_floor { EmptyHalf }
 import ./looping { Outcome, OutcomeInHalves }
 import ./moves { Half, Move, TooLarge }
 import ./notation { Sheet }
 import ./phrase { Phrase }
+import ./positions
 import ./score { Score, TooLargeAt }
 import ./spacing { Crowding }
 import ./tree { Part, Place }
@@ -108,7 +110,7 @@ pub spec fn can_be_checked(sheet: Sheet) -> Bool {
 
 spec fn can_be_measured(formation: Formation, dance: Dance) -> Bool {
   if dance.is_in_halves {
-    return halves_floor.has_two_halves(formation)
+    return positions.has_two_halves(formation)
       and halves_floor.has_a_floor(formation, dance.left, dance.right)
   }
 

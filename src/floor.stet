@@ -1,28 +1,11 @@
 // Works out how much ground the whole group needs in unison. Everyone makes the same moves at once,
 // and turns on her own spot, so the rows keep their places on the floor's own grid.
 import ./dancing
-import ./moves { Count, Direction, Length, Move, TooLarge }
+import ./formation { Formation, Rectangle }
+import ./moves { Direction, Length, Move, TooLarge }
 import ./phrase { Phrase }
+import ./positions { behind, longest_row, twice_across }
 import ./slabs { Leeway, Slab }
-
-// Width runs along the rows, and depth from the front row to the back.
-pub data Rectangle { width: Length, depth: Length }
-
-// How many dancers each row has, from the front. In unison, each row is centred on the longest.
-pub type Rows = List<Count> where it.size > 0
-
-pub data Formation {
-  rows: Rows = [1],
-  spacing: Rectangle = Rectangle { width: 150, depth: 150 },  // between neighbours, and rows
-  margin: Length = 50,  // kept clear on every side of a dancer, for her arms and her free foot
-  aisle: Length? = none,  // between the halves, for a routine that has them
-  slab: Slab? = none,  // the rows start on the lines between such slabs, where there's room
-}
-
-pub fn Formation.aisle_at_start(self) -> Length { @aisle else @spacing.width }
-
-// The closest that two dancers may be. Even with no margin, they can't share a spot.
-pub fn Formation.least_gap(self) -> Int { max(2 * @margin, 1) }
 
 // An area, and where the group starts in it: the longest row's left end is so far from the left
 // edge, and the front row so far from the front edge.
@@ -32,20 +15,6 @@ pub type OnPlaza = no_plaza | fits(start: Floor) | too_big(plaza: Rectangle)
 
 // The floor that a dance needs, and how that compares with the plaza.
 pub data Fit { least: Floor, on_plaza: OnPlaza }
-
-pub spec fn longest_row(rows: Rows) -> Int { rows.max() else 0 }
-
-// How far a dancer is to the right of where the longest row's left end started, after these moves.
-// It's doubled, since centring a row can take half a centimetre.
-pub spec fn twice_across(formation: Formation, row: Int, place: Int, so_far: [Move]) -> Int {
-  indent = longest_row(formation.rows) - (formation.rows.get(row) else 0)
-  2 * dancing.pose_after(so_far).right + (indent + 2 * place) * formation.spacing.width
-}
-
-// How far a dancer is behind where the front row started, after these moves.
-pub spec fn behind(formation: Formation, row: Int, so_far: [Move]) -> Int {
-  row * formation.spacing.depth - dancing.pose_after(so_far).forward
-}
 
 // After these moves, the dancer at this place in this row is on the floor, and so is her margin.
 pub spec fn is_on_floor(
@@ -123,10 +92,6 @@ pub spec fn measures(fit: Fit, formation: Formation, plaza: Rectangle?, dance: [
       and is_placed(start, fit.least, formation.slab)
     :too_big(area) => plaza == area and not can_fit(area, formation, dance)
   }
-}
-
-pub fn Rectangle.fits_in(self, other: Rectangle) -> Bool {
-  @width <= other.width and @depth <= other.depth
 }
 
 pub fn Fit.of(routine: Phrase, formation: Formation, plaza: Rectangle?) -> Fit {

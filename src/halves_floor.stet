@@ -1,35 +1,11 @@
 // Works out how much ground a routine in halves needs. Each half's rows line up along the aisle,
 // and the half moves as a block.
 import ./dancing
-import ./floor { Fit, Floor, Formation, Rectangle, length }
+import ./floor { Fit, Floor, length }
+import ./formation { Formation, Rectangle }
 import ./halves { Halves }
 import ./moves { Half, Length, Move }
-
-// An odd dancer goes to the left half.
-pub spec fn dancers_in(half: Half, row_size: Int) -> Int {
-  match half {
-    :left => row_size - row_size / 2
-    :right => row_size / 2
-  }
-}
-
-pub spec fn has_two_halves(formation: Formation) -> Bool {
-  any row_size in formation.rows { dancers_in(:right, row_size) > 0 }
-}
-
-pub spec fn starting_aisle(formation: Formation) -> Int {
-  formation.aisle else formation.spacing.width
-}
-
-// How far a dancer is to the right of where the longest row's left end started, after these moves.
-// Places count outward from the aisle.
-pub spec fn across(formation: Formation, half: Half, place: Int, so_far: [Move]) -> Int {
-  left_line = (dancers_in(:left, floor.longest_row(formation.rows)) - 1) * formation.spacing.width
-  dancing.pose_after(so_far).right + match half {
-    :left => left_line - place * formation.spacing.width
-    :right => left_line + starting_aisle(formation) + place * formation.spacing.width
-  }
-}
+import ./positions { across, behind, dancers_in, has_two_halves, longest_row }
 
 // After these moves, this dancer is on the floor, and so is her margin.
 spec fn is_on_floor(
@@ -41,9 +17,9 @@ spec fn is_on_floor(
   so_far: [Move],
 ) -> Bool {
   from_left = ground.from_left + across(formation, half, place, so_far)
-  behind = ground.from_front + floor.behind(formation, row, so_far)
+  from_front = ground.from_front + behind(formation, row, so_far)
   formation.margin <= from_left <= ground.area.width - formation.margin
-    and formation.margin <= behind <= ground.area.depth - formation.margin
+    and formation.margin <= from_front <= ground.area.depth - formation.margin
 }
 
 spec fn holds_half(ground: Floor, formation: Formation, half: Half, dance: [Move]) -> Bool {
@@ -234,7 +210,7 @@ spec fn holds_the_edges(
   last: Int,
 ) -> Bool {
   inner = across(formation, half, 0, [])
-  outer = across(formation, half, dancers_in(half, floor.longest_row(formation.rows)) - 1, [])
+  outer = across(formation, half, dancers_in(half, longest_row(formation.rows)) - 1, [])
   (left_end, right_end) = if half == :left { (outer, inner) } else { (inner, outer) }
   margin = formation.margin
   ground.from_left + left_end - dancing.reach(dance, :left) >= margin

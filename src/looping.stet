@@ -1,7 +1,8 @@
 // What happens when a routine is danced over and over, for as long as the music lasts.
 import ./dancing { reach, repeated }
 import ./dancing_laws
-import ./floor { Fit, Floor, Formation, Rectangle }
+import ./floor { Fit, Floor }
+import ./formation { Formation, Rectangle }
 import ./halves { Halves }
 import ./moves { Count, Direction, Foot, Half, Move, Travel }
 import ./phrase { Phrase }

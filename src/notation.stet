@@ -1,6 +1,6 @@
 // Parses a routine file. README.md describes the notation.
 import unicode
-import ./floor { Formation, Rectangle, Rows }
+import ./formation { Formation, Rectangle, Rows }
 import ./moves { Action, Beats, Count, Direction, Distance, Foot, Length, Move, Travel }
 import ./reader { Reader }
 import ./slabs { Slab }

@@ -1,7 +1,8 @@
 // Writes the part of the report that says how much ground one routine needs.
 import ./aisle { Aisle }
 import ./findings { Routine }
-import ./floor { Fit, Floor, Formation, Rectangle }
+import ./floor { Fit, Floor }
+import ./formation { Formation, Rectangle }
 import ./looping { Outcome, OutcomeInHalves, Room }
 import ./moves { Foot, Length }
 import ./slabs { Slab }

@@ -1,9 +1,9 @@
 // Checks that the dancers don't stand too close. The group moves as a block, or each half does, so
 // the spacing that it starts with holds all through a routine.
 import ./apart
-import ./floor { Formation }
-import ./halves_floor { dancers_in }
+import ./formation { Formation }
 import ./moves { Half }
+import ./positions { dancers_in }
 
 // Which of the spacing's distances are too close.
 pub data Crowding { between_neighbours: Bool, between_rows: Bool }
