@@ -3,7 +3,6 @@ import ./aisle { Aisle }
 import ./apart
 import ./course { Course }
 import ./dancing
-import ./floor { Fit }
 import ./formation { Formation, Rectangle }
 import ./halves { Halves }
 import ./halves_floor { EmptyHalf }
@@ -11,10 +10,12 @@ import ./looping { Outcome, OutcomeInHalves }
 import ./moves { Half, Move, TooLarge }
 import ./notation { Sheet }
 import ./phrase { Phrase }
+import ./placing { Fit }
 import ./positions
 import ./score { Score, TooLargeAt }
 import ./spacing { Crowding }
 import ./tree { Part, Place }
+import ./unison_floor
 import ./written
 
 // `position` is its place among the phrases.
@@ -73,7 +74,7 @@ spec fn is_danceable(dance: Dance) -> Bool {
 spec fn has_room(formation: Formation, plaza: Rectangle?, dance: Dance) -> Bool {
   if not spacing.is_enough(formation, dance.is_in_halves) { return false }
   if not dance.is_in_halves {
-    return if plaza is some(area) { floor.can_fit(area, formation, dance.left) }
+    return if plaza is some(area) { unison_floor.can_fit(area, formation, dance.left) }
   }
 
   aisle.is_wide_enough(formation, dance.left, dance.right)
@@ -115,7 +116,7 @@ spec fn can_be_measured(formation: Formation, dance: Dance) -> Bool {
   }
 
   can_loop = dancing.is_danceable(dance.left) and not dancing.clashes(dance.left, dance.left)
-  floor.has_a_floor(formation, dance.left)
+  unison_floor.has_a_floor(formation, dance.left)
     and not (can_loop and looping.has_too_large_a_lap(formation, dance.left))
 }
 
@@ -128,7 +129,7 @@ spec fn is_true_of(
   spacing.measures(routine.crowding, formation, dance.is_in_halves) and match routine.style {
     :in_unison(looped) => not dance.is_in_halves
       and dance.left == dance.right
-      and floor.measures(routine.fit, formation, plaza, dance.left)
+      and unison_floor.measures(routine.fit, formation, plaza, dance.left)
       and (looped is not none) == is_danceable(dance)
       and if looped is some(outcome) { looping.foretells(outcome, formation, plaza, dance.left) }
     :in_halves(width, looped) => dance.is_in_halves
@@ -241,7 +242,7 @@ fn measure_in_unison(
 
   claim if succeeds { result.has_room() == has_room(formation, plaza, dance) }
 
-  fit = Fit.of(phrase, formation, plaza)
+  fit = unison_floor.fit(phrase, formation, plaza)
   crowding = Crowding.of(formation, is_in_halves: false)
   if not phrase.summary.joins_up {
     return Routine { position, fit, crowding, style: :in_unison(none) }

@@ -1,10 +1,10 @@
 // Works out how much ground a routine in halves needs. Each half's rows line up along the aisle,
 // and the half moves as a block.
 import ./dancing
-import ./floor { Fit, Floor, length }
 import ./formation { Formation, Rectangle }
 import ./halves { Halves }
-import ./moves { Half, Length, Move }
+import ./moves { Half, Length, Move, length }
+import ./placing { Fit, Floor }
 import ./positions { across, behind, dancers_in, has_two_halves, longest_row }
 
 // After these moves, this dancer is on the floor, and so is her margin.
@@ -75,7 +75,7 @@ pub spec fn measures(
     :no_plaza => plaza is none
     :fits(start) => plaza == start.area
       and holds_everyone(start, formation, left, right)
-      and floor.is_placed(start, fit.least, formation.slab)
+      and placing.is_placed(start, fit.least, formation.slab)
     :too_big(area) => plaza == area and not can_fit(area, formation, left, right)
   }
 }
@@ -267,10 +267,10 @@ pub proof fn no_line_is_missed(
   left: [Move],
   right: [Move],
 ) {
-  require is_least(least, formation, left, right), floor.is_placed(start, least, formation.slab)
+  require is_least(least, formation, left, right), placing.is_placed(start, least, formation.slab)
   require other.area == start.area, holds_everyone(other, formation, left, right)
 
-  claim floor.is_on_lines_like(start, other, formation.slab)
+  claim placing.is_on_lines_like(start, other, formation.slab)
 
   // What the two floors have in common holds everyone too, so it's all of the least one.
   edges_decide(formation, :left, left, 0, formation.rows.size - 1)

@@ -1,12 +1,13 @@
 // What happens when a routine is danced over and over, for as long as the music lasts.
 import ./dancing { reach, repeated }
 import ./dancing_laws
-import ./floor { Fit, Floor }
 import ./formation { Formation, Rectangle }
 import ./halves { Halves }
 import ./moves { Count, Direction, Foot, Half, Move, Travel }
 import ./phrase { Phrase }
+import ./placing { Fit, Floor }
 import ./summary { Summary }
+import ./unison_floor
 
 pub type Outcome =
   | stumbles(Foot)  // going round again needs this foot, which bears the weight
@@ -30,7 +31,7 @@ pub spec fn foretells(
     :ends_where_it_began => is_home(dance)
     :laps(times, fit) => is_home(repeated(dance, times))
       and (every fewer in 1..times { not is_home(repeated(dance, fewer)) })
-      and floor.measures(fit, formation, plaza, repeated(dance, times))
+      and unison_floor.measures(fit, formation, plaza, repeated(dance, times))
     :drifts(travel, room) => not is_home(dance)
       and end == dancing.Pose { right: travel.right, forward: travel.forward, facing: :forward }
       and is_all_the_room(room, formation, plaza, dance)
@@ -46,13 +47,13 @@ spec fn is_all_the_room(
 ) -> Bool {
   area = plaza else return room is none
   (every times: Count {
-    floor.can_fit(area, formation, repeated(dance, times)) == (times <= (room?.times else 0))
+    unison_floor.can_fit(area, formation, repeated(dance, times)) == (times <= (room?.times else 0))
   })
     and if room is some(found) {
       found.start.area == area
-        and floor.holds_everyone(found.start, formation, repeated(dance, found.times))
-        and floor.spread(formation, repeated(dance, found.times)) is some(least)
-        and floor.is_placed(found.start, least, formation.slab)
+        and unison_floor.holds_everyone(found.start, formation, repeated(dance, found.times))
+        and unison_floor.spread(formation, repeated(dance, found.times)) is some(least)
+        and placing.is_placed(found.start, least, formation.slab)
     }
 }
 
@@ -60,7 +61,8 @@ spec fn is_all_the_room(
 pub spec fn has_too_large_a_lap(formation: Formation, dance: [Move]) -> Bool {
   facing = dancing.pose_after(dance).facing
   whole = repeated(dance, if facing == :back { 2 } else { 4 })
-  facing != :forward and not (dancing.is_countable(whole) and floor.has_a_floor(formation, whole))
+  facing != :forward
+    and not (dancing.is_countable(whole) and unison_floor.has_a_floor(formation, whole))
 }
 
 // A group that follows the advice never stumbles or leaves its floor, however long the music lasts.
@@ -77,15 +79,15 @@ pub proof fn advice_is_safe(
   claim dancing.is_danceable(song) == (encores == 1 or outcome is not :stumbles(_))
   claim if outcome is :ends_where_it_began {
     every start: Floor {
-      if floor.holds_everyone(start, formation, dance) {
-        floor.holds_everyone(start, formation, song)
+      if unison_floor.holds_everyone(start, formation, dance) {
+        unison_floor.holds_everyone(start, formation, song)
       }
     }
   }
 
   claim if outcome is :laps(_, fit) {
-    floor.holds_everyone(fit.least, formation, song)
-      and if fit.on_plaza is :fits(start) { floor.holds_everyone(start, formation, song) }
+    unison_floor.holds_everyone(fit.least, formation, song)
+      and if fit.on_plaza is :fits(start) { unison_floor.holds_everyone(start, formation, song) }
   }
 
   dancing_laws.feet_of_repeat(dance, encores)
@@ -95,13 +97,13 @@ pub proof fn advice_is_safe(
       stays_within_lap(dance, times, encores, side)
     }
 
-    floor.holds_a_smaller_dance(formation, repeated(dance, times), song)
+    unison_floor.holds_a_smaller_dance(formation, repeated(dance, times), song)
   }
 }
 
 // `once` is the fit of the routine itself.
 pub fn outcome(routine: Phrase, once: Fit, formation: Formation, plaza: Rectangle?) -> Outcome {
-  proved require floor.measures(once, formation, plaza, routine.dance)
+  proved require unison_floor.measures(once, formation, plaza, routine.dance)
   claim if succeeds { foretells(result, formation, plaza, routine.dance) }
   claim fails
     == (not dancing.clashes(routine.dance, routine.dance)
@@ -113,7 +115,7 @@ pub fn outcome(routine: Phrase, once: Fit, formation: Formation, plaza: Rectangl
     else return :drifts(routine.summary.travel, room_to_drift(routine, once, formation, plaza))
   if found.times == 1 { return :ends_where_it_began }
 
-  :laps(found.times, Fit.of(found.phrase, formation, plaza))
+  :laps(found.times, unison_floor.fit(found.phrase, formation, plaza))
 }
 
 pub type OutcomeInHalves =
@@ -148,18 +150,18 @@ pub fn outcome_in_halves(routine: Halves) -> OutcomeInHalves {
 fn comes_back(routine: Summary) -> Bool { routine.turn == :forward and routine.travel == Travel {} }
 
 fn room_to_drift(routine: Phrase, once: Fit, formation: Formation, plaza: Rectangle?) -> Room? {
-  proved require floor.measures(once, formation, plaza, routine.dance)
+  proved require unison_floor.measures(once, formation, plaza, routine.dance)
   require routine.summary.turn == :forward, routine.summary.travel != Travel {}
   claim is_all_the_room(result, formation, plaza, routine.dance)
 
   area = try plaza
   prove every times: Count {
-    floor.can_fit(area, formation, repeated(routine.dance, times))
+    unison_floor.can_fit(area, formation, repeated(routine.dance, times))
       == has_room(times, routine.summary.travel, once.least.area, area)
   } by {
-    floor.least_is_the_spread(once.least, formation, routine.dance)
+    unison_floor.least_is_the_spread(once.least, formation, routine.dance)
     drift_adds_up(routine.dance, times)
-    floor.spread_decides(area, formation, repeated(routine.dance, times))
+    unison_floor.spread_decides(area, formation, repeated(routine.dance, times))
   }
 
   if not once.least.area.fits_in(area) { return none }
@@ -167,11 +169,11 @@ fn room_to_drift(routine: Phrase, once: Fit, formation: Formation, plaza: Rectan
   drift = routine.summary.travel
   most = times_that_fit(drift, once.least.area, area)
   proof drift_adds_up(routine.dance, most)
-  proof floor.edges_decide(formation, routine.dance)
-  proof floor.edges_decide(formation, repeated(routine.dance, most))
+  proof unison_floor.edges_decide(formation, routine.dance)
+  proof unison_floor.edges_decide(formation, repeated(routine.dance, most))
   least = stretched(once.least, drift, most - 1)
-  prove floor.spread(formation, repeated(routine.dance, most)) == least by {
-    floor.least_is_the_spread(once.least, formation, routine.dance)
+  prove unison_floor.spread(formation, repeated(routine.dance, most)) == least by {
+    unison_floor.least_is_the_spread(once.least, formation, routine.dance)
   }
 
   Room { times: most, start: least.placed_on(area, formation.slab) }

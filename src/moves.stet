@@ -13,6 +13,8 @@ pub type Count = Int where 1 <= it <= max_count
 // A length or a number of beats is above max_count.
 pub data TooLarge {}
 
+pub fn length(centimetres: i128) -> Length { Length.of(centimetres) else fail TooLarge {} }
+
 pub type Foot = left | right
 
 // The halves of the group, named as they face the front.

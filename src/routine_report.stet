@@ -1,10 +1,10 @@
 // Writes the part of the report that says how much ground one routine needs.
 import ./aisle { Aisle }
 import ./findings { Routine }
-import ./floor { Fit, Floor }
 import ./formation { Formation, Rectangle }
 import ./looping { Outcome, OutcomeInHalves, Room }
 import ./moves { Foot, Length }
+import ./placing { Fit, Floor }
 import ./slabs { Slab }
 import ./spacing { Crowding }
 import ./wording { metres }

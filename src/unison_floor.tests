@@ -1,3 +1,4 @@
+import ./moves { TooLarge }
 import ./notation
 import ./score { Score }
 
@@ -28,6 +29,6 @@ test "a floor that's too large to count fails" {
 
 test "an odd centimetre of spare plaza goes to the right and to the back" {
   plaza = Rectangle { width: 105, depth: 101 }
-  expect Fit.of(phrase("hold"), Formation {}, plaza).on_plaza
+  expect fit(phrase("hold"), Formation {}, plaza).on_plaza
     == :fits(Floor { area: plaza, from_left: 52, from_front: 50 })
 }

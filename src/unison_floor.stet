@@ -2,19 +2,10 @@
 // and turns on her own spot, so the rows keep their places on the floor's own grid.
 import ./dancing
 import ./formation { Formation, Rectangle }
-import ./moves { Direction, Length, Move, TooLarge }
+import ./moves { Direction, Length, Move, length }
 import ./phrase { Phrase }
+import ./placing { Fit, Floor }
 import ./positions { behind, longest_row, twice_across }
-import ./slabs { Leeway, Slab }
-
-// An area, and where the group starts in it: the longest row's left end is so far from the left
-// edge, and the front row so far from the front edge.
-pub data Floor { area: Rectangle, from_left: Length, from_front: Length }
-
-pub type OnPlaza = no_plaza | fits(start: Floor) | too_big(plaza: Rectangle)
-
-// The floor that a dance needs, and how that compares with the plaza.
-pub data Fit { least: Floor, on_plaza: OnPlaza }
 
 // After these moves, the dancer at this place in this row is on the floor, and so is her margin.
 pub spec fn is_on_floor(
@@ -61,72 +52,22 @@ pub spec fn is_least(floor: Floor, formation: Formation, dance: [Move]) -> Bool 
   }
 }
 
-// Opposite sides have the same ground to spare, to within a centimetre.
-spec fn is_centred(start: Floor, least: Floor) -> Bool {
-  left = start.from_left - least.from_left
-  front = start.from_front - least.from_front
-  right = start.area.width - least.area.width - left
-  back = start.area.depth - least.area.depth - front
-  -1 <= right - left <= 1 and -1 <= back - front <= 1
-}
-
-// The start is centred. With slabs, each distance then moves to the nearest line that keeps the
-// least floor on the plaza, if there is one.
-pub spec fn is_placed(start: Floor, least: Floor, slab: Slab?) -> Bool {
-  side = slab else return is_centred(start, least)
-  is_moved(start.from_left, least.from_left, start.area.width - least.area.width, side)
-    and is_moved(start.from_front, least.from_front, start.area.depth - least.area.depth, side)
-}
-
-spec fn is_moved(distance: Length, least: Length, spare: Int, slab: Slab) -> Bool {
-  most = Length.of(least + spare) else return false
-  slabs.is_nearest_line(distance, (least + most) / 2, Leeway { least, most }, slab)
-}
-
 // All that `fit` says is true of this group, dancing these moves.
 pub spec fn measures(fit: Fit, formation: Formation, plaza: Rectangle?, dance: [Move]) -> Bool {
   is_least(fit.least, formation, dance) and match fit.on_plaza {
     :no_plaza => plaza is none
     :fits(start) => plaza == start.area
       and holds_everyone(start, formation, dance)
-      and is_placed(start, fit.least, formation.slab)
+      and placing.is_placed(start, fit.least, formation.slab)
     :too_big(area) => plaza == area and not can_fit(area, formation, dance)
   }
 }
 
-pub fn Fit.of(routine: Phrase, formation: Formation, plaza: Rectangle?) -> Fit {
+pub fn fit(routine: Phrase, formation: Formation, plaza: Rectangle?) -> Fit {
   claim succeeds == has_a_floor(formation, routine.dance)
   claim if succeeds { measures(result, formation, plaza, routine.dance) }
 
   needed(routine, formation).fit_to(plaza, formation.slab)
-}
-
-pub fn Floor.fit_to(self, plaza: Rectangle?, slab: Slab?) -> Fit {
-  area = plaza else return Fit { least: self, on_plaza: :no_plaza }
-  if not @area.fits_in(area) { return Fit { least: self, on_plaza: :too_big(area) } }
-
-  Fit { least: self, on_plaza: :fits(@placed_on(area, slab)) }
-}
-
-pub fn Floor.placed_on(self, plaza: Rectangle, slab: Slab?) -> Floor {
-  require @area.fits_in(plaza)
-  claim is_placed(result, self, slab)
-
-  Floor {
-    area: plaza,
-    from_left: start_distance(@from_left, plaza.width - @area.width, slab),
-    from_front: start_distance(@from_front, plaza.depth - @area.depth, slab),
-  }
-}
-
-// Centres one of a start's distances in the ground that's to spare, and then moves it to a line.
-fn start_distance(least: Length, spare: Length, slab: Slab?) -> Length {
-  claim least <= result <= least + spare
-  claim if slab is some(size) { is_moved(result, least, spare, size) }
-
-  centred = least + spare / 2
-  side = slab else return centred
-  slabs.move_to_line(centred, Leeway { least, most: least + spare }, side)
 }
 
 // Returns the smallest floor that holds everyone all through the routine.
@@ -149,8 +90,6 @@ fn needed(routine: Phrase, formation: Formation) -> Floor {
 
   Floor { area, from_left, from_front }
 }
-
-pub fn length(centimetres: i128) -> Length { Length.of(centimetres) else fail TooLarge {} }
 
 // The outermost dancers are on the floor when they're farthest out.
 pub spec fn holds_the_edges(floor: Floor, formation: Formation, dance: [Move]) -> Bool {
@@ -229,20 +168,13 @@ pub proof fn no_line_is_missed(
   formation: Formation,
   dance: [Move],
 ) {
-  require is_least(least, formation, dance), is_placed(start, least, formation.slab)
+  require is_least(least, formation, dance), placing.is_placed(start, least, formation.slab)
   require other.area == start.area, holds_everyone(other, formation, dance)
 
-  claim is_on_lines_like(start, other, formation.slab)
+  claim placing.is_on_lines_like(start, other, formation.slab)
 
   edges_decide(formation, dance)
   least_is_the_spread(least, formation, dance)
-}
-
-// Each of the start's distances is on a line if the other's is.
-pub spec fn is_on_lines_like(start: Floor, other: Floor, slab: Slab?) -> Bool {
-  side = slab else return true
-  (slabs.is_line(start.from_left, side) or not slabs.is_line(other.from_left, side))
-    and (slabs.is_line(start.from_front, side) or not slabs.is_line(other.from_front, side))
 }
 
 // A floor that holds one dance holds any other that goes no farther.
