@@ -92,7 +92,7 @@ pub fn fit(routine: Halves, formation: Formation, plaza: Rectangle?) -> Fit {
   }
 
   least = needed(routine, formation)
-  proof centring_holds_everyone(least, formation, routine.left.dance, routine.right.dance)
+  proof more_ground_holds_everyone(least, formation, routine.left.dance, routine.right.dance)
   least.fit_to(plaza, formation.slab)
 }
 
@@ -159,6 +159,9 @@ pub spec fn is_excess_with(
   right: [Move],
 ) -> Bool {
   area = plaza else return excess is none
+
+  // A file can't give an aisle that's too large to count, so there's no floor to compare with. The
+  // warning is still given then, and that's only tested.
   setting = Length.of(aisle) else return true
   every least: Floor {
     if is_least(least, Formation { ..formation, aisle: setting }, left, right) {
@@ -247,7 +250,12 @@ proof fn edges_decide(formation: Formation, half: Half, dance: [Move], first: In
 }
 
 // A floor still holds everyone with more ground around it.
-proof fn centring_holds_everyone(least: Floor, formation: Formation, left: [Move], right: [Move]) {
+proof fn more_ground_holds_everyone(
+  least: Floor,
+  formation: Formation,
+  left: [Move],
+  right: [Move],
+) {
   require holds_everyone(least, formation, left, right)
 
   claim every other: Floor {

@@ -40,10 +40,11 @@ pub spec fn measures(crowding: Crowding, formation: Formation, is_in_halves: Boo
 pub fn Crowding.of(formation: Formation, is_in_halves: Bool) -> Crowding {
   claim measures(result, formation, is_in_halves)
 
-  fewest = if is_in_halves { 3 } else { 2 }
+  // In halves, the aisle divides a row of two, so it takes a third dancer to put two side by side.
+  shortest_with_neighbours = if is_in_halves { 3 } else { 2 }
   Crowding {
     between_neighbours: formation.spacing.width < formation.least_gap()
-      and formation.rows.any(row_size => row_size >= fewest),
+      and formation.rows.any(row_size => row_size >= shortest_with_neighbours),
     between_rows: formation.spacing.depth < formation.least_gap() and formation.rows.size >= 2,
   }
 }
