@@ -85,7 +85,7 @@ pub proof fn halves_never_collide(
 const inward = Sides { left: :right, right: :left }
 
 pub fn Aisle.of(routine: Course, formation: Formation, plaza: Rectangle?) -> Aisle {
-  proved require positions.has_two_halves(formation)
+  proved require positions.has_a_right_half(formation)
   claim measures(result, formation, plaza, routine.left(), routine.right())
 
   start = formation.aisle_at_start()

@@ -45,12 +45,12 @@ spec fn phrase_at(sheet: Sheet, at: Int) -> Dance {
   Dance {
     left: dance_at(sheet, at, :left),
     right: dance_at(sheet, at, :right),
-    is_in_halves: written.in_halves(bodies(sheet)).get(at) else false,
+    is_in_halves: written.which_are_in_halves(bodies(sheet)).get(at) else false,
   }
 }
 
 spec fn written_out(phrase: Halves) -> Dance {
-  Dance { left: phrase.left.dance, right: phrase.right.dance, is_in_halves: phrase.has_split }
+  Dance { left: phrase.left.dance, right: phrase.right.dance, is_in_halves: phrase.is_in_halves }
 }
 
 spec fn routine_positions(sheet: Sheet) -> [Int] {
@@ -111,7 +111,7 @@ pub spec fn can_be_checked(sheet: Sheet) -> Bool {
 
 spec fn can_be_measured(formation: Formation, dance: Dance) -> Bool {
   if dance.is_in_halves {
-    return positions.has_two_halves(formation)
+    return positions.has_a_right_half(formation)
       and halves_floor.has_a_floor(formation, dance.left, dance.right)
   }
 
@@ -146,10 +146,10 @@ pub fn Findings.of(sheet: Sheet) -> Findings {
 
   // The summaries and the wrong joins are those of this file's phrases.
   claim if succeeds {
-    score.splits_of(result.score.phrases) == written.in_halves(bodies(sheet))
+    score.which_are_in_halves(result.score.phrases) == written.which_are_in_halves(bodies(sheet))
       and result.score.wrong_joins.size == sheet.phrases.size
       and (every at, joins in result.score.wrong_joins {
-        result.score.phrases[at].has_split or score.count_uneven(joins) == 0
+        result.score.phrases[at].is_in_halves or score.count_uneven(joins) == 0
       })
       and every half: Half {
         score.dances_of(result.score.phrases, half) == written.dances(bodies(sheet), half)
@@ -178,8 +178,8 @@ pub fn Findings.of(sheet: Sheet) -> Findings {
   checked = Score.of(parts)
 
   // Only an aisle needs these, so a file in unison doesn't pay for them.
-  has_halves = checked.phrases.any(phrase => phrase.has_split)
-  courses = if has_halves { course.of_phrases(parts) } else { [] }
+  is_any_in_halves = checked.phrases.any(phrase => phrase.is_in_halves)
+  courses = if is_any_in_halves { course.of_phrases(parts) } else { [] }
   var routines = List<Routine>()
   for at, definition in definitions {
     invariant routines.map(routine => Int(routine.position))
@@ -202,7 +202,7 @@ pub fn Findings.of(sheet: Sheet) -> Findings {
     phrase = checked.phrases[at]
     prove written_out(phrase) == phrase_at(sheet, at)
     routine = {
-      if phrase.has_split {
+      if phrase.is_in_halves {
         measure_in_halves(at, courses[at], sheet.formation, sheet.plaza)
       } else {
         measure_in_unison(at, phrase.left, sheet.formation, sheet.plaza)

@@ -4,19 +4,19 @@ import ./dancing_laws
 import ./moves { Count, Half }
 import ./phrase { Phrase }
 
-// `has_split` stays true even where two splits cancel.
+// `is_in_halves` stays true even where two splits cancel.
 pub type Halves {
   pub readonly left: Phrase,
   pub readonly right: Phrase,
-  pub readonly has_split: Bool,
+  pub readonly is_in_halves: Bool,
 }
-  claim @has_split or @left.dance == @right.dance
+  claim @is_in_halves or @left.dance == @right.dance
 
   // The halves keep in time.
   claim @left.dance.size == @right.dance.size and @left.summary.beats == @right.summary.beats
 
 pub fn Halves.in_unison(phrase: Phrase) -> Halves {
-  Halves { left: phrase, right: phrase, has_split: false }
+  Halves { left: phrase, right: phrase, is_in_halves: false }
 }
 
 pub fn Halves.of(self, half: Half) -> Phrase {
@@ -38,7 +38,7 @@ pub fn Halves.then(self, next: Halves) -> Halves {
   Halves {
     left: @left.then(next.left),
     right: @right.then(next.right),
-    has_split: @has_split or next.has_split,
+    is_in_halves: @is_in_halves or next.is_in_halves,
   }
 }
 
@@ -47,12 +47,14 @@ pub fn Halves.mirrored(self) -> Halves {
   Halves { ..self, left: @left.mirrored(), right: @right.mirrored() }
 }
 
-pub fn Halves.split(self) -> Halves { Halves { ..self, right: @right.mirrored(), has_split: true } }
+pub fn Halves.split(self) -> Halves {
+  Halves { ..self, right: @right.mirrored(), is_in_halves: true }
+}
 
 pub fn Halves.repeated(self, times: Count) -> Halves {
   proof dancing_laws.repeats_keep_in_time(@left.dance, @right.dance, times)
   left = @left.repeated(times)
-  Halves { ..self, left, right: if @has_split { @right.repeated(times) } else { left } }
+  Halves { ..self, left, right: if @is_in_halves { @right.repeated(times) } else { left } }
 }
 
 // Two splits cancel, and it doesn't matter whether a split or a mirror comes first.

@@ -5,7 +5,7 @@ import ./formation { Formation, Rectangle }
 import ./halves { Halves }
 import ./moves { Half, Length, Move, length }
 import ./placing { Fit, Floor }
-import ./positions { across, behind, dancers_in, has_two_halves, longest_row }
+import ./positions { across, behind, dancers_in, has_a_right_half, longest_row }
 
 // After these moves, this dancer is on the floor, and so is her margin.
 spec fn is_on_floor(
@@ -85,7 +85,7 @@ pub data EmptyHalf {}
 
 pub fn fit(routine: Halves, formation: Formation, plaza: Rectangle?) -> Fit {
   claim succeeds
-    == (has_two_halves(formation)
+    == (has_a_right_half(formation)
       and has_a_floor(formation, routine.left.dance, routine.right.dance))
   claim if succeeds {
     measures(result, formation, plaza, routine.left.dance, routine.right.dance)
@@ -99,7 +99,7 @@ pub fn fit(routine: Halves, formation: Formation, plaza: Rectangle?) -> Fit {
 // Returns the smallest floor that holds both halves all through the routine.
 fn needed(routine: Halves, formation: Formation) -> Floor {
   claim succeeds
-    == (has_two_halves(formation)
+    == (has_a_right_half(formation)
       and has_a_floor(formation, routine.left.dance, routine.right.dance))
   claim if succeeds {
     is_least(result, formation, routine.left.dance, routine.right.dance)
@@ -176,7 +176,7 @@ pub spec fn is_excess_with(
 
 // Returns how much too wide for the plaza a routine would be with another aisle, if it would.
 pub fn excess_with(aisle: Int, routine: Halves, formation: Formation, plaza: Rectangle?) -> Int? {
-  proved require has_two_halves(formation)
+  proved require has_a_right_half(formation)
   claim is_excess_with(result, aisle, formation, plaza, routine.left.dance, routine.right.dance)
 
   area = try plaza
@@ -189,7 +189,7 @@ pub fn excess_with(aisle: Int, routine: Halves, formation: Formation, plaza: Rec
 }
 
 proof fn span_is_least(routine: Halves, formation: Formation) {
-  require has_two_halves(formation)
+  require has_a_right_half(formation)
 
   claim every least: Floor {
     if is_least(least, formation, routine.left.dance, routine.right.dance) {

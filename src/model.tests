@@ -19,7 +19,12 @@ pub data Plain {
 // the feet that those halves stumble on, or 0.
 pub data Fault { offset: Int, beats: Int, left: Int, right: Int, is_repeat: Bool }
 
-pub data Piece { text: Text, moves: List<Plain>, faults: List<Fault> = [], has_split: Bool = false }
+pub data Piece {
+  text: Text,
+  moves: List<Plain>,
+  faults: List<Fault> = [],
+  is_in_halves: Bool = false,
+}
 
 pub data Area { width: Int, depth: Int }
 
@@ -106,14 +111,14 @@ fn walk(moves: [Plain], x: Int = 0, y: Int = 0) -> Walk {
 }
 
 // The longest row's left end starts at x = 0, and the front row at y = 0.
-pub fn needs(moves: [Plain], group: Group, in_halves: Bool = false) -> Needs {
+pub fn needs(moves: [Plain], group: Group, is_in_halves: Bool = false) -> Needs {
   longest = group.rows.max() else panic("there's a row")
   var left = 0, right = 0, back = 0, front = 0
   for row, dancers in group.rows {
     for place in 0..dancers {
       y = -row * group.behind
       x = (place + (longest + 1) / 2 - (dancers + 1) / 2) * group.across
-      path = if not in_halves {
+      path = if not is_in_halves {
         walk(moves, (longest - dancers + 2 * place) * group.across / 2, y)
       } else if 2 * place < dancers {
         walk(moves, x, y)
@@ -140,9 +145,9 @@ pub fn Group.least_gap(self) -> Int {
 }
 
 // What's too close, in the report's words.
-fn too_close(group: Group, in_halves: Bool) -> List<Text> {
+fn too_close(group: Group, is_in_halves: Bool) -> List<Text> {
   var between = List<Text>()
-  side_by_side = group.rows.map(dancers => if in_halves { (dancers + 1) / 2 } else { dancers })
+  side_by_side = group.rows.map(dancers => if is_in_halves { (dancers + 1) / 2 } else { dancers })
   if side_by_side.any(dancers => dancers > 1) and group.across < group.least_gap() {
     between.push("between neighbours")
   }
@@ -151,8 +156,8 @@ fn too_close(group: Group, in_halves: Bool) -> List<Text> {
   between
 }
 
-fn spacing(group: Group, in_halves: Bool) -> Text {
-  between = too_close(group, in_halves)
+fn spacing(group: Group, is_in_halves: Bool) -> Text {
+  between = too_close(group, is_in_halves)
   if between.is_empty() { return "" }
   "Spacing TOO CLOSE {between.join(" and ")}: it must be {decimal(group.least_gap())} m or more\n"
 }
@@ -196,7 +201,7 @@ fn table_row(name: Str, moves: [Plain]) -> Text {
 }
 
 fn table_rows(name: Str, phrase: Piece) -> Text {
-  if not phrase.has_split { return table_row(name, phrase.moves) }
+  if not phrase.is_in_halves { return table_row(name, phrase.moves) }
   table_row("{name} (left half)", phrase.moves)
     + table_row("{name} (right half)", right_half(phrase.moves))
 }
@@ -316,7 +321,7 @@ fn aisle(moves: [Plain], group: Group, plaza: Area?) -> Text {
   needed = group.least_gap() - narrowest(moves, 0)
   text = "Aisle TOO NARROW after beat {decimal(beats(moves[..made]))}: it must start at {decimal(needed)} m or more\n"
   ground = plaza else return text
-  width = needs(moves, Group { ..group, aisle: needed }, in_halves: true).area.width
+  width = needs(moves, Group { ..group, aisle: needed }, is_in_halves: true).area.width
   if width <= ground.width { return text }
   "{text}With that aisle, it would be {decimal(width - ground.width)} m too wide for the plaza.\n"
 }
@@ -337,15 +342,15 @@ fn looped_in_halves(moves: [Plain]) -> Text {
 
 fn section(name: Str, routine: Piece, group: Group, plaza: Area?) -> Text {
   moves = routine.moves
-  least = needs(moves, group, routine.has_split)
+  least = needs(moves, group, routine.is_in_halves)
   rows = group.rows.map(dancers => "{dancers}").join(", ")
   covered = (least.area.width * least.area.depth).ceil_div(10_000)
   "\nRoutine {name}, for {if group.rows.size == 1 { "a row" } else { "rows" }} of {rows}"
-    + (if routine.has_split { ", in halves\n" } else { "\n" })
+    + (if routine.is_in_halves { ", in halves\n" } else { "\n" })
     + "Floor {least.area.text()} ({covered} m²), with {decimal(group.margin)} m clear around each dancer\n"
-    + spacing(group, routine.has_split)
+    + spacing(group, routine.is_in_halves)
     + on_plaza(least, plaza, group.slab)
-    + if routine.has_split {
+    + if routine.is_in_halves {
       aisle(moves, group, plaza) + looped_in_halves(moves)
     } else {
       looped(moves, group, plaza)
@@ -369,16 +374,16 @@ pub fn Show.report(self) -> Text {
 
 pub fn Show.passes(self) -> Bool {
   for entry in @entries {
-    Piece { moves, has_split, .. } = entry.phrase
+    Piece { moves, is_in_halves, .. } = entry.phrase
     if stumbles(moves) or stumbles(right_half(moves)) { return false }
     if not entry.is_routine { continue }
 
-    if not too_close(@group, has_split).is_empty() { return false }
-    if @plaza is some(ground) and not needs(moves, @group, has_split).area.fits(ground) {
+    if not too_close(@group, is_in_halves).is_empty() { return false }
+    if @plaza is some(ground) and not needs(moves, @group, is_in_halves).area.fits(ground) {
       return false
     }
 
-    if has_split and narrowest(moves, @group.aisle else @group.across) < @group.least_gap() {
+    if is_in_halves and narrowest(moves, @group.aisle else @group.across) < @group.least_gap() {
       return false
     }
   }

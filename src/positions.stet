@@ -28,7 +28,7 @@ pub spec fn dancers_in(half: Half, row_size: Int) -> Int {
   }
 }
 
-pub spec fn has_two_halves(formation: Formation) -> Bool {
+pub spec fn has_a_right_half(formation: Formation) -> Bool {
   any row_size in formation.rows { dancers_in(:right, row_size) > 0 }
 }
 

@@ -66,7 +66,7 @@ fn phrase_table(names: [Text], checked: Score) -> Text {
   ]
   for at, name in names {
     phrase = checked.phrases[at]
-    if phrase.has_split {
+    if phrase.is_in_halves {
       for half in Half.all {
         rows.push(phrase_row(half_of(name, half), phrase.of(half).summary))
       }

@@ -10,8 +10,8 @@ import ./spacing { Crowding }
 import ./wording { metres }
 
 pub fn write(name: Str, routine: Routine, formation: Formation) -> Text {
-  in_halves = if routine.style is :in_halves(_, _) { ", in halves" } else { "" }
-  "Routine {name}, for {rows(formation)}{in_halves}\n"
+  style = if routine.style is :in_halves(_, _) { ", in halves" } else { "" }
+  "Routine {name}, for {rows(formation)}{style}\n"
     + floor_line(routine.fit.least.area, formation.margin)
     + spacing_line(routine.crowding, formation.least_gap())
     + plaza_lines(routine.fit, formation.slab)

@@ -170,7 +170,7 @@ fn some_plaza(edit author: Author, group: Group, edit file: Text) -> Area? {
   if author.rng.below(5) == 0 { return none }
 
   at = author.rng.below(author.phrases.size)
-  area = needs(author.phrases[at].moves, group, author.phrases[at].has_split).area
+  area = needs(author.phrases[at].moves, group, author.phrases[at].is_in_halves).area
   width = max(area.width + author.pick([-1, 0, 1, 151, 300]), 0)
   depth = max(area.depth + author.pick([-1, 0, 1, 151, 300]), 0)
   plaza = if author.rng.below(4) == 0 {
@@ -297,7 +297,7 @@ fn joined(take first: Piece, next: Piece) -> Piece {
   }
 
   whole.faults.append(shifted(next.faults, whole.text.size, beats(whole.moves)))
-  whole.has_split = whole.has_split or next.has_split
+  whole.is_in_halves = whole.is_in_halves or next.is_in_halves
   whole.text.add(next.text)
   whole.moves.extend(next.moves)
   whole
@@ -325,7 +325,7 @@ fn split(inner: Piece) -> Piece {
   var whole = wrapped("split ", inner, "")
   whole.moves = inner.moves.map(move => Plain { ..move, is_split: not move.is_split })
   whole.faults = whole.faults.map(fault => Fault { ..fault, right: -fault.right })
-  whole.has_split = true
+  whole.is_in_halves = true
   whole
 }
 

@@ -21,7 +21,9 @@ pub spec fn dances_of(phrases: [Halves], half: Half) -> [[Move]] {
   phrases.map(phrase => phrase.of(half).dance)
 }
 
-pub spec fn splits_of(phrases: [Halves]) -> [Bool] { phrases.map(phrase => phrase.has_split) }
+pub spec fn which_are_in_halves(phrases: [Halves]) -> [Bool] {
+  phrases.map(phrase => phrase.is_in_halves)
+}
 
 // The joins that are wrong for one half.
 pub spec fn as_clashes(joins: [WrongJoin], half: Half) -> [Clash] {
@@ -64,7 +66,9 @@ pub fn Score.of(bodies: [Part]) -> Score {
     }
   }
 
-  claim if succeeds { splits_of(result.phrases) == written.in_halves(bodies) }
+  claim if succeeds {
+    which_are_in_halves(result.phrases) == written.which_are_in_halves(bodies)
+  }
 
   // Each phrase lists just the wrong joins that are written in it, with their halves, places, beats
   // and feet.
@@ -80,7 +84,7 @@ pub fn Score.of(bodies: [Part]) -> Score {
   // In unison, a wrong join is listed once for everyone, and not for each half.
   claim if succeeds {
     every at, joins in result.wrong_joins {
-      result.phrases[at].has_split or count_uneven(joins) == 0
+      result.phrases[at].is_in_halves or count_uneven(joins) == 0
     }
   }
 
@@ -118,7 +122,7 @@ pub fn Score.of(bodies: [Part]) -> Score {
   for at, body in bodies {
     invariant dances_of(phrases, :left) == written.dances(bodies[..at], :left)
     invariant dances_of(phrases, :right) == written.dances(bodies[..at], :right)
-    invariant splits_of(phrases) == written.in_halves(bodies[..at])
+    invariant which_are_in_halves(phrases) == written.which_are_in_halves(bodies[..at])
 
     proof written_laws.clashes_match_the_dance(body, dances_of(phrases, :left), :left)
     proof written_laws.clashes_match_the_dance(body, dances_of(phrases, :right), :right)
@@ -153,7 +157,7 @@ fn summarize(
   claim if succeeds { result.left.dance == written.moves_of(part, lefts, :left) }
   claim if succeeds { result.right.dance == written.moves_of(part, rights, :right) }
   claim if succeeds {
-    result.has_split == written.has_split(part, splits_of(earlier))
+    result.is_in_halves == written.is_in_halves(part, which_are_in_halves(earlier))
   }
 
   claim if succeeds {
@@ -167,7 +171,7 @@ fn summarize(
         + written.clashes_in(part, rights, :right, start, swaps.right)
   }
 
-  claim if succeeds and not result.has_split and swaps.left == swaps.right {
+  claim if succeeds and not result.is_in_halves and swaps.left == swaps.right {
     count_uneven(wrong) == count_uneven(old wrong)
   }
 
@@ -197,7 +201,7 @@ fn summarize(
         invariant as_clashes(wrong, :right)
           == as_clashes(old wrong, :right)
             + written.clashes_among(parts[..at], rights, :right, start, swaps.right)
-        invariant done.has_split
+        invariant done.is_in_halves
           or swaps.left != swaps.right
           or count_uneven(wrong) == count_uneven(old wrong)
 

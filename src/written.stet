@@ -29,24 +29,25 @@ pub spec fn dances(bodies: [Part], half: Half) -> [[Move]] {
   earlier + [moves_of(last, earlier, half)]
 }
 
-// The part has a split, directly or through a name. `earlier` says which phrases above it have one.
-pub spec fn has_split(part: Part, earlier: [Bool]) -> Bool {
+// A part is in halves if it has a split, directly or through a name. `earlier` says which phrases
+// above it are.
+pub spec fn is_in_halves(part: Part, earlier: [Bool]) -> Bool {
   match part.shape {
     :move(_) => false
     :named(position) => earlier.get(position) else false
-    :sequence(parts) => parts.any(each_part => has_split(each_part, earlier))
+    :sequence(parts) => parts.any(each_part => is_in_halves(each_part, earlier))
     :split(_) => true
-    :mirror(inner) | :repeat(_, inner) => has_split(inner, earlier)
+    :mirror(inner) | :repeat(_, inner) => is_in_halves(inner, earlier)
   }
 }
 
 // Whether each phrase in a file is in halves.
-pub spec fn in_halves(bodies: [Part]) -> [Bool] {
+pub spec fn which_are_in_halves(bodies: [Part]) -> [Bool] {
   claim result.size == bodies.size
 
   last = bodies.last() else return []
-  earlier = in_halves(bodies[..bodies.size - 1])
-  earlier + [has_split(last, earlier)]
+  earlier = which_are_in_halves(bodies[..bodies.size - 1])
+  earlier + [is_in_halves(last, earlier)]
 }
 
 // The program can count this part, and each part that's written inside it.
