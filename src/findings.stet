@@ -57,11 +57,14 @@ spec fn routine_positions(sheet: Sheet) -> [Int] {
   range_list(0, sheet.phrases.size).filter(at => sheet.phrases.values()[at].is_routine)
 }
 
-// No phrase uses the foot that bears the weight, and every routine has the room that it needs.
+// No phrase uses the foot that bears the weight, and every routine fits and keeps its dancers
+// apart.
 pub spec fn passes(sheet: Sheet) -> Bool {
   every at, definition in sheet.phrases.values() {
     is_danceable(phrase_at(sheet, at))
-      and if definition.is_routine { has_room(sheet.formation, sheet.plaza, phrase_at(sheet, at)) }
+      and if definition.is_routine {
+        fits_and_keeps_apart(sheet.formation, sheet.plaza, phrase_at(sheet, at))
+      }
   }
 }
 
@@ -71,7 +74,7 @@ spec fn is_danceable(dance: Dance) -> Bool {
 
 // The spacing is enough, the routine can fit the plaza if there is one, and any aisle stays wide
 // enough.
-spec fn has_room(formation: Formation, plaza: Rectangle?, dance: Dance) -> Bool {
+spec fn fits_and_keeps_apart(formation: Formation, plaza: Rectangle?, dance: Dance) -> Bool {
   if not spacing.is_enough(formation, dance.is_in_halves) { return false }
   if not dance.is_in_halves {
     return if plaza is some(area) { unison_floor.can_fit(area, formation, dance.left) }
@@ -192,9 +195,9 @@ pub fn Findings.of(sheet: Sheet) -> Findings {
       if definitions[done].is_routine { can_be_measured(sheet.formation, phrase_at(sheet, done)) }
     }
 
-    invariant routines.all(routine => routine.has_room()) == every done in 0..at {
+    invariant routines.all(routine => routine.fits_and_keeps_apart()) == every done in 0..at {
       if definitions[done].is_routine {
-        has_room(sheet.formation, sheet.plaza, phrase_at(sheet, done))
+        fits_and_keeps_apart(sheet.formation, sheet.plaza, phrase_at(sheet, done))
       }
     }
 
@@ -218,11 +221,11 @@ pub fn Findings.of(sheet: Sheet) -> Findings {
   }
 
   joins_up = checked.wrong_joins.all(joins => joins.is_empty())
-  all_have_room = routines.all(routine => routine.has_room())
-  Findings { score: checked, routines, has_passed: joins_up and all_have_room }
+  has_passed = joins_up and routines.all(routine => routine.fits_and_keeps_apart())
+  Findings { score: checked, routines, has_passed }
 }
 
-fn Routine.has_room(self) -> Bool {
+fn Routine.fits_and_keeps_apart(self) -> Bool {
   @crowding.is_clear()
     and @fit.on_plaza is not :too_big(_)
     and @style is not :in_halves(:too_narrow(_, _, _), _)
@@ -240,7 +243,9 @@ fn measure_in_unison(
     result.position == position and is_true_of(result, formation, plaza, dance)
   }
 
-  claim if succeeds { result.has_room() == has_room(formation, plaza, dance) }
+  claim if succeeds {
+    result.fits_and_keeps_apart() == fits_and_keeps_apart(formation, plaza, dance)
+  }
 
   fit = unison_floor.fit(phrase, formation, plaza)
   crowding = Crowding.of(formation, is_in_halves: false)
@@ -268,7 +273,9 @@ fn measure_in_halves(
     result.position == position and is_true_of(result, formation, plaza, dance)
   }
 
-  claim if succeeds { result.has_room() == has_room(formation, plaza, dance) }
+  claim if succeeds {
+    result.fits_and_keeps_apart() == fits_and_keeps_apart(formation, plaza, dance)
+  }
 
   both = phrase.halves
   fit = halves_floor.fit(both, formation, plaza)

@@ -157,7 +157,7 @@ fn room_to_drift(routine: Phrase, once: Fit, formation: Formation, plaza: Rectan
   area = try plaza
   prove every times: Count {
     unison_floor.can_fit(area, formation, repeated(routine.dance, times))
-      == has_room(times, routine.summary.travel, once.least.area, area)
+      == drift_fits(times, routine.summary.travel, once.least.area, area)
   } by {
     unison_floor.least_is_the_spread(once.least, formation, routine.dance)
     drift_adds_up(routine.dance, times)
@@ -248,7 +248,8 @@ table times_to_face_front(turn: Direction) -> Count {
   :left or :right => 4
 }
 
-spec fn has_room(times: Int, drift: Travel, once: Rectangle, plaza: Rectangle) -> Bool {
+// A drifting routine fits the plaza so many times running, if one time needs `once`.
+spec fn drift_fits(times: Int, drift: Travel, once: Rectangle, plaza: Rectangle) -> Bool {
   once.width + (times - 1) * drift.right.abs() <= plaza.width
     and once.depth + (times - 1) * drift.forward.abs() <= plaza.depth
 }
@@ -257,7 +258,7 @@ spec fn has_room(times: Int, drift: Travel, once: Rectangle, plaza: Rectangle) -
 fn times_that_fit(drift: Travel, once: Rectangle, plaza: Rectangle) -> Int {
   require drift != Travel {}, once.fits_in(plaza)
   claim result >= 1
-  claim every times: Count { (times <= result) == has_room(times, drift, once, plaza) }
+  claim every times: Count { (times <= result) == drift_fits(times, drift, once, plaza) }
 
   var encores = List<Int>()
   if drift.right != 0 { encores.push((plaza.width - once.width) / drift.right.abs()) }
