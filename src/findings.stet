@@ -53,8 +53,12 @@ spec fn written_out(phrase: Halves) -> Dance {
   Dance { left: phrase.left.dance, right: phrase.right.dance, is_in_halves: phrase.is_in_halves }
 }
 
+spec fn is_routine(sheet: Sheet, at: Int) -> Bool {
+  sheet.phrases.values().get(at)?.is_routine else false
+}
+
 spec fn routine_positions(sheet: Sheet) -> [Int] {
-  range_list(0, sheet.phrases.size).filter(at => sheet.phrases.values()[at].is_routine)
+  range_list(0, sheet.phrases.size).filter(at => is_routine(sheet, at))
 }
 
 // No phrase uses the foot that bears the weight, and every routine fits and keeps its dancers
@@ -143,66 +147,58 @@ spec fn is_true_of(
   }
 }
 
+// Each routine is measured once, in order, for the file's own rows and plaza.
+spec fn are_routines_of(routines: [Routine], sheet: Sheet) -> Bool {
+  routines.map(routine => Int(routine.position)) == routine_positions(sheet)
+    and every routine in routines {
+      is_true_of(routine, sheet.formation, sheet.plaza, phrase_at(sheet, routine.position))
+    }
+}
+
 pub fn Findings.of(sheet: Sheet) -> Findings {
   claim succeeds == can_be_checked(sheet)
   claim if succeeds { result.has_passed == passes(sheet) }
-
-  // The summaries and the wrong joins are those of this file's phrases.
-  claim if succeeds {
-    score.which_are_in_halves(result.score.phrases) == written.which_are_in_halves(bodies(sheet))
-      and result.score.wrong_joins.size == sheet.phrases.size
-      and (every at, joins in result.score.wrong_joins {
-        result.score.phrases[at].is_in_halves or score.count_uneven(joins) == 0
-      })
-      and every half: Half {
-        score.dances_of(result.score.phrases, half) == written.dances(bodies(sheet), half)
-          and every at, joins in result.score.wrong_joins {
-            score.as_clashes(joins, half) == written.clashes_of(
-              bodies(sheet)[at],
-              written.dances(bodies(sheet)[..at], half),
-              half,
-            )
-          }
-      }
-  }
-
-  // Each routine is measured once, in order, for the file's own rows and plaza.
-  claim if succeeds {
-    result.routines.map(routine => Int(routine.position)) == routine_positions(sheet)
-      and every routine in result.routines {
-        is_true_of(routine, sheet.formation, sheet.plaza, phrase_at(sheet, routine.position))
-      }
-  }
+  claim if succeeds { result.score.summarizes(bodies(sheet)) }
+  claim if succeeds { result.score.lists_wrong_joins_of(bodies(sheet)) }
+  claim if succeeds { result.score.lists_joins_in_unison_once() }
+  claim if succeeds { are_routines_of(result.routines, sheet) }
 
   definitions = sheet.phrases.values()
   if not definitions.any(definition => definition.is_routine) { fail NoRoutine {} }
 
   parts = definitions.map(definition => definition.body)
   checked = Score.of(parts)
+  routines = measure_routines(sheet, parts, checked)
+  joins_up = checked.wrong_joins.all(joins => joins.is_empty())
+  has_passed = joins_up and routines.all(routine => routine.fits_and_keeps_apart())
+  Findings { score: checked, routines, has_passed }
+}
+
+fn measure_routines(sheet: Sheet, parts: [Part], checked: Score) -> List<Routine> {
+  proved require parts == bodies(sheet), written.are_countable(parts), checked.summarizes(parts)
+  claim succeeds == all_can_be_measured(sheet.phrases.size, sheet)
+  claim if succeeds { are_routines_of(result, sheet) }
+  claim if succeeds {
+    result.all(routine => routine.fits_and_keeps_apart())
+      == all_fit_and_keep_apart(sheet.phrases.size, sheet)
+  }
 
   // Only an aisle needs these, so a file in unison doesn't pay for them.
   is_any_in_halves = checked.phrases.any(phrase => phrase.is_in_halves)
   courses = if is_any_in_halves { course.of_phrases(parts) } else { [] }
   var routines = List<Routine>()
-  for at, definition in definitions {
+  for at, phrase in checked.phrases {
     invariant routines.map(routine => Int(routine.position))
-      == range_list(0, at).filter(done => definitions[done].is_routine)
+      == range_list(0, at).filter(done => is_routine(sheet, done))
     invariant every routine in routines {
       is_true_of(routine, sheet.formation, sheet.plaza, phrase_at(sheet, routine.position))
     }
 
-    invariant every done in 0..at {
-      if definitions[done].is_routine { can_be_measured(sheet.formation, phrase_at(sheet, done)) }
-    }
+    invariant all_can_be_measured(at, sheet)
+    invariant routines.all(routine => routine.fits_and_keeps_apart())
+      == all_fit_and_keep_apart(at, sheet)
 
-    invariant routines.all(routine => routine.fits_and_keeps_apart()) == every done in 0..at {
-      if definitions[done].is_routine {
-        fits_and_keeps_apart(sheet.formation, sheet.plaza, phrase_at(sheet, done))
-      }
-    }
-
-    if not definition.is_routine { continue }
-    phrase = checked.phrases[at]
+    if not sheet.phrases.value_at(at).is_routine { continue }
     prove written_out(phrase) == phrase_at(sheet, at)
     routine = {
       if phrase.is_in_halves {
@@ -212,17 +208,31 @@ pub fn Findings.of(sheet: Sheet) -> Findings {
       }
     } catch e {
       match e {
-        TooLarge(_) => fail TooLargeAt { place: definition.body.place }
-        EmptyHalf(_) => fail EmptyHalfAt { place: definition.body.place }
+        TooLarge(_) => fail TooLargeAt { place: parts[at].place }
+        EmptyHalf(_) => fail EmptyHalfAt { place: parts[at].place }
       }
     }
 
     routines.push(routine)
   }
 
-  joins_up = checked.wrong_joins.all(joins => joins.is_empty())
-  has_passed = joins_up and routines.all(routine => routine.fits_and_keeps_apart())
-  Findings { score: checked, routines, has_passed }
+  routines
+}
+
+// Each routine among the file's first `count` phrases can be measured.
+spec fn all_can_be_measured(count: Int, sheet: Sheet) -> Bool {
+  every at in 0..count {
+    if is_routine(sheet, at) { can_be_measured(sheet.formation, phrase_at(sheet, at)) }
+  }
+}
+
+// Each routine among the file's first `count` phrases fits, and keeps its dancers apart.
+spec fn all_fit_and_keep_apart(count: Int, sheet: Sheet) -> Bool {
+  every at in 0..count {
+    if is_routine(sheet, at) {
+      fits_and_keeps_apart(sheet.formation, sheet.plaza, phrase_at(sheet, at))
+    }
+  }
 }
 
 fn Routine.fits_and_keeps_apart(self) -> Bool {
@@ -249,16 +259,13 @@ fn measure_in_unison(
 
   fit = unison_floor.fit(phrase, formation, plaza)
   crowding = Crowding.of(formation, is_in_halves: false)
-  if not phrase.summary.joins_up {
-    return Routine { position, fit, crowding, style: :in_unison(none) }
+  looped = if phrase.summary.joins_up {
+    some(looping.outcome(phrase, fit, formation, plaza))
+  } else {
+    none
   }
 
-  Routine {
-    position,
-    fit,
-    crowding,
-    style: :in_unison(looping.outcome(phrase, fit, formation, plaza)),
-  }
+  Routine { position, fit, crowding, style: :in_unison(looped) }
 }
 
 fn measure_in_halves(

@@ -17,16 +17,16 @@ pub type Stumble = one_half(Half, Foot) | both_halves(left: Foot, right: Foot)
 
 pub data TooLargeAt { place: Place }
 
-pub spec fn dances_of(phrases: [Halves], half: Half) -> [[Move]] {
+spec fn dances_of(phrases: [Halves], half: Half) -> [[Move]] {
   phrases.map(phrase => phrase.of(half).dance)
 }
 
-pub spec fn which_are_in_halves(phrases: [Halves]) -> [Bool] {
+spec fn which_are_in_halves(phrases: [Halves]) -> [Bool] {
   phrases.map(phrase => phrase.is_in_halves)
 }
 
 // The joins that are wrong for one half.
-pub spec fn as_clashes(joins: [WrongJoin], half: Half) -> [Clash] {
+spec fn as_clashes(joins: [WrongJoin], half: Half) -> [Clash] {
   joins.flat_map(join => as_clash(join, half))
 }
 
@@ -44,49 +44,44 @@ spec fn foot_of(stumble: Stumble, half: Half) -> Foot? {
 }
 
 // How many of these joins aren't simply wrong for the whole group, on the same foot.
-pub spec fn count_uneven(joins: [WrongJoin]) -> Int {
+spec fn count_uneven(joins: [WrongJoin]) -> Int {
   joins.count(join => foot_of(join.stumble, :left) != foot_of(join.stumble, :right))
 }
 
 // Both lists have an item for each phrase.
 pub data Score { phrases: List<Halves>, wrong_joins: List<List<WrongJoin>> }
 
+// Each summary is that of its own phrase, written out in full for its own half.
+pub spec fn Score.summarizes(self, bodies: [Part]) -> Bool {
+  @phrases.size == bodies.size
+    and which_are_in_halves(@phrases) == written.which_are_in_halves(bodies)
+    and every half: Half { dances_of(@phrases, half) == written.dances(bodies, half) }
+}
+
+// Each phrase lists just the wrong joins that are written in it, with their halves, places, beats
+// and feet.
+pub spec fn Score.lists_wrong_joins_of(self, bodies: [Part]) -> Bool {
+  @wrong_joins.size == bodies.size and every half: Half {
+    every at, joins in @wrong_joins {
+      as_clashes(joins, half)
+        == written.clashes_of(bodies[at], written.dances(bodies[..at], half), half)
+    }
+  }
+}
+
+// In unison, a wrong join is listed once for everyone, and not for each half.
+pub spec fn Score.lists_joins_in_unison_once(self) -> Bool {
+  @wrong_joins.size == @phrases.size
+    and every at, joins in @wrong_joins { @phrases[at].is_in_halves or count_uneven(joins) == 0 }
+}
+
 pub fn Score.of(bodies: [Part]) -> Score {
   // A file is only refused here if it's too large to count.
   claim succeeds == written.are_countable(bodies)
 
-  claim if succeeds {
-    result.phrases.size == bodies.size and result.wrong_joins.size == bodies.size
-  }
-
-  // Each summary is that of its own phrase, written out in full for its own half.
-  claim if succeeds {
-    every half: Half {
-      dances_of(result.phrases, half) == written.dances(bodies, half)
-    }
-  }
-
-  claim if succeeds {
-    which_are_in_halves(result.phrases) == written.which_are_in_halves(bodies)
-  }
-
-  // Each phrase lists just the wrong joins that are written in it, with their halves, places, beats
-  // and feet.
-  claim if succeeds {
-    every half: Half {
-      every at, joins in result.wrong_joins {
-        as_clashes(joins, half)
-          == written.clashes_of(bodies[at], written.dances(bodies[..at], half), half)
-      }
-    }
-  }
-
-  // In unison, a wrong join is listed once for everyone, and not for each half.
-  claim if succeeds {
-    every at, joins in result.wrong_joins {
-      result.phrases[at].is_in_halves or count_uneven(joins) == 0
-    }
-  }
+  claim if succeeds { result.summarizes(bodies) }
+  claim if succeeds { result.lists_wrong_joins_of(bodies) }
+  claim if succeeds { result.lists_joins_in_unison_once() }
 
   // Nobody is sent to a beat where nothing is wrong, or told of a foot that isn't bearing the
   // weight there.
