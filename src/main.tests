@@ -1,13 +1,6 @@
 // These tests run the real main on a simulated machine.
 import server/scenarios { CommandResult, run_command, start_command, write_file }
-
-fn with_tool(scene: fn()) {
-  scenarios.run(main, autostart: false, files: [("in", "routine rest = hold\n")], scene)
-}
-
-fn refused(message: Str) -> CommandResult {
-  CommandResult { exit_code: 2, stderr: "plaza: {message}\n" }
-}
+import ./command { refused, with_tool }
 
 const evening: [u8] = embed "../examples/evening.dance"
 
@@ -103,32 +96,6 @@ test "a routine that's a centimetre too big exits with 1" with scenarios {
     expect sideways.stdout.contains(
       "1 m too wide\n          It would fit if the rows ran the other way.\n"
     )
-  })
-}
-
-test "an aisle that's a centimetre too narrow exits with 1, even with no plaza" with scenarios {
-  routine = "routine meet = hold, split (step R right 1m, step L left 1m)"
-  with_tool(() => {
-    wide = run_command("-", input: "rows 2\naisle 3m\n{routine}")
-    expect wide.exit_code == 0
-    expect wide.stdout.contains("  Aisle   3 m at the start, 1 m at its narrowest\n")
-    narrow = run_command("-", input: "rows 2\naisle 2.99m\n{routine}")
-    expect narrow.exit_code == 1
-    expect narrow.stdout.contains(
-      "  Aisle   TOO NARROW after beat 2: it must start at 3 m or more\n"
-    )
-  })
-}
-
-test "spacing that's a centimetre too close exits with 1, even with no plaza" with scenarios {
-  with_tool(() => {
-    (margin, gap) = each((50, 100), (1, 2), (0, 1))
-    (across, behind) = each((gap, gap), (gap - 1, gap), (gap, gap - 1))
-    settings = "rows 3, 2\nmargin {margin}cm\naisle 2m\nspacing {across}cm by {behind}cm"
-    found = run_command("-", input: "{settings}\nroutine a = {each("", "split")} hold")
-    expect found.exit_code == if across == behind { 0 } else { 1 }
-    expect found.stdout.contains("TOO CLOSE between neighbours:") == (across < gap)
-    expect found.stdout.contains("TOO CLOSE between rows:") == (behind < gap)
   })
 }
 

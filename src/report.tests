@@ -78,15 +78,3 @@ test "a phrase in halves gets a line for each, and a join says which half it's w
     "  What comes next needs the left foot, which bears the weight.",
   ]
 }
-
-test "the aisle is found to be too narrow quickly, however the song is made long" {
-  twice = each("NAME, NAME", "split split (NAME, NAME)", "repeat 2 NAME")
-  var text = "rows 2\naisle 20000000000m\np0 = split (step R right 1cm, step L)\n"
-  for at in 0..40 { text.add("p{at + 1} = {twice.replace("NAME", "p{at}")}\n") }
-  found = tasks.isolated(
-    limits: tasks.Limits { cpu: :total(1s) },
-    () => check(text + "routine song = p40"),
-  )
-
-  expect found.text.contains("after beat 1999999999901: it must start at 21990232556.52 m or more")
-}

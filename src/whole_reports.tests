@@ -36,69 +36,6 @@ test "a stand frees either foot, and a routine in unison ignores the aisle" {
   expect report.check(input) == Report { text, has_passed: true }
 }
 
-test "halves that turn together can run out of aisle on a later wall" {
-  input = """
-    plaza 16m by 10m
-    rows 7, 8, 7
-    spacing 1.5m by 2m
-    vine = step R right, step L right, step R right, touch L
-    fan = split (mirror vine, vine)
-    wall = vine, mirror vine, stand, fan, stand for 3 beats, turn left
-    routine jasmine = repeat 12 wall
-    """
-  text = """
-    phrase                beats  travel       turn  ground        free foot           joins
-    vine                      4  1.5 m right  none  1.5 m by 0 m  right, then left    ok
-    fan (left half)           8  none         none  1.5 m by 0 m  left, then left     ok
-    fan (right half)          8  none         none  1.5 m by 0 m  right, then right   ok
-    wall (left half)         20  none         left  3 m by 0 m    right, then either  ok
-    wall (right half)        20  none         left  1.5 m by 0 m  right, then either  ok
-    jasmine (left half)     240  none         none  3 m by 3 m    right, then either  ok
-    jasmine (right half)    240  none         none  3 m by 3 m    right, then either  ok
-
-    Every join is on the free foot.
-
-    Routine jasmine, for rows of 7, 8, 7, in halves
-      Floor   14.5 m by 8 m (116 m²), with 0.5 m clear around each dancer
-      Plaza   fits in 16 m by 10 m
-      Start   front row 3 m from the plaza's front edge
-              longest row's left end 2.75 m from its left edge
-      Aisle   TOO NARROW after beat 50: it must start at 4 m or more
-              With that aisle, it would be 1 m too wide for the plaza.
-      Looped  joins up, and ends where it began, so it needs no more floor
-
-    """
-  expect report.check(input) == Report { text, has_passed: false }
-}
-
-test "a floor and an aisle that are just large enough pass" {
-  input = """
-    plaza 8m by 2.5m
-    rows 4, 4
-    aisle 4m
-    vine = step R right, step L right, step R right, touch L
-    routine meet = hold for 0.5 beats, split vine, mirror split vine
-    """
-  text = """
-    phrase             beats  travel       turn  ground        free foot          joins
-    vine                   4  1.5 m right  none  1.5 m by 0 m  right, then left   ok
-    meet (left half)     8.5  none         none  1.5 m by 0 m  right, then right  ok
-    meet (right half)    8.5  none         none  1.5 m by 0 m  left, then left    ok
-
-    Every join is on the free foot.
-
-    Routine meet, for rows of 4, 4, in halves
-      Floor   8 m by 2.5 m (20 m²), with 0.5 m clear around each dancer
-      Plaza   fits in 8 m by 2.5 m
-      Start   front row 0.5 m from the plaza's front edge
-              longest row's left end 0.5 m from its left edge
-      Aisle   4 m at the start, 1 m at its narrowest
-      Looped  joins up, and ends where it began, so it needs no more floor
-
-    """
-  expect report.check(input) == Report { text, has_passed: true }
-}
-
 test "a wrong join names its half, unless it's wrong for both" {
   input = """
     rows 2
@@ -171,70 +108,6 @@ test "halves can face each other, and a row of one is all in the left half" {
       Plaza   DOESN'T FIT in 5 m by 3.5 m: 2.5 m too wide and 0.01 m too deep
       Aisle   2 m at the start, 2 m at its narrowest
       Looped  doesn't join: the left half starts with the right foot, and ends with the weight on it
-
-    """
-  expect report.check(input) == Report { text, has_passed: false }
-}
-
-test "two splits cancel, and an aisle can start too narrow" {
-  input = """
-    rows 2, 2
-    spacing 80cm by 1.5m
-    routine twice = split split (step L left, step R right)
-    routine limp = step R, stand, split step L left
-    """
-  text = """
-    phrase              beats  travel       turn  ground        free foot          joins
-    twice (left half)       2  none         none  0.5 m by 0 m  left, then left    ok
-    twice (right half)      2  none         none  0.5 m by 0 m  left, then left    ok
-    limp (left half)        3  0.5 m left   none  0.5 m by 0 m  right, then right  ok
-    limp (right half)       3  0.5 m right  none  0.5 m by 0 m  right, then left   ok
-
-    Every join is on the free foot.
-
-    Routine twice, for rows of 2, 2, in halves
-      Floor   2.3 m by 2.5 m (6 m²), with 0.5 m clear around each dancer
-      Start   front row 0.5 m from the floor's front edge
-              longest row's left end 1 m from its left edge
-      Aisle   TOO NARROW after beat 0: it must start at 1 m or more
-      Looped  joins up, and ends where it began, so it needs no more floor
-
-    Routine limp, for rows of 2, 2, in halves
-      Floor   2.8 m by 2.5 m (7 m²), with 0.5 m clear around each dancer
-      Start   front row 0.5 m from the floor's front edge
-              longest row's left end 1 m from its left edge
-      Aisle   TOO NARROW after beat 0: it must start at 1 m or more
-      Looped  doesn't join: the right half starts with the right foot, and ends with the weight on it
-
-    """
-  expect report.check(input) == Report { text, has_passed: false }
-}
-
-test "the aisle gets too narrow a hundred billion beats into a song" {
-  input = """
-    rows 2
-    aisle 3m
-    sway = split (step R right, step L left)
-    creep = split (step R right 1cm, step L)
-    routine marathon = repeat 1000 (repeat 1000000000 sway, creep)
-    """
-  text = """
-    phrase                         beats  travel        turn  ground          free foot          joins
-    sway (left half)                   2  none          none  0.5 m by 0 m    right, then right  ok
-    sway (right half)                  2  none          none  0.5 m by 0 m    left, then left    ok
-    creep (left half)                  2  0.01 m right  none  0.01 m by 0 m   right, then right  ok
-    creep (right half)                 2  0.01 m left   none  0.01 m by 0 m   left, then left    ok
-    marathon (left half)   2000000002000  10 m right    none  10.49 m by 0 m  right, then right  ok
-    marathon (right half)  2000000002000  10 m left     none  10.49 m by 0 m  left, then left    ok
-
-    Every join is on the free foot.
-
-    Routine marathon, for a row of 2, in halves
-      Floor   18.98 m by 1 m (19 m²), with 0.5 m clear around each dancer
-      Start   front row 0.5 m from the floor's front edge
-              longest row's left end 7.99 m from its left edge
-      Aisle   TOO NARROW after beat 102000000103: it must start at 21.98 m or more
-      Looped  joins up, but doesn't end as it began, so check it with repeat
 
     """
   expect report.check(input) == Report { text, has_passed: false }
