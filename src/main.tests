@@ -161,13 +161,6 @@ test "a routine in halves is refused if its right half is empty" with scenarios 
   })
 }
 
-test "a slab with a side of zero is refused" with scenarios {
-  with_tool(() => {
-    expect run_command("-", input: "plaza 10m by 10m\nslabs 0cm\nroutine bow = step L, stand\n")
-      == refused("line 2, column 7: a slab must be at least 1 cm")
-  })
-}
-
 test "a dance isn't passed over if the space after routine is missed" with scenarios {
   with_tool(() => {
     input = "plaza 5m by 5m\nRoutine茉莉花 = step L forward 100m\nroutine bow = hold\n"

@@ -1,4 +1,5 @@
-import ./report
+// Reports on what happens if a routine goes round again and again.
+import /src/report
 
 // What the report says of looping this routine, which by default is for one dancer.
 fn advice(routine: Str, settings: Str = "plaza 4m by 2m") -> List<Text> {
@@ -96,56 +97,4 @@ test "a loop in halves ends where it began only if both halves do, facing front"
   )
   expect advice_in_halves(routine)
     == "joins up, but doesn't end as it began, so check it with repeat"
-}
-
-// The lines of every start in this file's report.
-fn starts(file: Str) -> List<Text> {
-  found = report.check(file)
-  expect found.has_passed
-  lines = found.text.lines().filter(text => text.contains(" edge"))
-  lines.map(text => Text(text.trim_prefix("  Start").trim()))
-}
-
-const no_line = "as no line between slabs leaves room"
-
-test "a distance stays in metres if a line would take a dancer or her margin off the plaza" {
-  routine = "routine a = step L forward 2m"
-  expect starts("plaza 4m by 3m\nslabs 1.8m\n{routine}") == [
-    "front row 2.5 m from the plaza's front edge, {no_line}",
-    "longest row's left end 1 slab (1.8 m) from its left edge",
-  ]
-  expect starts("plaza 4m by 3m\nslabs 1m\n{routine}")[0]
-    == "front row 2.5 m from the plaza's front edge, {no_line}"
-}
-
-test "halfway takes the larger count if the only centimetre to spare is on that side" {
-  expect starts("plaza 103cm by 104cm\nmargin 51cm\nslabs 2cm\nroutine a = hold")[1]
-    == "longest row's left end 26 slabs (0.52 m) from its left edge"
-}
-
-test "a floor has nothing to spare, so with no plaza a start never moves" {
-  expect starts("rows 2\nslabs 60cm\nroutine a = {each("", "split")} step L left 70cm") == [
-    "front row 0.5 m from the floor's front edge, {no_line}",
-    "longest row's left end 2 slabs (1.2 m) from its left edge",
-  ]
-}
-
-test "a looped start has only the ground that the whole loop leaves" {
-  settings = "plaza 4m by 2m\nslabs 80cm"
-  once: List<Text> = [
-    "front row 1 slab (0.8 m) from the plaza's front edge",
-    "longest row's left end 3 slabs (2.4 m) from its left edge",
-  ]
-  expect starts("{settings}\nroutine drift = step L left, step R")
-    == [once[0], once[1], once[0], "longest row's left end 3.5 m from its left edge, {no_line}"]
-  expect starts("{settings}\nroutine lap = step L left 1m, step R, turn left")
-    == [once[0], once[1], "front row 0.5 m from the plaza's front edge, {no_line}", once[1]]
-}
-
-test "slabs may be as large as can be counted, or larger than the plaza" {
-  most = "10000000000000m"
-  expect starts("plaza {most} by 1m\nmargin 0m\nslabs {most}\nroutine a = step L left {most}") == [
-    "front row 0 slabs (0 m) from the plaza's front edge",
-    "longest row's left end 1 slab (10000000000000 m) from its left edge",
-  ]
 }

@@ -1,5 +1,7 @@
-// Files with slabs, and the reports that the owner expects of them, word for word.
-import ./report { Report }
+// Reports on starts that are counted in slabs.
+import server/scenarios { run_command }
+import /src/command { refused, with_tool }
+import /src/report { Report }
 
 test "a start is given in slabs" {
   input = """
@@ -183,4 +185,63 @@ test "with no plaza, slabs are counted from the floor's edges" {
 
     """
   expect report.check(input) == Report { text, has_passed: true }
+}
+
+// The lines of every start in this file's report.
+fn starts(file: Str) -> List<Text> {
+  found = report.check(file)
+  expect found.has_passed
+  lines = found.text.lines().filter(text => text.contains(" edge"))
+  lines.map(text => Text(text.trim_prefix("  Start").trim()))
+}
+
+const no_line = "as no line between slabs leaves room"
+
+test "a distance stays in metres if a line would take a dancer or her margin off the plaza" {
+  routine = "routine a = step L forward 2m"
+  expect starts("plaza 4m by 3m\nslabs 1.8m\n{routine}") == [
+    "front row 2.5 m from the plaza's front edge, {no_line}",
+    "longest row's left end 1 slab (1.8 m) from its left edge",
+  ]
+  expect starts("plaza 4m by 3m\nslabs 1m\n{routine}")[0]
+    == "front row 2.5 m from the plaza's front edge, {no_line}"
+}
+
+test "halfway takes the larger count if the only centimetre to spare is on that side" {
+  expect starts("plaza 103cm by 104cm\nmargin 51cm\nslabs 2cm\nroutine a = hold")[1]
+    == "longest row's left end 26 slabs (0.52 m) from its left edge"
+}
+
+test "a floor has nothing to spare, so with no plaza a start never moves" {
+  expect starts("rows 2\nslabs 60cm\nroutine a = {each("", "split")} step L left 70cm") == [
+    "front row 0.5 m from the floor's front edge, {no_line}",
+    "longest row's left end 2 slabs (1.2 m) from its left edge",
+  ]
+}
+
+test "a looped start has only the ground that the whole loop leaves" {
+  settings = "plaza 4m by 2m\nslabs 80cm"
+  once: List<Text> = [
+    "front row 1 slab (0.8 m) from the plaza's front edge",
+    "longest row's left end 3 slabs (2.4 m) from its left edge",
+  ]
+  expect starts("{settings}\nroutine drift = step L left, step R")
+    == [once[0], once[1], once[0], "longest row's left end 3.5 m from its left edge, {no_line}"]
+  expect starts("{settings}\nroutine lap = step L left 1m, step R, turn left")
+    == [once[0], once[1], "front row 0.5 m from the plaza's front edge, {no_line}", once[1]]
+}
+
+test "slabs may be as large as can be counted, or larger than the plaza" {
+  most = "10000000000000m"
+  expect starts("plaza {most} by 1m\nmargin 0m\nslabs {most}\nroutine a = step L left {most}") == [
+    "front row 0 slabs (0 m) from the plaza's front edge",
+    "longest row's left end 1 slab (10000000000000 m) from its left edge",
+  ]
+}
+
+test "a slab with a side of zero is refused" with scenarios {
+  with_tool(() => {
+    expect run_command("-", input: "plaza 10m by 10m\nslabs 0cm\nroutine bow = step L, stand\n")
+      == refused("line 2, column 7: a slab must be at least 1 cm")
+  })
 }
