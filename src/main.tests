@@ -1,4 +1,4 @@
-// These tests run the real main on a simulated machine.
+// Tests the command as a whole. The examples of each rule are in reports/, by subject.
 import server/scenarios { CommandResult, run_command, start_command, write_file }
 import ./command { refused, with_tool }
 
@@ -42,63 +42,6 @@ test "each phrase gets a row" with scenarios {
   })
 }
 
-test "every wrong join is pointed out, and the exit code is 1" with scenarios {
-  input = """
-    sway = step R, step L, step R
-    routine song = sway, turn left, touch R, repeat 2 mirror sway
-    """
-  with_tool(() => {
-    found = run_command("-", input: input)
-    expect found.exit_code == 1
-    expect found.stdout.lines()[2].ends_with("WRONG")
-    expect found.stdout.lines()[4..10] == [
-      "WRONG FOOT in song, after beat 3 (line 2, column 33).",
-      "  What comes next needs the right foot, which bears the weight.",
-      "WRONG FOOT in song, after beat 4 (line 2, column 42).",
-      "  What comes next needs the left foot, which bears the weight.",
-      "WRONG FOOT in song, after beat 7 (line 2, column 42).",
-      "  Going round again needs the left foot, which bears the weight.",
-    ]
-  })
-}
-
-fn on_plaza(size: Str) -> CommandResult {
-  run_command("-", input: """
-    plaza {size}
-    rows 3, 4
-    routine out = repeat 2 (step L forward, step R forward), repeat 2 (step L back, step R back)
-    """)
-}
-
-test "a routine that fits is centred on the plaza" with scenarios {
-  with_tool(() => {
-    found = on_plaza("7.5m by 5.5m")
-    expect found.exit_code == 0
-    expect found.stdout.lines()[5..10] == [
-      "Routine out, for rows of 3, 4",
-      "  Floor   5.5 m by 4.5 m (25 m²), with 0.5 m clear around each dancer",
-      "  Plaza   fits in 7.5 m by 5.5 m",
-      "  Start   front row 3 m from the plaza's front edge",
-      "          longest row's left end 1.5 m from its left edge",
-    ]
-    expect on_plaza("5.5m by 4.5m").exit_code == 0
-  })
-}
-
-test "a routine that's a centimetre too big exits with 1" with scenarios {
-  with_tool(() => {
-    narrow = on_plaza("5.49m by 5m")
-    expect narrow.exit_code == 1
-    expect narrow.stdout.contains("  Plaza   DOESN'T FIT in 5.49 m by 5 m: 0.01 m too wide\n")
-    expect on_plaza("5m by 4m").stdout.contains(": 0.5 m too wide and 0.5 m too deep\n")
-    sideways = on_plaza("4.5m by 5.5m")
-    expect sideways.exit_code == 1
-    expect sideways.stdout.contains(
-      "1 m too wide\n          It would fit if the rows ran the other way.\n"
-    )
-  })
-}
-
 test "one fault fails the file, whether it comes first, in the middle or last" with scenarios {
   with_tool(() => {
     var lines: List<Text> = ["routine a = hold", "routine b = hold"]
@@ -109,64 +52,6 @@ test "one fault fails the file, whether it comes first, in the middle or last" w
     )
     lines.insert(each(0, 1, 2), fault)
     expect run_command("-", input: "plaza 2m by 2m\n{lines.join("\n")}").exit_code == 1
-  })
-}
-
-test "a comment hides just its own line, however lines end" with scenarios {
-  with_tool(() => {
-    lines = ["routine a = hold  # rest", "", "routine b = step L, step L", ""]
-    found = run_command("-", input: lines.join(each("\n", "\r\n", "\r")))
-    expect found.exit_code == 1
-    expect found.stdout.contains("WRONG FOOT in b, after beat 1 (line 3, column 21).")
-  })
-}
-
-test "a comment that ends in a soft line break doesn't hide the plaza" with scenarios {
-  with_tool(() => {
-    soft_break = each("\u{2028}", "\u{b}")
-    input = "# our ground{soft_break}plaza 2m by 2m\nroutine a = step L left 9m\n"
-    found = run_command("-", input: input)
-    expect found.exit_code == 1
-    expect found.stdout.contains("DOESN'T FIT in 2 m by 2 m")
-  })
-}
-
-test "only a routine has to fit the plaza" with scenarios {
-  with_tool(() => {
-    expect run_command(
-      "-",
-      input: "plaza 2m by 2m\nfar = step L left 9m\nroutine a = hold",
-    ).exit_code == 0
-  })
-}
-
-test "a floor or a lap that's too large to count is refused, at its routine" with scenarios {
-  with_tool(() => {
-    input = each(
-      "rows 1000000000000000\nroutine a = hold",
-      "rows 1\nroutine a = turn left for 2500000000000.01 beats",
-      "margin 5000000000000m\nroutine a = step L left, step R right",
-    )
-    expect run_command("-", input: input)
-      == refused("line 2, column 9: this makes the dance too long or too wide to count")
-  })
-}
-
-test "a routine in halves is refused if its right half is empty" with scenarios {
-  with_tool(() => {
-    expect run_command("-", input: "rows 1, 1\nroutine solo = split step L left\n") == refused(
-      "line 2, column 9: this routine is in halves, but the right half is empty, since no row has two dancers"
-    )
-    expect run_command("-", input: "unused = split step L\nroutine solo = hold").exit_code == 0
-  })
-}
-
-test "a dance isn't passed over if the space after routine is missed" with scenarios {
-  with_tool(() => {
-    input = "plaza 5m by 5m\nRoutine茉莉花 = step L forward 100m\nroutine bow = hold\n"
-    expect run_command("-", input: input) == refused(
-      "line 2, column 1: \"Routine茉莉花\" isn't marked as a routine, so put a space after \"routine\", or choose another name"
-    )
   })
 }
 

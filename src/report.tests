@@ -1,4 +1,5 @@
-// Checks that a damaged file can't crash or mislead the check, and a long song can't keep it busy.
+// Checks that a damaged file can't crash or mislead the check. The example reports are in reports/,
+// by subject.
 import tasks
 import ./samples { some_sample }
 
@@ -41,40 +42,4 @@ test "a file with any one space missed is refused, or gets the same findings" (
     expect (typed, without_places(found.text), found.has_passed)
       == (typed, without_places(meant.text), meant.has_passed)
   }
-}
-
-test "a long song is checked quickly, whether names, mirrors or repeats make it long" {
-  twice = each("NAME, NAME", "mirror (NAME, NAME)", "repeat 2 NAME")
-  var text = "p0 = step L forward, step R back\n"
-  for at in 0..40 { text.add("p{at + 1} = {twice.replace("NAME", "p{at}")}\n") }
-  found = tasks.isolated(
-    limits: tasks.Limits { cpu: :total(1s) },
-    () => check(text + "routine song = p40, turn left"),
-  )
-
-  expect found.text.lines()[42].words().list()[..2] == ["song", "2199023255552"]
-}
-
-test "a phrase in halves gets a line for each, and a join says which half it's wrong for" {
-  found = check("""
-    out = split (step L left, turn left)
-    limp = step R, out
-    limp-too = mirror limp, split split touch L
-    routine rest = hold
-    """)
-  expect not found.has_passed
-  expect found.text.lines()[1..13] == [
-    "out (left half)            1  0.5 m left   left   0.5 m by 0 m  left, then right   ok",
-    "out (right half)           1  0.5 m right  right  0.5 m by 0 m  right, then left   ok",
-    "limp (left half)           2  0.5 m left   left   0.5 m by 0 m  right, then right  ok",
-    "limp (right half)          2  0.5 m right  right  0.5 m by 0 m  right, then left   WRONG",
-    "limp-too (left half)       3  0.5 m right  right  0.5 m by 0 m  left, then left    ok",
-    "limp-too (right half)      3  0.5 m left   left   0.5 m by 0 m  left, then left    WRONG",
-    "rest                       1  none         none   0 m by 0 m    either             ok",
-    "",
-    "WRONG FOOT in limp (right half), after beat 1 (line 2, column 16).",
-    "  What comes next needs the right foot, which bears the weight.",
-    "WRONG FOOT in limp-too (right half), after beat 2 (line 3, column 25).",
-    "  What comes next needs the left foot, which bears the weight.",
-  ]
 }

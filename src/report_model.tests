@@ -3,7 +3,7 @@
 import ./report
 import ./samples { Links, Rows, Sample, some_sample }
 
-// Padding is left to the examples in main.tests.
+// Padding is left to the examples in reports/.
 fn compare(sample: Sample) {
   found = report.check(sample.file)
   unpadded = found.text.lines().map(line => line.words().list().join(" ") + "\n").join("")

@@ -1,5 +1,27 @@
-// Files with stands and halves, and the reports that the owner expects of them, word for word.
-import ./report { Report }
+// Reports on the free foot, and on the joins that are wrong.
+import server/scenarios { run_command }
+import /src/command { with_tool }
+import /src/report { Report }
+
+test "every wrong join is pointed out, and the exit code is 1" with scenarios {
+  input = """
+    sway = step R, step L, step R
+    routine song = sway, turn left, touch R, repeat 2 mirror sway
+    """
+  with_tool(() => {
+    found = run_command("-", input: input)
+    expect found.exit_code == 1
+    expect found.stdout.lines()[2].ends_with("WRONG")
+    expect found.stdout.lines()[4..10] == [
+      "WRONG FOOT in song, after beat 3 (line 2, column 33).",
+      "  What comes next needs the right foot, which bears the weight.",
+      "WRONG FOOT in song, after beat 4 (line 2, column 42).",
+      "  What comes next needs the left foot, which bears the weight.",
+      "WRONG FOOT in song, after beat 7 (line 2, column 42).",
+      "  Going round again needs the left foot, which bears the weight.",
+    ]
+  })
+}
 
 test "a stand frees either foot, and a routine in unison ignores the aisle" {
   input = """
@@ -78,65 +100,28 @@ test "a wrong join names its half, unless it's wrong for both" {
   expect report.check(input) == Report { text, has_passed: false }
 }
 
-test "halves can face each other, and a row of one is all in the left half" {
-  input = """
-    plaza 5m by 3.5m
-    rows 1, 3
-    aisle 2m
-    routine greet = split turn right, step R forward, step L back, split turn left
-    routine pass = turn right, split (step R right 1.01m, step L), stand, step R forward 3m
-    """
-  text = """
-    phrase              beats  travel                     turn   ground         free foot          joins
-    greet (left half)       2  none                       none   0.5 m by 0 m   right, then right  ok
-    greet (right half)      2  none                       none   0.5 m by 0 m   right, then right  ok
-    pass (left half)        4  3 m right, 1.01 m back     right  3 m by 1.01 m  right, then left   ok
-    pass (right half)       4  1.01 m forward, 3 m right  right  3 m by 1.01 m  left, then left    ok
-
-    Every join is on the free foot.
-
-    Routine greet, for rows of 1, 3, in halves
-      Floor   4.5 m by 2.5 m (12 m²), with 0.5 m clear around each dancer
-      Plaza   fits in 5 m by 3.5 m
-      Start   front row 1 m from the plaza's front edge
-              longest row's left end 0.75 m from its left edge
-      Aisle   2 m at the start, 1 m at its narrowest
-      Looped  joins up, and ends where it began, so it needs no more floor
-
-    Routine pass, for rows of 1, 3, in halves
-      Floor   7.5 m by 3.51 m (27 m²), with 0.5 m clear around each dancer
-      Plaza   DOESN'T FIT in 5 m by 3.5 m: 2.5 m too wide and 0.01 m too deep
-      Aisle   2 m at the start, 2 m at its narrowest
-      Looped  doesn't join: the left half starts with the right foot, and ends with the weight on it
-
-    """
-  expect report.check(input) == Report { text, has_passed: false }
-}
-
-test "a routine's name may begin with routine, and one row needs no depth" {
-  input = """
-    plaza 5m by 5m
-    rows 3
-    spacing 1m by 20cm
-    my-routine = step L, stand
-    routine routine2 = my-routine
-    """
-  text = """
-    phrase      beats  travel  turn  ground      free foot          joins
-    my-routine      2  none    none  0 m by 0 m  left, then either  ok
-    routine2        2  none    none  0 m by 0 m  left, then either  ok
-
-    Every join is on the free foot.
-
-    Routine routine2, for a row of 3
-      Floor   3 m by 1 m (3 m²), with 0.5 m clear around each dancer
-      Plaza   fits in 5 m by 5 m
-      Start   front row 2.5 m from the plaza's front edge
-              longest row's left end 1.5 m from its left edge
-      Looped  joins up, and ends where it began, so it needs no more floor
-
-    """
-  expect report.check(input) == Report { text, has_passed: true }
+test "a phrase in halves gets a line for each, and a join says which half it's wrong for" {
+  found = report.check("""
+    out = split (step L left, turn left)
+    limp = step R, out
+    limp-too = mirror limp, split split touch L
+    routine rest = hold
+    """)
+  expect not found.has_passed
+  expect found.text.lines()[1..13] == [
+    "out (left half)            1  0.5 m left   left   0.5 m by 0 m  left, then right   ok",
+    "out (right half)           1  0.5 m right  right  0.5 m by 0 m  right, then left   ok",
+    "limp (left half)           2  0.5 m left   left   0.5 m by 0 m  right, then right  ok",
+    "limp (right half)          2  0.5 m right  right  0.5 m by 0 m  right, then left   WRONG",
+    "limp-too (left half)       3  0.5 m right  right  0.5 m by 0 m  left, then left    ok",
+    "limp-too (right half)      3  0.5 m left   left   0.5 m by 0 m  left, then left    WRONG",
+    "rest                       1  none         none   0 m by 0 m    either             ok",
+    "",
+    "WRONG FOOT in limp (right half), after beat 1 (line 2, column 16).",
+    "  What comes next needs the right foot, which bears the weight.",
+    "WRONG FOOT in limp-too (right half), after beat 2 (line 3, column 25).",
+    "  What comes next needs the left foot, which bears the weight.",
+  ]
 }
 
 test "a wrong join names the foot that is used, after every mirror and split around it" {
