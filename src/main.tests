@@ -60,6 +60,9 @@ test "a file with no routine doesn't pass" with scenarios {
     expect run_command("-", input: each("", "a = hold")) == refused(
       "line 1, column 1: there's no routine to check, so write one as \"routine NAME = ...\""
     )
+    expect run_command("-", input: "plaza 5m by 5m\nvine = step R right, touch L\n") == refused(
+      "line 2, column 1: there's no routine to check, so write one as \"routine NAME = ...\""
+    )
     expect run_command("-", input: "a = hold\nb = a").stderr.starts_with("plaza: line 2, column 1:")
   })
 }

@@ -308,3 +308,38 @@ test "the warning is given even if the advised aisle is too wide to count" {
   expect after_advice("plaza {most} by 1m\nrows 2\nmargin 0m\naisle 0m\n{routine}")
     == "With that aisle, it would be 0.01 m too wide for the plaza."
 }
+
+test "a routine can fail for its spacing, its floor and its aisle, with no warning on the advised aisle" {
+  input = """
+    plaza 6m by 2m
+    rows 3
+    spacing 50cm by 1m
+    aisle 0m
+    left-in = step R right 10cm, stand, split step R right 10cm, stand
+    left-out = step L left 10cm, stand, split step L left 10cm, stand
+    right-in = step L left 10cm, stand, split step R right 10cm, stand
+    routine weave = repeat 15 left-in, repeat 15 left-out, repeat 15 right-in
+    """
+  text = """
+    phrase                 beats  travel       turn  ground        free foot           joins
+    left-in (left half)        4  0.2 m right  none  0.2 m by 0 m  right, then either  ok
+    left-in (right half)       4  none         none  0.1 m by 0 m  right, then either  ok
+    left-out (left half)       4  0.2 m left   none  0.2 m by 0 m  left, then either   ok
+    left-out (right half)      4  none         none  0.1 m by 0 m  left, then either   ok
+    right-in (left half)       4  none         none  0.1 m by 0 m  left, then either   ok
+    right-in (right half)      4  0.2 m left   none  0.2 m by 0 m  left, then either   ok
+    weave (left half)        180  none         none  3.1 m by 0 m  right, then either  ok
+    weave (right half)       180  3 m left     none  3.1 m by 0 m  right, then either  ok
+
+    Every join is on the free foot.
+
+    Routine weave, for a row of 3, in halves
+      Floor   7 m by 1 m (7 m²), with 0.5 m clear around each dancer
+      Spacing TOO CLOSE between neighbours: it must be 1 m or more
+      Plaza   DOESN'T FIT in 6 m by 2 m: 1 m too wide
+      Aisle   TOO NARROW after beat 0: it must start at 4 m or more
+      Looped  joins up, but doesn't end as it began, so check it with repeat
+
+    """
+  expect report.check(input) == Report { text, has_passed: false }
+}

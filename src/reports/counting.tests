@@ -27,3 +27,10 @@ test "a floor or a lap that's too large to count is refused, at its routine" wit
       == refused("line 2, column 9: this makes the dance too long or too wide to count")
   })
 }
+
+test "a song that's just over ten trillion beats is refused, at its repeat" with scenarios {
+  with_tool(() => {
+    expect run_command("-", input: "routine song = repeat 10000000 (repeat 1000001 hold)\n")
+      == refused("line 1, column 16: this makes the dance too long or too wide to count")
+  })
+}

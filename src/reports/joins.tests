@@ -165,3 +165,31 @@ test "a wrong join names the foot that is used, after every mirror and split aro
     """
   expect report.check(input) == Report { text, has_passed: false }
 }
+
+test "a phrase that no routine uses fails the file by its joins, but isn't measured" {
+  input = """
+    plaza 2m by 2m
+    limp = step R, turn left, touch R
+    far = split step L left 9m
+    routine bow = step L, stand
+    """
+  text = """
+    phrase            beats  travel     turn  ground      free foot          joins
+    limp                  2  none       left  0 m by 0 m  right, then right  WRONG
+    far (left half)       1  9 m left   none  9 m by 0 m  left, then right   ok
+    far (right half)      1  9 m right  none  9 m by 0 m  right, then left   ok
+    bow                   2  none       none  0 m by 0 m  left, then either  ok
+
+    WRONG FOOT in limp, after beat 1 (line 2, column 27).
+      What comes next needs the right foot, which bears the weight.
+
+    Routine bow, for a row of 1
+      Floor   1 m by 1 m (1 m²), with 0.5 m clear around each dancer
+      Plaza   fits in 2 m by 2 m
+      Start   front row 1 m from the plaza's front edge
+              longest row's left end 1 m from its left edge
+      Looped  joins up, and ends where it began, so it needs no more floor
+
+    """
+  expect report.check(input) == Report { text, has_passed: false }
+}

@@ -1,5 +1,5 @@
 // Reports on what happens if a routine goes round again and again.
-import /src/report
+import /src/report { Report }
 
 // What the report says of looping this routine, which by default is for one dancer.
 fn advice(routine: Str, settings: Str = "plaza 4m by 2m") -> List<Text> {
@@ -97,4 +97,72 @@ test "a loop in halves ends where it began only if both halves do, facing front"
   )
   expect advice_in_halves(routine)
     == "joins up, but doesn't end as it began, so check it with repeat"
+}
+
+test "with no plaza, a lap gets a start on its own floor, and a drift gets none" {
+  input = """
+    rows 2, 3
+    routine about = step L left 1m, step R forward, turn around
+    routine slide = step L back 30cm left 20cm, step R
+    """
+  text = """
+    phrase  beats  travel                   turn    ground          free foot        joins
+    about       2  0.5 m forward, 1 m left  around  1 m by 0.5 m    left, then left  ok
+    slide       2  0.3 m back, 0.2 m left   none    0.2 m by 0.3 m  left, then left  ok
+
+    Every join is on the free foot.
+
+    Routine about, for rows of 2, 3
+      Floor   5 m by 3 m (15 m²), with 0.5 m clear around each dancer
+      Start   front row 1 m from the floor's front edge
+              longest row's left end 1.5 m from its left edge
+      Looped  joins up, and is back where it began every 2 times
+              any number of times needs 5 m by 3 m
+              front row 1 m from the floor's front edge
+              longest row's left end 1.5 m from its left edge
+
+    Routine slide, for rows of 2, 3
+      Floor   4.2 m by 2.8 m (12 m²), with 0.5 m clear around each dancer
+      Start   front row 0.5 m from the floor's front edge
+              longest row's left end 0.7 m from its left edge
+      Looped  joins up, but drifts 0.3 m back, 0.2 m left each time
+
+    """
+  expect report.check(input) == Report { text, has_passed: true }
+}
+
+test "a routine passes even if its lap doesn't fit, or its drift only has room for one time" {
+  input = """
+    plaza 5m by 3m
+    rows 2
+    routine square = step R right 1.5m, step L right 1m, turn right
+    routine march = step R forward 1m, step L forward 20cm
+    """
+  text = """
+    phrase  beats  travel         turn   ground        free foot          joins
+    square      2  2.5 m right    right  2.5 m by 0 m  right, then right  ok
+    march       2  1.2 m forward  none   0 m by 1.2 m  right, then right  ok
+
+    Every join is on the free foot.
+
+    Routine square, for a row of 2
+      Floor   5 m by 1 m (5 m²), with 0.5 m clear around each dancer
+      Plaza   fits in 5 m by 3 m
+      Start   front row 1.5 m from the plaza's front edge
+              longest row's left end 0.5 m from its left edge
+      Looped  joins up, and is back where it began every 4 times
+              any number of times needs 5 m by 3.5 m, which doesn't fit
+
+    Routine march, for a row of 2
+      Floor   2.5 m by 2.2 m (6 m²), with 0.5 m clear around each dancer
+      Plaza   fits in 5 m by 3 m
+      Start   front row 2.1 m from the plaza's front edge
+              longest row's left end 1.75 m from its left edge
+      Looped  joins up, but drifts 1.2 m forward each time
+              the plaza has room for 1 time, from this start:
+              front row 2.1 m from the plaza's front edge
+              longest row's left end 1.75 m from its left edge
+
+    """
+  expect report.check(input) == Report { text, has_passed: true }
 }

@@ -56,3 +56,37 @@ test "a comment that ends in a soft line break doesn't hide the plaza" with scen
     expect found.stdout.contains("DOESN'T FIT in 2 m by 2 m")
   })
 }
+
+test "a file may have a byte-order mark, CR LF, full-width text and lines that go on" {
+  input = """
+    # 春晚
+    PLAZA １２m by 8m
+    rows ３、４
+    stride 40cm
+
+    vine ＝ step R right， step L right，  # 侧步
+      step R right 60cm， touch L for 0.5 beats
+    rest = hold for 1.5 beats
+    routine song = repeat 2 （vine,
+      rest, mirror VINE
+    ）
+
+    """
+  text = """
+    phrase  beats  travel       turn  ground        free foot          joins
+    vine      3.5  1.4 m right  none  1.4 m by 0 m  right, then left   ok
+    rest      1.5  none         none  0 m by 0 m    either             ok
+    song       17  none         none  1.4 m by 0 m  right, then right  ok
+
+    Every join is on the free foot.
+
+    Routine song, for rows of 3, 4
+      Floor   6.9 m by 2.5 m (18 m²), with 0.5 m clear around each dancer
+      Plaza   fits in 12 m by 8 m
+      Start   front row 3.25 m from the plaza's front edge
+              longest row's left end 3.05 m from its left edge
+      Looped  joins up, and ends where it began, so it needs no more floor
+
+    """
+  expect report.check("\u{feff}" + input.replace("\n", "\r\n")) == Report { text, has_passed: true }
+}

@@ -245,3 +245,39 @@ test "a slab with a side of zero is refused" with scenarios {
       == refused("line 2, column 7: a slab must be at least 1 cm")
   })
 }
+
+test "each distance moves to a line by itself, and a drift's start moves too" {
+  input = """
+    plaza 6m by 3m
+    slabs 80cm
+    rows 2
+    routine reach = step L forward 2m, step R back 2m
+    routine slide = step L left, step R
+    """
+  text = """
+    phrase  beats  travel      turn  ground        free foot        joins
+    reach       2  none        none  0 m by 2 m    left, then left  ok
+    slide       2  0.5 m left  none  0.5 m by 0 m  left, then left  ok
+
+    Every join is on the free foot.
+
+    Routine reach, for a row of 2
+      Floor   2.5 m by 3 m (8 m²), with 0.5 m clear around each dancer
+      Plaza   fits in 6 m by 3 m
+      Start   front row 2.5 m from the plaza's front edge, as no line between slabs leaves room
+              longest row's left end 3 slabs (2.4 m) from its left edge
+      Looped  joins up, and ends where it began, so it needs no more floor
+
+    Routine slide, for a row of 2
+      Floor   3 m by 1 m (3 m²), with 0.5 m clear around each dancer
+      Plaza   fits in 6 m by 3 m
+      Start   front row 2 slabs (1.6 m) from the plaza's front edge
+              longest row's left end 3 slabs (2.4 m) from its left edge
+      Looped  joins up, but drifts 0.5 m left each time
+              the plaza has room for 7 times, from this start:
+              front row 2 slabs (1.6 m) from the plaza's front edge
+              longest row's left end 5 slabs (4 m) from its left edge
+
+    """
+  expect report.check(input) == Report { text, has_passed: true }
+}
