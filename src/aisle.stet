@@ -5,7 +5,7 @@ import ./dancing
 import ./formation { Formation, Rectangle }
 import ./halves_floor
 import ./moves { Move, Sides }
-import ./positions { across, starting_aisle }
+import ./positions { starting_aisle }
 import ./together
 
 // `needed` is the least width that it could start at, and `excess` is how much too wide for the
@@ -62,23 +62,12 @@ spec fn is_first_below(least: Int, start: Int, left: [Move], right: [Move], made
     and every fewer in 0..made { width_after(start, left, right, fewer) >= least }
 }
 
-// Wherever the aisle is said to be wide enough, nobody is ever in the margin of a dancer from the
-// other half, whatever rows they're in. The places are those that the floor is measured for.
-pub proof fn halves_never_collide(
-  aisle: Aisle,
-  formation: Formation,
-  plaza: Rectangle?,
-  left: [Move],
-  right: [Move],
-  made: Int,
-  left_place: Int,
-  right_place: Int,
-) {
-  require measures(aisle, formation, plaza, left, right), aisle is :wide_enough(_, _)
-  require 0 <= made <= left.size, left.size == right.size, left_place >= 0, right_place >= 0
+// In any routine whose aisle is wide enough, the halves stay the least gap apart, even if the file
+// fails for something else.
+pub proof fn halves_keep_apart(formation: Formation, left: [Move], right: [Move], made: Int) {
+  require is_wide_enough(formation, left, right), 0 <= made <= left.size, made <= right.size
 
-  claim across(formation, :left, left_place, left[..made]) + formation.margin
-    <= across(formation, :right, right_place, right[..made]) - formation.margin
+  claim apart.across_the_aisle(formation, left[..made], right[..made])
 }
 
 // Each half closes the aisle by going toward the other.
