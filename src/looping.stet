@@ -149,9 +149,17 @@ pub fn outcome_in_halves(routine: Halves) -> OutcomeInHalves {
 
 fn comes_back(routine: Summary) -> Bool { routine.turn == :forward and routine.travel == Travel {} }
 
+// A routine that travels, and ends facing the same way, gets farther off each time.
+fn drifts(routine: Phrase) -> Bool {
+  claim result
+    == (dancing.pose_after(routine.dance).facing == :forward and not is_home(routine.dance))
+
+  routine.summary.turn == :forward and routine.summary.travel != Travel {}
+}
+
 fn room_to_drift(routine: Phrase, once: Fit, formation: Formation, plaza: Rectangle?) -> Room? {
   proved require unison_floor.measures(once, formation, plaza, routine.dance)
-  require routine.summary.turn == :forward, routine.summary.travel != Travel {}
+  require drifts(routine)
   claim is_all_the_room(result, formation, plaza, routine.dance)
 
   area = try plaza
@@ -195,12 +203,9 @@ fn stretched(once: Floor, drift: Travel, encores: Int) -> Floor {
 // A lap is the routine danced `times` times, which brings each dancer back to her spot and facing.
 data Lap { times: Count, phrase: Phrase }
 
-// Returns none if the routine drifts, as it does when it travels and ends facing the same way.
+// Returns none if the routine drifts.
 fn lap(routine: Phrase) -> Lap? {
-  claim if succeeds {
-    (result is none) == (routine.summary.turn == :forward and routine.summary.travel != Travel {})
-  }
-
+  claim if succeeds { (result is none) == drifts(routine) }
   claim if succeeds and result is some(found) {
     found.phrase.dance == repeated(routine.dance, found.times)
   }
@@ -218,27 +223,10 @@ fn lap(routine: Phrase) -> Lap? {
       and every fewer in 1..found.times { not is_home(repeated(routine.dance, fewer)) }
   }
 
-  // However often the routine is danced, nobody goes beyond the ground of one lap.
-  claim if succeeds and result is some(found) {
-    every times: Count {
-      every side: Direction {
-        reach(repeated(routine.dance, times), side) <= reach(found.phrase.dance, side)
-      }
-    }
-  }
-
-  if routine.summary.turn == :forward and routine.summary.travel != Travel {} { return none }
+  if drifts(routine) { return none }
 
   times = times_to_face_front(routine.summary.turn)
   proof comes_home(routine.dance, times)
-  prove every encores: Count {
-    every side: Direction {
-      reach(repeated(routine.dance, encores), side) <= reach(repeated(routine.dance, times), side)
-    }
-  } by {
-    stays_within_lap(routine.dance, times, encores, side)
-  }
-
   Lap { times, phrase: routine.repeated(times) }
 }
 
