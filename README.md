@@ -1,18 +1,20 @@
 # plaza
 
-Checks plaza dance routines. It reduces each phrase to its beats, travel, turn, ground and free
-foot, and combines those summaries without stepping through the song. It tells you where a join
-needs the wrong foot, how much of the plaza your rows need, and whether the dancers keep clear of
-each other.
+plaza checks a dance routine before a group takes it to the square. It's for the group's leader, who
+writes her routines in a text file, as steps, turns, named phrases, mirrors and repeats. It tells her
+where the dancers would need the foot that they're standing on, how much ground her rows need, where
+they should start, and whether they keep clear of each other.
+
+Its verdict is proved to be right, however long the song is, and so are the wrong joins, floors and
+aisles that it finds. Reading the file and wording the report are only tested. The details are under
+"What's proved" and "What's only tested".
+
+## Checking a dance
+Build the program once, and then give it a file of routines, or `-` to read standard input:
 
     stet build -o tmp/plaza
-    tmp/plaza examples/evening.dance     # or - to read standard input
+    tmp/plaza examples/evening.dance
 
-It exits with 0 if all is well, 1 for a wrong foot, a routine that doesn't fit, too close a spacing
-or too narrow an aisle, 2 if the file can't be read or understood, and 3 if the report couldn't be
-written. If a pipe closes early, as with `| head`, it exits with 141 and gives no verdict.
-
-## An example
 This is examples/evening.dance:
 
     plaza 24m by 16m
@@ -46,17 +48,31 @@ And this is its report:
               longest row's left end 6.75 m from its left edge
       Looped  joins up, and ends where it began, so it needs no more floor
 
-"Ground" is what one dancer covers, and "free foot" is at the start, then at the end. "Looped" says
-what happens if the routine goes round again and again. It's only advice: a routine that can't be
-looped still passes. "Start" is for dancing it once, so if "Looped" gives a start, loop from there.
+Each line of the table is a phrase's *summary*. A *join* is where one part of a phrase meets the
+next, and it's wrong if the next part needs the foot that bears the weight. "Ground" is what one
+dancer covers, and "free foot" is at the start, then at the end. "Floor" is what the whole group
+needs. "Looped" says what happens if the routine goes round again and again. It's only advice: a
+routine that can't be looped still passes. "Start" is for dancing it once, so if "Looped" gives a
+start, loop from there.
 
-With `vine` in place of `mirror vine`, the report has two wrong joins, of which the first is:
+If you change `mirror vine` to `vine` in examples/evening.dance, the report has two wrong joins.
+This is the first:
 
     WRONG FOOT in wall, after beat 4 (line 10, column 14).
       What comes next needs the right foot, which bears the weight.
 
 That's the foot that the dancers use in that phrase, after every `mirror` and `split` around the
 join. The beat is where the parts meet, even if a pause follows.
+
+A file *passes* if nothing in it is wrong, and the exit code says whether it did:
+
+| Code | Meaning |
+|-|-|
+| 0 | The file passes. |
+| 1 | It has a wrong foot, a routine that doesn't fit, too close a spacing or too narrow an aisle. |
+| 2 | The file can't be read or understood, or is refused. A message says why. |
+| 3 | The report couldn't be written. |
+| 141 | A pipe closed early, as with `head`, so there's no verdict. |
 
 ## Writing routines
 Settings come first, and each may be left out. Lengths are in `m` or `cm`.
@@ -96,7 +112,13 @@ works too. Save the file as UTF-8.
 
 ## Keeping apart
 The *least gap* is twice the margin, and never under 1 cm. A routine whose spacing is less than that
-fails the file, even with no plaza. With `rows 8, 8` and `spacing 15cm by 20cm`:
+fails the file, even with no plaza. This is a whole file:
+
+    rows 8, 8
+    spacing 15cm by 20cm
+    routine bow = step L, stand
+
+Its report has this line:
 
     Spacing TOO CLOSE between neighbours and between rows: it must be 1 m or more
 
@@ -107,9 +129,11 @@ front to back, so they can be too close even if each dancer stands behind a gap,
 touch.
 
 ## Dancing in halves
-A phrase is *in halves* if it has any `split`, directly or through a name. `split` nests like
-`mirror`, which swaps each dancer's own left and right. So two splits cancel, and `mirror split vine`
-is `split mirror vine`.
+The group dances *in unison*, with everyone making the same moves, unless a phrase divides it. A
+phrase is *in halves* if it has any `split`, directly or through a name. `split` nests like
+`mirror`, which swaps each dancer's own left and right. So `mirror split vine` is
+`split mirror vine`, and two splits cancel, though the phrase is still in halves. This is
+examples/meet.dance:
 
     rows 4, 5
     aisle 4m
@@ -135,12 +159,13 @@ Each half gets a line in the table, and the floor covers them both:
 Each row divides in two, and an odd dancer goes to the left half, so some row has to have two
 dancers. Rows aren't centred. Each half's innermost dancers line up front to back, and the aisle is
 the distance across from the left half's line to the right half's, which is negative if they cross.
-If it's ever less than the least gap, the file fails, even with no plaza. With `aisle 3m` above:
+If it's ever less than the least gap, the file fails, even with no plaza. If you change `aisle 4m`
+to `aisle 3m` in examples/meet.dance, its report says:
 
     Aisle   TOO NARROW after beat 3: it must start at 4 m or more
 
-A wider aisle can need a wider floor. If the plaza is too narrow for that, the report says so. With
-`plaza 9m by 3m` as well:
+A wider aisle can need a wider floor. If the plaza is too narrow for that, the report says so. If
+you keep `aisle 3m` in examples/meet.dance, and add `plaza 9m by 3m` as its first line, you get:
 
     Aisle   TOO NARROW after beat 3: it must start at 4 m or more
             With that aisle, it would be 0.5 m too wide for the plaza.
@@ -157,16 +182,22 @@ and its aisle.
 
 ## Counting slabs
 With `slabs`, each of a start's two distances moves to the nearest line between slabs, or to the
-smaller count if it's halfway. Count from the plaza's front and left edges, or the floor's if there's
-no plaza. That goes for every start, including those under "Looped". With `slabs 60cm` in the first
-example:
+smaller count if it's halfway. Count from the plaza's front and left edges, or the floor's if
+there's no plaza. That goes for every start, including those under "Looped". If you add `slabs 60cm`
+as the first line of examples/evening.dance, its start becomes:
 
     Start   front row 10 slabs (6 m) from the plaza's front edge
             longest row's left end 11 slabs (6.6 m) from its left edge
 
 **A start never moves to a line that would take a dancer, or her margin, off the ground.** From
 halfway, it takes the larger count if only that leaves room. If no line does, that distance stays
-where it was, in metres, and the routine still fits:
+where it was, in metres, and the routine still fits. This is a whole file:
+
+    plaza 4m by 3m
+    slabs 1m
+    routine reach = step L forward 2m
+
+The routine takes the plaza's whole depth, so its front row can't move:
 
     Start   front row 2.5 m from the plaza's front edge, as no line between slabs leaves room
             longest row's left end 2 slabs (2 m) from its left edge
@@ -192,11 +223,12 @@ a written phrase means.
   every dancer and her margin, and no narrower or shallower floor would.
 - **The spacing.** It's found to be too close between neighbours, or between rows, just when they
   count and it's less than the least gap.
-- **The aisle.** It's found to be wide enough just if it's never less than the least gap. Then
-  its narrowest width is exact, and no dancer's margin ever overlaps that of one from the other
-  half. Otherwise the beat is the first at which it's too narrow, and the width that it must start
-  at is the least that serves the whole routine. If the file gave that aisle, and could still be
-  counted, the floor would be wider than the plaza just if you're warned, and by that much.
+- **The aisle.** It's found to be wide enough just if it's never less than the least gap. Then its
+  narrowest width is exact, and every dancer stays at least the least gap from everyone in the other
+  half, even if the file fails for something else. Otherwise the beat is the first at which it's too
+  narrow, and the width that it must start at is the least that serves the whole routine. If the
+  file gave that aisle, and could still be counted, the floor would be wider than the plaza just if
+  you're warned, and by that much.
 - **Keeping apart.** In a file that passes, no two dancers are ever closer than the least gap in any
   routine, danced once as it's written.
 - **The plaza.** A routine is found to fit just if some start keeps every dancer and her margin on
@@ -205,7 +237,7 @@ a written phrase means.
 - **Slabs.** On a plaza, each of a start's two distances moves from its centred place to the nearest
   line that keeps every dancer and her margin on the plaza. Of two that are as near, it takes the
   smaller count. If there's no such line, it stays centred.
-- **Looped,** for a routine with no wrong join. It's found to join up with itself just if it does.
+- **Looping.** A routine with no wrong join is found to join up with itself just if it does.
   - If one in unison gets back where it began, that's after the number of times that's given, and
     no sooner. The floor and the start that are given for looping hold everyone for any number of
     times.
@@ -223,23 +255,28 @@ a written phrase means.
   printing failed. That leaves out a check that's cut off by a closed pipe or a crash.
 
 ## What's only tested
-- **Reading the file:** that a correctly written file is understood, the moves and settings that its
-  text stands for, the line and column of each part, and which mistake is reported. So are the place
-  and the reason that are given when a file is refused.
-- **The command line:** that the file you name is the one that's read, and that the check's exit
-  code is the one that the command ends with.
-- **Wording the findings,** along with the little arithmetic that's done there: the "ground" column,
-  square metres, a distance as a count of slabs, how much too wide or deep the "Plaza" line says a
-  routine is, whether it would fit the other way, the order of the wrong joins, and that one that's
-  wrong for both halves of a phrase in halves is listed once, with the left half's foot.
-- **Speed,** on long files, and on songs that repeats or names make trillions of beats long. That
+- **Reading the file.** Tests check that a correctly written file is understood, which moves and
+  settings its text stands for, the line and column of each part, and which mistake is reported. They
+  also check the place and the reason that are given when a file is refused.
+- **The command line.** Tests check that the file you name is the one that's read, and that the
+  check's exit code is the one that the command ends with.
+- **Wording the findings.** Tests check the report's words, and the little arithmetic that's done
+  for them: the "ground" column, square metres, a distance as a count of slabs, how much too wide or
+  deep the "Plaza" line says a routine is, and whether it would fit the other way. They also check
+  the order of the wrong joins, and that one that's wrong for both halves of a phrase in halves is
+  listed once, with the left half's foot.
+- **An advised aisle that's too large to count.** A test checks that you're still warned if it's too
+  wide for the plaza.
+- **Speed.** Tests run long files, and songs that repeats or names make trillions of beats long. That
   includes finding where an aisle gets too narrow. Each routine with such an aisle has its own
   search, which may look through all that's written above it, so a file with thousands of those can
   take seconds or minutes.
 
 For reading and wording, src/report_model.tests compares every word of generated files' reports with
-those of a slow model, which walks every dancer through the song. Mistakes are tested by examples,
-by damaging a file at each word, and by taking each space out of generated files.
+those of the slow model in src/model.tests, which walks every dancer through the song. Mistakes are
+tested by examples, by damaging a file at each word, and by taking each space out of generated
+files. src/advice.tests follows the starts and aisles that reports advise, and src/reports/ has
+example reports, in a file for each subject.
 
 ## What's checked as it runs
 Numbers that are too large to count, and parts that nest too deeply, are refused with a message. It

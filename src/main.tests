@@ -3,6 +3,7 @@ import server/scenarios { CommandResult, run_command, start_command, write_file 
 import ./command { refused, with_tool }
 
 const evening: [u8] = embed "../examples/evening.dance"
+const meet: [u8] = embed "../examples/meet.dance"
 
 test "the README's example passes" with scenarios {
   with_tool(() => {
@@ -10,6 +11,15 @@ test "the README's example passes" with scenarios {
     found = run_command("evening")
     expect found.exit_code == 0
     expect found.stdout.contains("  Floor   14.5 m by 8 m (116 m²)")
+  })
+}
+
+test "the README's example in halves passes" with scenarios {
+  with_tool(() => {
+    write_file("meet", meet)
+    found = run_command("meet")
+    expect found.exit_code == 0
+    expect found.stdout.contains("  Aisle   4 m at the start, 1 m at its narrowest\n")
   })
 }
 
