@@ -117,6 +117,8 @@ pub fn Score.of(bodies: [Part]) -> Score {
   for at, body in bodies {
     invariant dances_of(phrases, :left) == written.dances(bodies[..at], :left)
     invariant dances_of(phrases, :right) == written.dances(bodies[..at], :right)
+
+    // The phrases so far are in halves just where they have a split.
     invariant which_are_in_halves(phrases) == written.which_are_in_halves(bodies[..at])
 
     proof written_laws.clashes_match_the_dance(body, dances_of(phrases, :left), :left)

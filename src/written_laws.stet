@@ -36,7 +36,7 @@ pub proof fn clashes_match_the_dance(body: Part, earlier: [[Move]], half: Half) 
 
 // Whoever dances the part up to a wrong join's beat does find herself on the foot that it names,
 // or on the other if what's around the part swaps them.
-proof fn every_clash_is_real(
+pub proof fn every_clash_is_real(
   part: Part,
   earlier: [[Move]],
   half: Half,
@@ -173,7 +173,7 @@ pub spec fn borrows_a_stumble(part: Part, earlier: [[Move]], half: Half) -> Bool
 
 // If a part can't be danced, it has a wrong join of its own, or names a phrase that can't be
 // danced.
-proof fn no_stumble_is_missed(
+pub proof fn no_stumble_is_missed(
   part: Part,
   earlier: [[Move]],
   half: Half,
